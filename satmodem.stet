@@ -56,7 +56,11 @@ NotAccepted is Shown {
   }
 }
 
-pub type Session { scanner: Scanner, tracker: Tracker }
+pub type Session {
+  scanner: Scanner,
+  tracker: Tracker,
+  owes_damage_report: Bool = false,  // A reset cut a message short, and `poll` hasn't said so yet.
+}
 
 // The session begins by probing, and repeats a probe at this interval until it's answered. Pick
 // `first_probe` at random, so that an answer to an earlier run's probe can't pass for this one's.
@@ -100,10 +104,25 @@ pub fn Session.poll(edit self, edit input: Input, now: MonotonicTime) -> Event? 
 }
 
 // When to call `poll` even if nothing arrives. It may be in the past.
-pub fn Session.next_deadline(self) -> MonotonicTime? { @tracker.next_deadline() }
+pub fn Session.next_deadline(self) -> MonotonicTime? {
+  if @owes_damage_report { MonotonicTime.distant_past() } else { @tracker.next_deadline() }
+}
 
-// One token can be an event and also end the pending command, whose outcome is then owed.
-fn Session.collect_owed(edit self) -> Event? { :finished(try @tracker.collect_given_up()) }
+// Forgets a half-read line or message. The next polls end that message and any pending command.
+//
+// Call it only after cutting the modem's power and throwing away unread input, or the rest of a
+// payload would be read as lines. That's also why a payload never times out by itself.
+pub fn Session.reset(edit self) {
+  if @scanner.is_in_message() { @owes_damage_report = true }
+  @scanner = Scanner.new()
+  @tracker.lose_step(:reset)
+}
+
+// A token or a reset can lead to several events, and `poll` returns one at a time.
+fn Session.collect_owed(edit self) -> Event? {
+  if replace(edit @owes_damage_report, false) { return :message_damaged }
+  :finished(try @tracker.collect_given_up())
+}
 
 fn Session.interpret(edit self, token: Token) -> Event? {
   if disruption(token) is some(cause) { @tracker.lose_step(cause) }

@@ -17,6 +17,8 @@ pub type Scanner { mode: Mode, walk: Walk }
 
 pub fn Scanner.new() -> Scanner { Scanner { mode: :in_line, walk: Walk.new() } }
 
+pub fn Scanner.is_in_message(self) -> Bool { @mode is :in_payload(_) | :before_cr | :before_lf }
+
 // How many of the next bytes belong to a message.
 pub spec fn Scanner.payload_left(self) -> Int {
   if @mode is :in_payload(remaining) { Int(remaining) } else { 0 }

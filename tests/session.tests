@@ -116,3 +116,33 @@ test "polling ends even at the end of time" {
   expect session.poll(edit input, now) is :probe(_)
   expect session.poll(edit input, now) is none
 }
+
+test "a stalled payload is still a payload a day later" {
+  var session = ready_session()
+  expect events(edit session, "!MSG: 1,500:") is [:message_start(_)]
+  expect events(edit session, "", 24h) is []
+  expect events(edit session, "\r\nOK\r\n", 24h) is [:message_bytes(_)]
+}
+
+test "a reset ends a stalled message and the pending command, once each" {
+  var session = busy_session(:fetch_mail)
+  _ = events(edit session, each("!MSG: 1,500:abc", "!MSG: 1,1:a", "!MSG: 1,1:a\r"))
+  for _ in 0..each(1, 2) { session.reset() }
+  expect events(edit session, "") is [:message_damaged, :finished(:unknown(:reset)), :probe(_)]
+  expect events(edit session, "!BOOT\r\n+SYNC: 2\r\n") is [:notice(:booted), :ready]
+}
+
+test "a reset during a probe asks for a poll at once, if it cut a message short" {
+  var session = Session(first_probe: 1)
+  _ = events(edit session, "!MSG: 1,500:")
+  expect session.next_deadline() == at(2s)
+  session.reset()
+  expect session.next_deadline() == at(0s)
+}
+
+test "a reset forgets half a line" {
+  var session = ready_session()
+  _ = events(edit session, "!RING: 12")
+  session.reset()
+  expect events(edit session, "!RING: 3\r\n") is [:notice(:ring(3)), :probe(_)]
+}
