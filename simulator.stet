@@ -1,0 +1,133 @@
+// The other end of the serial line, for demos and tests. It spells out the protocol for itself, so
+// that it doesn't share the parser's mistakes, and unlike the parser it uses the heap freely.
+
+pub module
+
+import ./satmodem { Bars, Position }
+
+// The codes that follow ERROR.
+pub const unknown_command: u16 = 1
+pub const no_link: u16 = 2
+
+pub type Payload = List<u8> where it.size <= 65_535
+
+// An OK follows its answer after this long, so that other traffic can come between them.
+const pause_before_ok = 10ms
+
+type Scheduled { due: MonotonicTime, line: Text }
+
+pub type Modem {
+  pub latency: Duration = 100ms,  // How long the replies to commands written from now on will take.
+  pub position: Position = Position { latitude: 0, longitude: 0 },
+  pub readonly signal: Bars = 5,
+  // What has reached the shore. An index is a message's id.
+  pub readonly sent: List<List<u8>> = [],
+  is_radio_on: Bool = true,
+  mailbox: Deque<Payload> = Deque(),
+  next_incoming_id: u32 = 0,
+  from_host: List<u8> = [],
+  replies: Deque<Scheduled> = Deque(),
+  to_host: List<u8> = [],
+}
+
+pub fn Modem.new() -> Modem { Modem {} }
+
+// Takes bytes from the host, in pieces of any size, and carries out each command that's complete.
+pub fn Modem.write(edit self, bytes: [u8], now: MonotonicTime) {
+  @from_host.extend(bytes)
+  while command_size(@from_host) is some(size) {
+    command = copy @from_host[..size]
+    @from_host.remove_range(0, size + 1)
+    for index, line in @carry_out(command) {
+      @replies.push_back(Scheduled { due: now + @latency + pause_before_ok * index, line })
+    }
+  }
+}
+
+// Returns what the modem has said by now. A slow reply holds up later replies, but not notices.
+pub fn Modem.read(edit self, now: MonotonicTime, max_bytes: Size) -> List<u8> {
+  while @replies.first() is some(next) and next.due <= now {
+    if @replies.pop_front() is some(reply) { @say(reply.line) }
+  }
+
+  rest = @to_host.split_off(min(max_bytes, @to_host.size))
+  replace(edit @to_host, rest)
+}
+
+pub fn Modem.change_signal(edit self, signal: Bars) {
+  had_link = @has_link()
+  @signal = signal
+  @say("!SIG: {signal}")
+  @report_link(had_link)
+}
+
+// Passes a message to the host at once.
+pub fn Modem.deliver(edit self, payload: Payload) {
+  @say(concat(["!MSG: {@next_incoming_id},{payload.size}:", payload]))
+  @next_incoming_id += 1
+}
+
+// Leaves a message ashore until the host fetches it, and rings.
+pub fn Modem.post_mail(edit self, take payload: Payload) {
+  @mailbox.push_back(payload)
+  @say("!RING: {u16(@mailbox.size)}")
+}
+
+// Loses whatever was on its way in either direction.
+pub fn Modem.power_cycle(edit self) {
+  @from_host.clear()
+  @replies = Deque()
+  @to_host.clear()
+  @is_radio_on = true
+  @say("!BOOT")
+}
+
+// The size of the first command without its closing CR, once all of it has arrived.
+fn command_size(bytes: [u8]) -> Int? {
+  if bytes.strip_prefix("AT+SEND=") is some(rest)
+      and rest.cut(':') is (digits, some(body))
+      and digits.parse_digits_max(10, 65_535) is some(count) {
+    return if body.size > count { bytes.size - body.size + count } else { none }
+  }
+
+  bytes.find('\r')
+}
+
+// Returns the lines of the reply.
+fn Modem.carry_out(edit self, command: [u8]) -> List<Text> {
+  (verb, argument) = command.cut('=')
+  match (verb.utf8(), argument) {
+    (some("AT+SIG?"), none) => ["+SIG: {@signal}", "OK"]
+    (some("AT+POS?"), none) => ["+POS: {@position.latitude},{@position.longitude}", "OK"]
+    (some("AT+SYNC"), some(digits)) if digits.to_u64() is some(number) => ["+SYNC: {number}"]
+    (some("AT+RADIO"), some([digit])) if digit is '0' | '1' => {
+      had_link = @has_link()
+      @is_radio_on = digit == '1'
+      @report_link(had_link)
+      ["OK"]
+    }
+    (some("AT+SEND" | "AT+MAIL"), _) if not @has_link() => ["ERROR: {no_link}"]
+    (some("AT+SEND"), some(counted)) if counted.cut(':').1 is some(payload) => {
+      @sent.push(payload)
+      ["+SENT: {@sent.size - 1}", "OK"]
+    }
+    (some("AT+MAIL"), none) => {
+      if @mailbox.pop_front() is some(payload) { @deliver(payload) }
+      ["+MAIL: {@mailbox.size}", "OK"]
+    }
+    else => ["ERROR: {unknown_command}"]
+  }
+}
+
+fn Modem.has_link(self) -> Bool { @is_radio_on and @signal > 0 }
+
+fn Modem.report_link(edit self, had_link: Bool) {
+  if @has_link() != had_link {
+    @say(if had_link { "!LINK: DOWN" } else { "!LINK: UP" })
+  }
+}
+
+fn Modem.say(edit self, line: [u8]) {
+  @to_host.extend(line)
+  @to_host.extend("\r\n")
+}

@@ -1,0 +1,42 @@
+import ./tests/helpers { at }
+
+fn Modem.heard(edit self, elapsed: Duration) -> Text { @read(at(elapsed), 1000).utf8_lossy() }
+
+test "an outgoing payload can spell a command, and arrive a byte at a time" {
+  var modem = Modem.new()
+  for byte in "AT+SEND=9:\rAT+SIG?\r\r".bytes { modem.write([byte], at(0s)) }
+  expect modem.sent is [payload] and payload == "\rAT+SIG?\r".bytes
+  expect modem.heard(1s) == "+SENT: 0\r\nOK\r\n"
+}
+
+test "a slow reply holds up a probe's answer, but not a notice" {
+  var modem = Modem.new()
+  modem.latency = 30s
+  modem.write("AT+SIG?\r", at(0s))
+  modem.latency = 0s
+  modem.write("AT+SYNC=4\r", at(1s))
+  modem.change_signal(2)
+  expect modem.heard(29s) == "!SIG: 2\r\n"
+  expect modem.heard(31s) == "+SIG: 5\r\nOK\r\n+SYNC: 4\r\n"
+}
+
+test "mail rings, and is delivered when it's fetched" {
+  var modem = Modem.new()
+  modem.post_mail(copy "hi".bytes)
+  modem.write("AT+MAIL\r", at(0s))
+  expect modem.heard(1s) == "!RING: 1\r\n!MSG: 0,2:hi\r\n+MAIL: 0\r\nOK\r\n"
+}
+
+test "it refuses what it doesn't know, and sends nothing without a link" {
+  var modem = Modem.new()
+  modem.write("AT+WHAT\rAT+RADIO=0\rAT+SEND=1:x\r", at(0s))
+  expect modem.heard(1s) == "!LINK: DOWN\r\nERROR: 1\r\nOK\r\nERROR: 2\r\n"
+  expect modem.sent.is_empty()
+}
+
+test "a power cycle loses the replies that were owed" {
+  var modem = Modem.new()
+  modem.write("AT+POS?\r", at(0s))
+  modem.power_cycle()
+  expect modem.heard(1s) == "!BOOT\r\n"
+}
