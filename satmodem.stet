@@ -5,6 +5,8 @@
 
 pub module
 
+must only panic explicitly
+
 import ./src/commands
 import ./src/scanner { Scanner, Token }
 import ./src/shapes
@@ -67,6 +69,8 @@ pub type Session {
 pub fn Session.new(first_probe: u32, probe_interval: Duration = 2s) -> Session {
   require probe_interval > 0s
 
+  claim result.is_out_of_step()
+
   Session { scanner: Scanner.new(), tracker: Tracker.new(first_probe, probe_interval) }
 }
 
@@ -79,6 +83,18 @@ pub fn Session.is_busy(self) -> Bool { @tracker.owes_outcome() }
 // Starts a command, and returns the bytes to write for it.
 pub fn Session.submit(edit self, command: Command, deadline: MonotonicTime) -> Request
     fails NotAccepted {
+  claim never panics
+  claim never allocates
+  claim succeeds
+    == ((old self).is_ready() and not (command is :send(bytes) and bytes.size > 65_535))
+  claim if succeeds {
+    @is_busy() and @tracker.command_deadline() == deadline
+  } else {
+    identical(self, old self)
+  }
+
+  claim @payload_left() == (old self).payload_left()
+
   request = commands.request_for(command) else fail :too_long
   if @is_busy() { fail :busy }
   if not @is_ready() { fail :out_of_step }
@@ -90,9 +106,52 @@ pub fn Session.submit(edit self, command: Command, deadline: MonotonicTime) -> R
 // The input is used up before the time is looked at, so a reply that has already been read is in
 // time, however late the program is in polling.
 pub fn Session.poll(edit self, edit input: Input, now: MonotonicTime) -> Event? {
+  spec before = old self
+  spec bytes = old input.rest
+
+  claim never panics
+  claim never allocates
+  claim terminates
+
+  // After a header, as many bytes as it counts come back as the message's, and as nothing else.
+  claim if result is some(:message_start(header)) { @payload_left() == header.size }
+  claim if before.payload_left() > 0 {
+    if result is some(:message_bytes(piece)) {
+      piece.size == min(before.payload_left(), bytes.size)
+        and piece == bytes[..piece.size]
+        and input.rest == bytes[piece.size..]
+        and @payload_left() == before.payload_left() - piece.size
+        and identical(@tracker, before.tracker)
+    } else {
+      input.rest == bytes
+        and @payload_left() == before.payload_left()
+        and result is none | some(:finished(:unknown(_)) | :probe(_) | :message_damaged)
+    }
+  }
+
+  // A command stops being pending just when its outcome is returned, which is by its deadline.
+  claim (result is some(:finished(_))) == (before.is_busy() and not @is_busy())
+  claim if @is_busy() { before.is_busy() }
+  claim if result is none and @is_busy() {
+    @tracker.command_deadline() is some(deadline) and now < deadline
+  }
+
+  claim @tracker.command_deadline() is none
+    or @tracker.command_deadline() == before.tracker.command_deadline()
+
+  // Giving a command up puts the session out of step, and only a probe's answer brings it back.
+  claim if result is some(:finished(:unknown(_))) { @is_out_of_step() }
+  claim if before.is_out_of_step() { @is_out_of_step() or result is some(:ready) }
+
+  claim if result is none { input.rest.is_empty() }
+
   if @collect_owed() is some(event) { return event }
 
   while input.rest.size > 0 {
+    invariant if before.payload_left() > 0 { input.rest == bytes and identical(self, before) }
+    invariant @is_busy() == before.is_busy() and @is_ready() == before.is_ready()
+    invariant @tracker.command_deadline() == before.tracker.command_deadline()
+
     (used, token) = @scanner.scan(input.rest)
     input.rest = input.rest[used..]
     if @interpret(token) is some(event) { return event }
@@ -113,6 +172,8 @@ pub fn Session.next_deadline(self) -> MonotonicTime? {
 // Call it only after cutting the modem's power and throwing away unread input, or the rest of a
 // payload would be read as lines. That's also why a payload never times out by itself.
 pub fn Session.reset(edit self) {
+  claim @is_busy() == (old self).is_busy() and not @is_ready()
+
   if @scanner.is_in_message() { @owes_damage_report = true }
   @scanner = Scanner.new()
   @tracker.lose_step(:reset)
@@ -125,6 +186,10 @@ fn Session.collect_owed(edit self) -> Event? {
 }
 
 fn Session.interpret(edit self, token: Token) -> Event? {
+  // Only an answer with the number of the probe that was sent counts.
+  claim (result is some(:ready))
+    == (token is :line(:probe_answer(number)) and (old @tracker).awaited_probe() == number)
+
   if disruption(token) is some(cause) { @tracker.lose_step(cause) }
 
   match token {
@@ -152,3 +217,9 @@ table disruption(token: Token) -> Cause? {
   :line(:notice(:booted))      => :modem_booted
   else                         => none
 }
+
+// The claims above are written in terms of these definitions.
+
+pub spec fn Session.is_out_of_step(self) -> Bool { not @is_ready() and not @is_busy() }
+
+pub spec fn Session.payload_left(self) -> Int { @scanner.payload_left() }

@@ -56,6 +56,14 @@ pub fn Tracker.is_ready(self) -> Bool { @phase is :ready }
 
 pub fn Tracker.owes_outcome(self) -> Bool { @phase is :waiting(_) | :giving_up(_) }
 
+pub spec fn Tracker.command_deadline(self) -> MonotonicTime? {
+  if @phase is :waiting(pending) { pending.deadline } else { none }
+}
+
+pub spec fn Tracker.awaited_probe(self) -> u32? {
+  if @phase is :probe_sent(_) { @probe_number } else { none }
+}
+
 pub fn Tracker.start(edit self, wanted: AnswerKind?, deadline: MonotonicTime) {
   require @is_ready()
 
