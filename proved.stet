@@ -1,0 +1,108 @@
+// Laws about whole runs of calls. This file is only here for its proofs, and can't be imported.
+import ./satmodem { Command, Input, Session }
+import ./src/commands { AnswerKind }
+import ./src/shapes { Answer, Reply }
+import ./src/tracker { Cause, Tracker }
+
+pub type Call = submit(Command, MonotonicTime) | poll([u8], MonotonicTime) | reset
+
+// Whatever is called and whatever arrives, there are as many outcomes as accepted commands, apart
+// from the one that's pending.
+pub fn commands_without_outcome(edit session: Session, calls: [Call]) -> Int {
+  require not session.is_busy()
+
+  claim result == Int(session.is_busy())
+
+  var accepted = 0, outcomes = 0
+  for call in calls {
+    invariant accepted - outcomes == Int(session.is_busy())
+
+    match call {
+      :submit(command, deadline) => {
+        _ = session.submit(command, deadline) catch _ { continue }
+        accepted += 1
+      }
+      :poll(bytes, now) => {
+        var input = Input(bytes)
+        if session.poll(edit input, now) is some(:finished(_)) { outcomes += 1 }
+      }
+      :reset => session.reset()
+    }
+  }
+
+  accepted - outcomes
+}
+
+// A line that the modem owes. Unlike a real one, a reply here names the step of its command.
+type Owed = reply(Int, Reply) | probe_answer(u32)
+
+pub type Step =
+  // The last two are the modem's answer and error.
+  | start(AnswerKind?, MonotonicTime, Answer?, u16?)
+  | deliver_line
+  | lose_line
+  | lose_step(Cause)
+  | check_deadline(MonotonicTime)
+  | collect_given_up
+  | collect_probe(MonotonicTime)
+
+// Plays a modem that answers in order, but may take any time over a line, or lose it. No command is
+// ever credited with another's reply, as long as the probes' numbers don't wrap around.
+pub fn credits_wrong_command(first_probe: u32, interval: Duration, steps: [Step]) -> Bool {
+  require Int(first_probe) + steps.size <= 0xffff_ffff
+
+  claim not result
+
+  var tracker = Tracker.new(first_probe, interval), owed = List<Owed>(), current = 0
+  for at, step in steps {
+    invariant tracker.probe_number <= first_probe + at
+    invariant is_consistent(tracker, owed, current)
+
+    match step {
+      :start(wanted, deadline, answer, error) => if tracker.is_ready() {
+        tracker.start(wanted, deadline)
+        current = at
+        if answer is some(given) { owed.push(:reply(at, :answer(given))) }
+        owed.push(:reply(at, if error is some(code) { :error(code) } else { :ok }))
+      }
+      :deliver_line => if not owed.is_empty() {
+        match owed.remove(0) {
+          :reply(command, reply) => {
+            is_credited = tracker.on_reply(reply) is :held | :finished(_)
+            if is_credited and command != current { return true }
+          }
+          :probe_answer(number) => _ = tracker.on_probe_answer(number)
+        }
+      }
+      :lose_line => if not owed.is_empty() { _ = owed.remove(0) }
+      :lose_step(cause) => tracker.lose_step(cause)
+      :check_deadline(now) => tracker.check_deadline(now)
+      :collect_given_up => _ = tracker.collect_given_up()
+      :collect_probe(now) => if tracker.collect_probe(now) is some(number) {
+        owed.push(:probe_answer(number))
+      }
+    }
+  }
+
+  false
+}
+
+// Only the current command is owed replies, and none follows a line that could make the tracker
+// ready for another command.
+spec fn is_consistent(tracker: Tracker, owed: [Owed], current: Int) -> Bool {
+  (every line in owed {
+    match line {
+      :reply(command, _) => command == current and not tracker.is_ready()
+      :probe_answer(number) => number < tracker.probe_number or tracker.awaited_probe() == number
+    }
+  })
+    and every later in 0..owed.size {
+      every earlier in 0..later {
+        if owed[later] is :reply(_, _) { not could_make_ready(owed[earlier], tracker.probe_number) }
+      }
+    }
+}
+
+spec fn could_make_ready(line: Owed, probe_number: u32) -> Bool {
+  line is :reply(_, :ok | :error(_)) or line == :probe_answer(probe_number)
+}
