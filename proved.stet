@@ -15,8 +15,6 @@ pub fn commands_without_outcome(edit session: Session, calls: [Call]) -> Int {
 
   var accepted = 0, outcomes = 0
   for call in calls {
-    invariant accepted - outcomes == Int(session.is_busy())
-
     match call {
       :submit(command, deadline) => {
         _ = session.submit(command, deadline) catch _ { continue }

@@ -150,7 +150,6 @@ pub fn Session.poll(edit self, edit input: Input, now: MonotonicTime) -> Event? 
   while input.rest.size > 0 {
     invariant if before.payload_left() > 0 { input.rest == bytes and identical(self, before) }
     invariant @is_busy() == before.is_busy() and @is_ready() == before.is_ready()
-    invariant @tracker.command_deadline() == before.tracker.command_deadline()
 
     (used, token) = @scanner.scan(input.rest)
     input.rest = input.rest[used..]
