@@ -12,10 +12,6 @@ import ./src/scanner { Scanner, Token }
 import ./src/shapes
 import ./src/tracker { Tracker }
 
-pub type Longitude = shapes.Longitude
-
-pub type Latitude = shapes.Latitude
-
 pub type Command = commands.Command
 pub type Request = commands.Request
 pub type Outcome = tracker.Outcome
@@ -25,6 +21,8 @@ pub type Reply = shapes.Reply
 pub type Notice = shapes.Notice
 pub type MessageHeader = shapes.MessageHeader
 pub type Position = shapes.Position
+pub type Latitude = shapes.Latitude
+pub type Longitude = shapes.Longitude
 pub type Bars = shapes.Bars
 
 pub type Event =

@@ -146,3 +146,10 @@ test "a reset forgets half a line" {
   session.reset()
   expect events(edit session, "!RING: 3\r\n") is [:notice(:ring(3)), :probe(_)]
 }
+
+test "a session that owes a probe or an outcome asks for a poll at once" {
+  expect Session(first_probe: 1).next_deadline() == MonotonicTime.distant_past()
+  var session = busy_session(:locate)
+  session.reset()
+  expect session.next_deadline() == MonotonicTime.distant_past()
+}
