@@ -7,8 +7,10 @@
 - **What if noise destroys a message's header?** Then nothing says where its payload ends. After any
   unreadable line, no reply is believed until a probe has been answered. Notices and messages are
   still delivered meanwhile, though that payload could have spelled them, since the other choice is
-  to lose real mail.
-- **Does the modem answer in order?** It's taken to. A probe would show nothing otherwise.
+  to lose real mail. If that payload also spelled the probe's answer it would be believed, so a
+  program should pick its first probe number at random.
+- **Does the modem answer in order?** It's taken to, and to answer each command once at most.
+  Replies don't name their command, so nothing could tell them apart otherwise.
 
 ## Rules that must always hold
 1. A message's bytes are never mistaken for replies, whatever they spell.
@@ -17,3 +19,19 @@
 4. A command is never given another command's answer.
 5. How the serial line splits the bytes into reads doesn't change what they mean.
 6. Nothing that arrives can crash the parser, hang it or make its state grow.
+
+## Other rules
+- A new session takes no command until a probe has been answered.
+- A garbled line, a damaged message, a reply that fits no command, `!BOOT` and `reset` each act like
+  a timeout: the pending command ends as `unknown`, and a probe has to be answered.
+- A reply is reported as `late` only if nothing but a timeout has gone wrong. Otherwise it's dropped,
+  since it may be part of a payload.
+- An answer whose `OK` misses the deadline is dropped, and its command ends as `unknown`.
+- A reply that's in the input given to `poll` is in time, even if the deadline has passed.
+- An unanswered probe is repeated forever with the same number, by default every 2 seconds. The next
+  probe has the next number, which wraps at 32 bits. An answer with any other number is ignored.
+- A payload never times out. Only its count or `reset` ends it.
+- Each `message_start` is followed by one `message_end` or one `message_damaged`.
+- A garbled line is reported once, and skipped through its LF. A bare LF, an unknown notice and a
+  number out of range all count as garbled. Blank lines and leading zeros are allowed.
+- The simulator's mailbox holds 65,535 messages, and posting another panics.
