@@ -1,0 +1,130 @@
+// Probes that are lost, damaged or slow on their way through the simulated modem.
+import satmodem { Input, Outcome, Session }
+import satmodem/simulator { Modem }
+import ./helpers { at }
+
+// What the line does to a probe. Damage turns the byte at that index into 0xff.
+type Fate = intact | lost | damaged(u8)
+
+type Link {
+  read_size: Size,
+  read_interval: Duration = 1ms,
+  session: Session = Session(first_probe: 0),
+  modem: Modem = Modem.new(),
+  now: MonotonicTime = at(0s),
+  fates: List<Fate> = [],  // Those of the next probes. Any after them are intact.
+  clean_from: MonotonicTime = MonotonicTime.distant_future(),
+  probes_written: Int = 0,
+  outcome: Outcome? = none,
+}
+
+fn Link.listen(edit self) {
+  @now += @read_interval
+  bytes = @modem.read(@now, @read_size)
+  var input = Input(bytes)
+  while @session.poll(edit input, @now) is some(event) {
+    if event is :probe(request) { @write_probe(request.bytes()) }
+    if event is :finished(outcome) { @outcome = outcome }
+  }
+}
+
+fn Link.write_probe(edit self, take bytes: List<u8>) {
+  @probes_written += 1
+  fate: Fate = if @fates.is_empty() or @now >= @clean_from { :intact } else { @fates.remove(0) }
+  if fate is :damaged(index) { bytes[Int(index) % bytes.size] = 0xff }
+  if fate is not :lost { @modem.write(bytes, @now) }
+}
+
+fn Link.await_ready(edit self, limit: Duration = 2m) {
+  end = @now + limit
+  while not @session.is_ready() and @now < end { @listen() }
+  expect @session.is_ready()
+}
+
+// Submits as soon as the session is ready. The latency is this command's alone.
+fn Link.send(edit self, text: Str, latency: Duration = 100ms, timeout: Duration = 5s) -> Outcome {
+  @await_ready()
+  usual = replace(edit @modem.latency, latency)
+  @modem.write(@session.submit(:send(text), @now + timeout).bytes(), @now)
+  @modem.latency = usual
+  loop {
+    @listen()
+    if @outcome.take() is some(outcome) { return outcome }
+  }
+}
+
+fn Link.shore(self) -> List<Text> { @modem.sent.map(message => message.utf8_lossy()) }
+
+fn each_link() -> Link { Link { read_size: each(1, 16, 4096) } }
+
+// A has just timed out. Only probes that are written before its reply is due meet these fates.
+fn after_timeout(latency: Duration, take fates: List<Fate>) -> Link {
+  var link = each_link()
+  link.await_ready()
+  link.fates = fates
+  link.clean_from = link.now + latency
+  expect link.send("A", latency) == :unknown(:timed_out)
+  link
+}
+
+fn Link.expect_own_ids(edit self) {
+  expect @send("B") == :answered(:sent(1))
+  expect @send("C") == :answered(:sent(2))
+  expect @shore() == ["A", "B", "C"]
+}
+
+test "commands get their own answers after the second probe is damaged" {
+  var link = after_timeout(8s, [:intact, :damaged(0)])
+  link.expect_own_ids()
+}
+
+test "commands get their own answers after the first probe is damaged" {
+  var link = after_timeout(8s, [:damaged(0), :intact])
+  link.expect_own_ids()
+}
+
+test "commands get their own answers after every probe but the first is damaged" {
+  var link =
+    after_timeout(60s, List.filled_by(60, i => if i == 0 { Fate.intact } else { :damaged(0) }))
+  link.expect_own_ids()
+}
+
+test "a command that the modem really refuses gets its own code after a damaged probe" {
+  var link = after_timeout(8s, [:intact, :damaged(0)])
+  link.await_ready()
+  link.modem.change_signal(0)
+  expect link.send("B") == :refused(2)
+  expect link.send("C") == :refused(2)
+  expect link.shore() == ["A"]
+}
+
+test "a modem that takes 30 seconds over everything can be used within 2 minutes" {
+  var link = each_link()
+  link.modem.latency = 30s
+  link.await_ready(2m)
+  expect link.send("A", latency: 30s, timeout: 60s) == :answered(:sent(0))
+}
+
+test "a session is ready within 10 seconds of an hour in which all that it wrote was lost" {
+  var link = each_link()
+  link.fates = List.filled(3600, Fate.lost)
+  link.clean_from = at(1h)
+
+  // The modem has heard nothing, so there's nothing to read between the session's deadlines.
+  while link.session.next_deadline() is some(due) and due < at(1h) {
+    link.now = due
+    link.listen()
+  }
+
+  link.now = at(1h)
+  expect not link.session.is_ready()
+  link.await_ready(10s)
+  expect link.send("A") == :answered(:sent(0))
+}
+
+test "on a clean line, a new session writes one probe and is ready when it's answered" {
+  var link = each_link()
+  link.await_ready(101ms + 1ms * ("+SYNC: 0\r\n".size - 1) / link.read_size)
+  while link.now < at(10s) { link.listen() }
+  expect link.probes_written == 1 and link.session.is_ready()
+}
