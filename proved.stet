@@ -32,7 +32,7 @@ pub fn commands_without_outcome(edit session: Session, calls: [Call]) -> Int {
 }
 
 // A line that the modem owes. Unlike a real one, a reply here names the step of its command.
-type Owed = reply(Int, Reply) | probe_answer(u32)
+type Owed = reply(Int, Reply) | probe_answer(u32) | probe_refusal(u16)
 
 pub type Step =
   // The last two are the modem's answer and error.
@@ -42,10 +42,11 @@ pub type Step =
   | lose_step(Cause)
   | check_deadline(MonotonicTime)
   | collect_given_up
-  | collect_probe(MonotonicTime)
+  | collect_probe(MonotonicTime, u16?)  // With a code, the probe arrives damaged and is refused.
 
-// Plays a modem that answers in order, but may take any time over a line, or lose it. No command is
-// ever credited with another's reply, as long as the probes' numbers don't wrap around.
+// Plays a modem that answers in order, but may take any time over a line, lose it, or refuse any
+// probe. No command is ever credited with the reply to another command or to a probe, as long as
+// the probes' numbers don't wrap around.
 pub fn credits_wrong_command(first_probe: u32, interval: Duration, steps: [Step]) -> Bool {
   require Int(first_probe) + steps.size <= 0xffff_ffff
 
@@ -70,14 +71,17 @@ pub fn credits_wrong_command(first_probe: u32, interval: Duration, steps: [Step]
             if is_credited and command != current { return true }
           }
           :probe_answer(number) => _ = tracker.on_probe_answer(number)
+          :probe_refusal(code) => {
+            if tracker.on_reply(:error(code)) is :held | :finished(_) { return true }
+          }
         }
       }
       :lose_line => if not owed.is_empty() { _ = owed.remove(0) }
       :lose_step(cause) => tracker.lose_step(cause)
       :check_deadline(now) => tracker.check_deadline(now)
       :collect_given_up => _ = tracker.collect_given_up()
-      :collect_probe(now) => if tracker.collect_probe(now) is some(number) {
-        owed.push(:probe_answer(number))
+      :collect_probe(now, error) => if tracker.collect_probe(now) is some(number) {
+        owed.push(if error is some(code) { :probe_refusal(code) } else { :probe_answer(number) })
       }
     }
   }
@@ -85,22 +89,25 @@ pub fn credits_wrong_command(first_probe: u32, interval: Duration, steps: [Step]
   false
 }
 
-// Only the current command is owed replies, and none follows a line that could make the tracker
-// ready for another command.
+// A line that would make the tracker ready is the last that's owed, so a command starts with
+// nothing ahead of it.
 spec fn is_consistent(tracker: Tracker, owed: [Owed], current: Int) -> Bool {
-  (every line in owed {
-    match line {
-      :reply(command, _) => command == current and not tracker.is_ready()
-      :probe_answer(number) => number < tracker.probe_number or tracker.awaited_probe() == number
-    }
-  })
-    and every later in 0..owed.size {
-      every earlier in 0..later {
-        if owed[later] is :reply(_, _) { not could_make_ready(owed[earlier], tracker.probe_number) }
+  (if tracker.is_ready() { owed.is_empty() }) and every at in 0..owed.size {
+    is_last = at == owed.size - 1
+    is_waiting = tracker.command_deadline() is not none
+    match owed[at] {
+      :reply(command, reply) => {
+        if is_waiting { command == current and (reply is :answer(_) or is_last) }
       }
+      :probe_answer(number) => {
+        not is_waiting
+          and if tracker.awaited_probe() == number {
+            is_last
+          } else {
+            number < tracker.probe_number
+          }
+      }
+      :probe_refusal(_) => not is_waiting
     }
-}
-
-spec fn could_make_ready(line: Owed, probe_number: u32) -> Bool {
-  line is :reply(_, :ok | :error(_)) or line == :probe_answer(probe_number)
+  }
 }

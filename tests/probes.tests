@@ -128,3 +128,39 @@ test "on a clean line, a new session writes one probe and is ready when it's ans
   while link.now < at(10s) { link.listen() }
   expect link.probes_written == 1 and link.session.is_ready()
 }
+
+// A send's deadline is 5 seconds, and a probe's interval is 2.
+table Pace | latency: Duration {
+  instant  | 0s
+  quick    | 100ms
+  interval | 2s
+  slow     | 4s
+  too_slow | 8s
+  stalled  | 21s
+}
+
+// One send, and what happens to any probes before it.
+type Leg { probe_pace: Pace, fates: Fates, pace: Pace, has_signal: Bool }
+type Fates = List<Fate> where it.size <= 8
+type Legs = List<Leg> where it.size <= 6
+type ReadSize = Int where 1 <= it <= 64
+
+test "whatever becomes of the probes, each send gets its own outcome" (
+  legs: Legs,
+  read_size: ReadSize,
+) {
+  var link = Link { read_size, read_interval: 20ms }
+  for id, leg in legs {
+    link.modem.latency = leg.probe_pace.latency
+    link.fates = leg.fates
+    link.await_ready(5m)
+    link.modem.change_signal(if leg.has_signal { 5 } else { 0 })
+    truth: Outcome = match (leg.pace, leg.has_signal) {
+      (:too_slow | :stalled, _) => :unknown(:timed_out)
+      (_, true) => :answered(:sent(u32(link.modem.sent.size)))
+      (_, false) => :refused(simulator.no_link)
+    }
+
+    expect link.send("{id}", leg.pace.latency) == truth
+  }
+}
