@@ -37,7 +37,7 @@ type Owed = reply(Int, Reply) | probe_answer(u32) | probe_refusal(u16)
 pub type Step =
   // The last two are the modem's answer and error.
   | start(AnswerKind?, MonotonicTime, Answer?, u16?)
-  | deliver_line
+  | deliver_line(MonotonicTime)
   | lose_line
   | lose_step(Cause)
   | check_deadline(MonotonicTime)
@@ -64,13 +64,13 @@ pub fn credits_wrong_command(first_probe: u32, interval: Duration, steps: [Step]
         if answer is some(given) { owed.push(:reply(at, :answer(given))) }
         owed.push(:reply(at, if error is some(code) { :error(code) } else { :ok }))
       }
-      :deliver_line => if not owed.is_empty() {
+      :deliver_line(now) => if not owed.is_empty() {
         match owed.remove(0) {
           :reply(command, reply) => {
             is_credited = tracker.on_reply(reply) is :held | :finished(_)
             if is_credited and command != current { return true }
           }
-          :probe_answer(number) => _ = tracker.on_probe_answer(number)
+          :probe_answer(number) => _ = tracker.on_probe_answer(number, now)
           :probe_refusal(code) => {
             if tracker.on_reply(:error(code)) is :held | :finished(_) { return true }
           }
@@ -101,11 +101,8 @@ spec fn is_consistent(tracker: Tracker, owed: [Owed], current: Int) -> Bool {
       }
       :probe_answer(number) => {
         not is_waiting
-          and if tracker.awaited_probe() == number {
-            is_last
-          } else {
-            number < tracker.probe_number
-          }
+          and number < tracker.probe_number
+          and (is_last or tracker.awaited_probe() != number)
       }
       :probe_refusal(_) => not is_waiting
     }

@@ -28,8 +28,8 @@ pub type Bars = shapes.Bars
 pub type Event =
   | finished(Outcome)  // Each command that `submit` accepts gets exactly one of these.
   | probe(Request)     // Write this to the modem.
-  | ready              // The probe was answered, so commands are accepted again.
-  | late(Reply)        // A reply to a command that timed out. It's credited to nothing.
+  | ready              // The last probe was answered, so commands are accepted again.
+  | late(Reply)        // Credited to nothing. It's a timed-out command's, or a probe's refusal.
   | notice(Notice)
   | message_start(MessageHeader)
   | message_bytes([u8])  // The next piece of the payload, as a slice of the input.
@@ -62,8 +62,9 @@ pub type Session {
   owes_damage_report: Bool = false,  // A reset cut a message short, and `poll` hasn't said so yet.
 }
 
-// The session begins by probing, and repeats a probe at this interval until it's answered. Pick
-// `first_probe` at random, so that an answer to an earlier run's probe can't pass for this one's.
+// The session begins by probing. It writes a new probe at this interval until the last one is
+// answered, and waits longer if the modem turns out to be slow. Pick `first_probe` at random, so
+// that an answer to an earlier run's probe can't pass for this one's.
 pub fn Session.new(first_probe: u32, probe_interval: Duration = 2s) -> Session {
   require probe_interval > 0s
 
@@ -151,7 +152,7 @@ pub fn Session.poll(edit self, edit input: Input, now: MonotonicTime) -> Event? 
 
     (used, token) = @scanner.scan(input.rest)
     input.rest = input.rest[used..]
-    if @interpret(token) is some(event) { return event }
+    if @interpret(token, now) is some(event) { return event }
   }
 
   @tracker.check_deadline(now)
@@ -182,8 +183,8 @@ fn Session.collect_owed(edit self) -> Event? {
   :finished(try @tracker.collect_given_up())
 }
 
-fn Session.interpret(edit self, token: Token) -> Event? {
-  // Only an answer with the number of the probe that was sent counts.
+fn Session.interpret(edit self, token: Token, now: MonotonicTime) -> Event? {
+  // Only an answer with the number of the last probe that was sent counts.
   claim (result is some(:ready))
     == (token is :line(:probe_answer(number)) and (old @tracker).awaited_probe() == number)
 
@@ -197,7 +198,11 @@ fn Session.interpret(edit self, token: Token) -> Event? {
       :late => :late(reply)
       :unexpected => :unexpected_reply
     }
-    :line(:probe_answer(number)) => if @tracker.on_probe_answer(number) { :ready } else { none }
+    :line(:probe_answer(number)) => if @tracker.on_probe_answer(number, now) {
+      :ready
+    } else {
+      none
+    }
     :line(:notice(notice)) => :notice(notice)
     :line(:message_header(header)) => :message_start(header)
     :payload(piece) => :message_bytes(piece)

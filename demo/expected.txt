@@ -8,7 +8,7 @@
 4.0s  notice: signal(4)
 5.3s  reading 2: unknown(timed_out)
 5.3s  wrote AT+SYNC=7002\r
-8.3s  wrote AT+SYNC=7002\r
+8.3s  wrote AT+SYNC=7003\r
 9.3s  late, and credited to nothing: answer(sent(1))
 9.4s  late, and credited to nothing: ok
 9.5s  in step

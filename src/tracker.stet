@@ -3,6 +3,9 @@
 // Replies don't name their command, so the only evidence is that the modem answers in order. Once a
 // command has been given up, the two ends are out of step, as the next reply may be its answer. A
 // probe with a new number mends that: whatever was still owed comes before the probe's answer.
+//
+// Only the last probe that was written will do. A damaged probe is refused just as a command is,
+// so after an earlier one's answer there may still be an ERROR to come.
 import ./commands { AnswerKind }
 import ./shapes { Answer, Reply }
 
@@ -25,17 +28,25 @@ pub type Verdict =
 
 type Pending { wanted: AnswerKind?, deadline: MonotonicTime, answer: Answer? = none }
 
+// The probes that have been written since the two ends fell out of step.
+type Probing {
+  oldest: u32,                   // The first of them that could still be answered.
+  quiet_since: MonotonicTime,    // When one was last written or answered.
+  patience: Duration,            // How long a silence calls for another.
+  has_backed_off: Bool = false,  // The patience has doubled since the last one was written.
+}
+
 type Phase =
   | ready
   | waiting(Pending)
   | giving_up(Cause)  // The command's outcome is decided, and hasn't been collected.
   | probe_due
-  | probe_sent(MonotonicTime)
+  | probe_sent(Probing)
 
 pub type Tracker {
   phase: Phase,
   probe_interval: Duration,
-  pub readonly probe_number: u32,  // This goes up each time that a probe is answered.
+  pub readonly probe_number: u32,  // The next probe's. Each has its own.
 
   // After anything but a plain timeout, the scanner may be inside a payload whose header it missed.
   // What looks like a reply then isn't even reported as late.
@@ -61,7 +72,7 @@ pub spec fn Tracker.command_deadline(self) -> MonotonicTime? {
 }
 
 pub spec fn Tracker.awaited_probe(self) -> u32? {
-  if @phase is :probe_sent(_) { @probe_number } else { none }
+  if @phase is :probe_sent(_) { @probe_number -% 1 } else { none }
 }
 
 pub fn Tracker.start(edit self, wanted: AnswerKind?, deadline: MonotonicTime) {
@@ -98,19 +109,38 @@ fn Pending.accept(edit self, reply: Reply) -> Verdict {
 }
 
 // Returns whether that put the two ends back in step.
-pub fn Tracker.on_probe_answer(edit self, number: u32) -> Bool {
-  if @phase is not :probe_sent(_) or number != @probe_number { return false }
-  @phase = :ready
-  @probe_number = @probe_number +% 1
-  true
+pub fn Tracker.on_probe_answer(edit self, number: u32, now: MonotonicTime) -> Bool {
+  if edit @phase is :probe_sent(probing) {
+    if number == @probe_number -% 1 {
+      @phase = :ready
+      return true
+    }
+
+    is_outstanding = number -% probing.oldest < @probe_number -% probing.oldest
+    if is_outstanding { probing.back_off(number, now) }
+  }
+
+  false
+}
+
+// An earlier probe's answer shows that the modem is slower than the probes, and at that pace it
+// would never answer the last one. Silence shows no such thing, so a dead line is probed steadily.
+// The patience doubles once for each probe, or a burst of answers would make it enormous.
+fn Probing.back_off(edit self, answered: u32, now: MonotonicTime) {
+  @oldest = answered +% 1
+  @quiet_since = now
+  if not replace(edit @has_backed_off, true) { @patience = @patience * 2 }
 }
 
 // Gives up the pending command, if there is one, and takes no other until a probe is answered.
 pub fn Tracker.lose_step(edit self, cause: Cause) {
   @trusts_late_replies = cause is :timed_out
-  match @phase {
+  match edit @phase {
     :ready => @phase = :probe_due
     :waiting(_) => @phase = :giving_up(cause)
+
+    // A modem that has restarted has no backlog to wait for.
+    :probe_sent(probing) if cause is :modem_booted | :reset => probing.patience = @probe_interval
     :giving_up(_) | :probe_due | :probe_sent(_) => {}
   }
 }
@@ -126,18 +156,18 @@ pub fn Tracker.collect_given_up(edit self) -> Outcome? {
   :unknown(cause)
 }
 
-// Returns the number of a probe to write now. A repeat keeps its number, or a modem that's slower
-// than the interval could never answer the current one.
+// Returns the number of a probe to write now.
 pub fn Tracker.collect_probe(edit self, now: MonotonicTime) -> u32? {
-  is_due = match @phase {
-    :probe_due => true
-    :probe_sent(sent_at) => now - sent_at >= @probe_interval
-    :ready | :waiting(_) | :giving_up(_) => false
+  probing = match @phase {
+    :probe_due => Probing { oldest: @probe_number, quiet_since: now, patience: @probe_interval }
+    :probe_sent(last) if now - last.quiet_since >= last.patience => {
+      Probing { ..last, quiet_since: now, has_backed_off: false }
+    }
+    :probe_sent(_) | :ready | :waiting(_) | :giving_up(_) => return none
   }
 
-  if not is_due { return none }
-  @phase = :probe_sent(now)
-  @probe_number
+  @phase = :probe_sent(probing)
+  replace(edit @probe_number, @probe_number +% 1)
 }
 
 // When there will next be something to do, even if no bytes arrive.
@@ -146,6 +176,6 @@ pub fn Tracker.next_deadline(self) -> MonotonicTime? {
     :ready => none
     :waiting(pending) => pending.deadline
     :giving_up(_) | :probe_due => MonotonicTime.distant_past()
-    :probe_sent(sent_at) => sent_at + @probe_interval
+    :probe_sent(probing) => probing.quiet_since + probing.patience
   }
 }

@@ -3,7 +3,7 @@ fn at(elapsed: Duration) -> MonotonicTime { MonotonicTime.distant_past() + elaps
 // Its command is due by 10s, and its next probe is number 8.
 fn waiting_for(wanted: AnswerKind?) -> Tracker {
   var tracker = Tracker.new(7, 2s)
-  expect tracker.collect_probe(at(0s)) == 7 and tracker.on_probe_answer(7)
+  expect tracker.collect_probe(at(0s)) == 7 and tracker.on_probe_answer(7, at(0s))
   tracker.start(wanted, at(10s))
   tracker
 }
@@ -55,18 +55,63 @@ test "a command is given up once, for the first cause" (first: Cause, second: Ca
 
 test "only the new probe's number counts, and only once it has been sent" {
   var tracker = timed_out()
-  expect not tracker.on_probe_answer(8)
+  expect not tracker.on_probe_answer(8, at(10s))
   expect tracker.collect_probe(at(10s)) == 8
   expect tracker.on_reply(:ok) == :late
-  expect not tracker.on_probe_answer(each(7, 9)) and not tracker.is_ready()
-  expect tracker.on_probe_answer(8) and tracker.is_ready()
+  expect not tracker.on_probe_answer(each(7, 9), at(10s)) and not tracker.is_ready()
+  expect tracker.on_probe_answer(8, at(10s)) and tracker.is_ready()
 }
 
-test "an unanswered probe is repeated with the same number" {
+test "an unanswered probe is followed by one with the next number" {
   var tracker = timed_out()
   expect tracker.collect_probe(at(10s)) == 8 and tracker.next_deadline() == at(12s)
   expect tracker.collect_probe(at(12s - 1us)) is none
-  expect tracker.collect_probe(at(12s)) == 8
+  expect tracker.collect_probe(at(12s)) == 9
+}
+
+// It has written three probes, the last at 4s.
+fn probing_from(first: u32) -> Tracker {
+  var tracker = Tracker.new(first, 2s)
+  for n in 0..3 { expect tracker.collect_probe(at(2s * n)) == first +% u32(n) }
+  tracker
+}
+
+test "an earlier probe's answer puts the next probe off, and only the last one's counts" {
+  first: u32 = each(7, 0xffff_fffe, 0xffff_ffff)
+  var tracker = probing_from(first)
+  expect not tracker.on_probe_answer(first, at(5s)) and tracker.next_deadline() == at(9s)
+  expect not tracker.on_probe_answer(first +% 1, at(6s)) and tracker.next_deadline() == at(10s)
+  expect tracker.collect_probe(at(10s - 1us)) is none
+  expect tracker.on_probe_answer(first +% 2, at(10s))
+}
+
+test "the wait doubles again only if another probe is written too soon" {
+  var tracker = probing_from(7)
+  _ = tracker.on_probe_answer(7, at(5s))
+  expect tracker.collect_probe(at(9s)) == 10 and tracker.next_deadline() == at(13s)
+  expect not tracker.on_probe_answer(9, at(10s)) and tracker.next_deadline() == at(18s)
+}
+
+test "an answer to no outstanding probe doesn't put the next one off" {
+  var tracker = probing_from(7)
+  _ = tracker.on_probe_answer(7, at(5s))
+  expect not tracker.on_probe_answer(each(6, 7, 10), at(6s)) and tracker.next_deadline() == at(9s)
+}
+
+test "the wait is the interval again once the two ends are in step" {
+  var tracker = probing_from(7)
+  _ = tracker.on_probe_answer(7, at(5s))
+  expect tracker.on_probe_answer(9, at(5s))
+  tracker.lose_step(:garbled)
+  expect tracker.collect_probe(at(6s)) == 10 and tracker.next_deadline() == at(8s)
+}
+
+test "the wait is the interval again after a restart, but not after noise" {
+  (cause, due) = each((Cause.reset, 7s), (Cause.modem_booted, 7s), (Cause.garbled, 9s))
+  var tracker = probing_from(7)
+  _ = tracker.on_probe_answer(7, at(5s))
+  tracker.lose_step(cause)
+  expect tracker.next_deadline() == at(due)
 }
 
 test "after a garbled line, a reply isn't even reported as late" {
@@ -77,7 +122,8 @@ test "after a garbled line, a reply isn't even reported as late" {
 
 test "probe numbers wrap around" {
   var tracker = Tracker.new(0xffff_ffff, 2s)
-  expect tracker.collect_probe(at(0s)) == 0xffff_ffff and tracker.on_probe_answer(0xffff_ffff)
+  expect tracker.collect_probe(at(0s)) == 0xffff_ffff
+    and tracker.on_probe_answer(0xffff_ffff, at(0s))
   expect tracker.on_reply(:ok) == :unexpected
   expect tracker.collect_probe(at(0s)) == 0
 }

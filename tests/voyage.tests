@@ -19,7 +19,7 @@ type Voyage {
   noise_rate: F64 = 0.0,
   pending: Pending? = none,
   awaited_probe: Text? = none,  // The answer to the last probe that was written.
-  since_probe: List<u8> = [],   // What has arrived since that probe was first written.
+  since_probe: List<u8> = [],   // What has arrived since that probe was written.
   posted: List<List<u8>> = [],
   received: List<List<u8>> = [],
   incoming: (u32, List<u8>)? = none,
@@ -84,7 +84,7 @@ fn Voyage.check(edit self, event: Event) {
     }
     :probe(request) => {
       answer = request.bytes().utf8_lossy().trim().replace("AT+SYNC=", "+SYNC: ")
-      if @awaited_probe != answer { @since_probe.clear() }
+      @since_probe.clear()
       @awaited_probe = answer
       @modem.write(request.bytes(), @now)
     }
@@ -159,6 +159,6 @@ test "a voyage has both credited and late replies" {
 test "a modem that's always slower than the probe interval still gets back in step" {
   var voyage = Voyage { rng: random.new(1) }
   voyage.modem.latency = 30s
-  while voyage.now < at(31s) { voyage.listen() }
+  while voyage.now < at(61s) { voyage.listen() }
   expect voyage.session.is_ready()
 }
