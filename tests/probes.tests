@@ -164,3 +164,34 @@ test "whatever becomes of the probes, each send gets its own outcome" (
     expect link.send("{id}", leg.pace.latency) == truth
   }
 }
+
+type Seconds = Int where 0 <= it <= 120
+
+test "a modem that's always slow is back in step after about two round trips" (seconds: Seconds) {
+  latency = 1s * seconds
+  session = Session(first_probe: 0xffff_fff0, probe_interval: each(500ms, 2s, 7s))
+  var link = Link { session, read_size: 16, read_interval: 50ms }
+  link.modem.latency = latency
+  link.await_ready(latency * 2 + 1s)
+  expect link.send("A", latency, timeout: latency + 1s) == :answered(:sent(0))
+}
+
+test "a modem that spends 30 seconds on each probe in turn still catches up" {
+  var link = Link { read_size: 16, read_interval: 100ms }
+  while not link.session.is_ready() and link.now < at(15m) {
+    link.modem.latency = at(30s * (link.probes_written + 1)) - link.now
+    link.listen()
+  }
+
+  expect link.session.is_ready()
+}
+
+test "a long stall doesn't slow the recovery from a lost last probe" {
+  var link = Link { read_size: 4096, read_interval: 100ms }
+  link.await_ready()
+  link.fates = List.filled_by(600, i => if i < 200 { Fate.intact } else { :lost })
+  link.clean_from = link.now + 10m
+  expect link.send("A", latency: 10m) == :unknown(:timed_out)
+  link.await_ready(10m)
+  link.expect_own_ids()
+}
