@@ -1,16 +1,7 @@
 # Notes
 
 ## Open questions
-- **Whose table is it?** SPEC.md says that the reply shapes are invented, and names none. The
-  package invents one modem and compiles that modem's table, so that results and notices have real
-  types. A program can't pass in a table of its own.
-- **What if noise destroys a message's header?** Then nothing says where its payload ends. After any
-  unreadable line, no reply is believed until a probe has been answered. Notices and messages are
-  still delivered meanwhile, though that payload could have spelled them, since the other choice is
-  to lose real mail. If that payload also spelled the probe's answer it would be believed, so a
-  program should pick its first probe number at random.
-- **Does the modem answer in order?** It's taken to, and to answer each command once at most.
-  Replies don't name their command, so nothing could tell them apart otherwise.
+None.
 
 ## Rules that must always hold
 1. A message's bytes are never mistaken for replies, whatever they spell.

@@ -5,7 +5,7 @@ timed out. The modem is invented, and a simulated one is included.
 
 A table of reply shapes is compiled into a prefix tree when the package is built. Numbers are read
 as they pass, and payloads are handed over as slices of your input, so nothing is buffered. A
-`Session` is 64 bytes, beside one constant tree of about 32 KB. It does no input or output of its own.
+`Session` is 96 bytes, beside one constant tree of about 32 KB. It does no input or output of its own.
 
 ## Using it
 Add it with `stet add PATH vessel/satmodem`, where PATH is this folder. This sends one message:
@@ -47,8 +47,8 @@ fn main() {
 | Event | Meaning |
 |-|-|
 | `finished(outcome)` | The command is `answered(answer)`, `done`, `refused(code)` or `unknown(cause)`. **An unknown command may still have been carried out.** |
-| `probe(request)`, `ready` | Write this probe. Commands are accepted again once it's answered. |
-| `late(reply)` | A reply came after a timeout, and was credited to nothing. |
+| `probe(request)`, `ready` | Write this probe. Commands are accepted again once the last one written is answered. |
+| `late(reply)` | A reply came after a timeout, and was credited to nothing. An error may be the refusal of a damaged probe, so don't resend because of it. |
 | `notice(notice)` | `signal(bars)`, `ring(waiting)`, `link_up`, `link_down` or `booted`. |
 | `message_start(header)`, `message_bytes(piece)` | A message is arriving. |
 | `message_end`, `message_damaged` | It's complete, or its pieces should be thrown away. |
@@ -58,7 +58,9 @@ fn main() {
 [this](demo/expected.txt). Run it with `stet build demo/main.stet -o tmp/demo && tmp/demo`.
 
 ## The protocol
-A command ends in CR, and all that the modem says ends in CR LF. Numbers are decimal.
+There is one fixed table of shapes, and a program can't pass in its own. A command ends in CR, and
+all that the modem says ends in CR LF. Numbers are decimal. The modem answers in order, and each
+command once at most.
 
 | Command | Written | Reply, unless it's `ERROR: code` |
 |-|-|-|
@@ -72,8 +74,28 @@ The probe `AT+SYNC=number` gets just `+SYNC: number`. Between any two lines may 
 `!RING: waiting`, `!LINK: UP`, `!LINK: DOWN`, `!BOOT`, or a message, `!MSG: id,size:bytes`.
 
 Bars go from 0 to 5, and positions are in millionths of a degree. Ids and probe numbers have 32
-bits, and sizes, codes and waiting counts have 16. There's no checksum, so noise that leaves a line
-well formed, or changes a payload's byte, goes unnoticed. [NOTES.md](NOTES.md) has the finer rules.
+bits, and sizes, codes and waiting counts have 16. [NOTES.md](NOTES.md) has the finer rules.
+
+## Noise
+Any number of probes may be lost, or so damaged that the modem refuses them, and each later command
+still gets its own outcome. Once the line is clean, the session gets back in step by itself. If the
+modem is always slower than the probe interval, that takes about two round trips.
+
+There's no checksum, so there are limits. **On the way to the modem,** each command or probe has to
+arrive intact, be lost, or be refused once. Two kinds of noise break that, and can give a command a
+wrong outcome:
+- **Noise that turns one valid command into another.** The modem carries out the other, and its reply
+  is believed. That includes a change to a send's payload or size, and a probe whose number turns
+  into a later probe's.
+- **Noise that splits one in two.** The modem replies twice, and the second reply can be credited to
+  the next command. That happens if a CR appears in a command, if a send's size shrinks, or if
+  `AT+SEND=size:` is damaged and the payload holds a CR.
+
+**On the way from the modem,** noise that leaves a line well formed, or changes a payload's byte, goes
+unnoticed. If it destroys a message's header, nothing says where the payload ends. No reply is
+believed then until a probe is answered, but notices and messages are still delivered, so that real
+mail isn't lost. **Such a payload could spell a notice, a message or a probe's answer,** and would be
+believed. Pick `first_probe` at random, to make that answer hard to guess.
 
 ## What's proved
 - Once a message's header has been read, as many bytes as it counts are returned unchanged as the
@@ -82,15 +104,18 @@ well formed, or changes a payload's byte, goes unnoticed. [NOTES.md](NOTES.md) h
   pending. Polling until none at or after its deadline leaves it pending no longer.
 - Once a command has been given up, no other is accepted until the modem answers with the number of
   the probe that the session is waiting for.
-- With a modem that answers in order, however late, and even if lines are lost, the tracker never
-  credits a command with another's reply. This is about lines that have already been parsed, and
-  runs in which probe numbers don't wrap around ([proved.stet](proved.stet)).
+- With a modem that answers in order and once at most, however late, and even if lines are lost and
+  probes are refused, the tracker never credits a command with the reply to another command or to a
+  probe. This is about lines that have already been parsed, and runs in which probe numbers don't
+  wrap around ([proved.stet](proved.stet)).
 - `poll` and `submit` never panic or allocate, and each call of `poll` ends.
 
 ## What's only tested
 - That bytes become the right lines and numbers, however they're split. The scanner is compared with
   a plain parser, on generated and damaged input.
-- The spelling of commands and probes, the repeating of probes, `next_deadline` and the simulator.
+- The spelling of commands and probes, when probes are written, `next_deadline` and the simulator.
+- That the session gets back in step, and sends get their own outcomes however the bytes are read,
+  after probes that are lost, damaged or slow.
 - That the parts work together and recover, on random voyages with slow replies, hostile payloads,
   noise and power cuts.
 
