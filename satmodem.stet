@@ -94,6 +94,11 @@ pub fn Session.submit(edit self, command: Command, deadline: MonotonicTime) -> R
 
   claim @payload_left() == (old self).payload_left()
 
+  // It waits for the kind of answer that the protocol gives this command, and for no other.
+  claim if succeeds {
+    every answer: Answer? { @tracker.wants(answer) == commands.fits(command, answer) }
+  }
+
   request = commands.request_for(command) else fail :too_long
   if @is_busy() { fail :busy }
   if not @is_ready() { fail :out_of_step }

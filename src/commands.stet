@@ -26,6 +26,16 @@ pub table kind_of(answer: Answer) -> AnswerKind {
   :mail(_)     => :mail
 }
 
+// Whether a command can be carried out with this answer, or with none. The protocol is spelled out
+// again here, so that claims don't share a slip in the two tables.
+pub spec fn fits(command: Command, answer: Answer?) -> Bool {
+  (command, answer) is (:check_signal, some(:signal(_)))
+    | (:locate, some(:position(_)))
+    | (:send(_), some(:sent(_)))
+    | (:fetch_mail, some(:mail(_)))
+    | (:set_radio(_), none)
+}
+
 // Bytes to write to the modem. It borrows a message's payload, and doesn't copy it.
 pub type Request { verb: Str, number: u32? = none, payload: [u8]? = none }
 

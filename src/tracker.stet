@@ -71,6 +71,14 @@ pub spec fn Tracker.command_deadline(self) -> MonotonicTime? {
   if @phase is :waiting(pending) { pending.deadline } else { none }
 }
 
+// Whether the pending command can be carried out with this answer, or with none.
+pub spec fn Tracker.wants(self, answer: Answer?) -> Bool {
+  @phase is :waiting(pending) and match answer {
+    some(given) => pending.wanted == commands.kind_of(given)
+    none => pending.wanted is none
+  }
+}
+
 pub spec fn Tracker.awaited_probe(self) -> u32? {
   if @phase is :probe_sent(_) { @probe_number -% 1 } else { none }
 }

@@ -28,14 +28,17 @@ type Voyage {
 }
 
 fn Voyage.submit(edit self) {
-  // No two answers are alike, so one that's credited to the wrong command shows.
+  // No two positions or ids are alike, so one that's credited to the wrong command shows.
   position = Position { latitude: @modem.position.latitude + 1, longitude: 0 }
   @modem.position = position
-  choice: (Command, Outcome) = match @rng.below(3) {
-    0 => (:locate, :answered(:position(position)))
-    1 => (:set_radio(true), :done)
-    _ if @modem.signal == 0 => (:send("data"), :refused(simulator.no_link))
-    else => (:send("data"), :answered(:sent(u32(@modem.sent.size))))
+  choice: (Command, Outcome) = match (@rng.below(5), @modem.signal > 0) {
+    (0, _) => (:locate, :answered(:position(position)))
+    (1, _) => (:set_radio(true), :done)
+    (2, _) => (:check_signal, :answered(:signal(@modem.signal)))
+    (3, true) => (:fetch_mail, :answered(:mail(0)))
+    (3, false) => (:fetch_mail, :refused(simulator.no_link))
+    (_, true) => (:send("data"), :answered(:sent(u32(@modem.sent.size))))
+    (_, false) => (:send("data"), :refused(simulator.no_link))
   }
 
   (command, truth) = choice
