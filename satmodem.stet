@@ -61,6 +61,7 @@ pub type Session {
   tracker: Tracker,
   owes_damage_report: Bool = false,  // A reset cut a message short, and `poll` hasn't said so yet.
 }
+  claim if @owes_damage_report { @tracker.is_disrupted() and not @scanner.is_in_message() }
 
 // The session begins by probing. It writes a new probe at this interval until the last one is
 // answered, and waits longer if the modem turns out to be slow. Pick `first_probe` at random, so
@@ -68,7 +69,7 @@ pub type Session {
 pub fn Session.new(first_probe: u32, probe_interval: Duration = 2s) -> Session {
   require probe_interval > 0s
 
-  claim result.is_out_of_step()
+  claim result.is_out_of_step() and result.is_disrupted()
 
   Session { scanner: Scanner.new(), tracker: Tracker.new(first_probe, probe_interval) }
 }
@@ -147,6 +148,15 @@ pub fn Session.poll(edit self, edit input: Input, now: MonotonicTime) -> Event? 
   claim if result is some(:finished(:unknown(_))) { @is_out_of_step() }
   claim if before.is_out_of_step() { @is_out_of_step() or result is some(:ready) }
 
+  // After a boot or anything unreadable, no reply is even reported until a probe is answered.
+  claim if result is some(:notice(:booted) | :garbled | :message_damaged | :unexpected_reply) {
+    @is_disrupted()
+  }
+
+  claim if before.is_disrupted() and result is not some(:ready) {
+    @is_disrupted() and result is not some(:late(_) | :finished(:answered(_) | :done | :refused(_)))
+  }
+
   claim if result is none { input.rest.is_empty() }
 
   if @collect_owed() is some(event) { return event }
@@ -175,7 +185,7 @@ pub fn Session.next_deadline(self) -> MonotonicTime? {
 // Call it only after cutting the modem's power and throwing away unread input, or the rest of a
 // payload would be read as lines. That's also why a payload never times out by itself.
 pub fn Session.reset(edit self) {
-  claim @is_busy() == (old self).is_busy() and not @is_ready()
+  claim @is_busy() == (old self).is_busy() and @is_disrupted()
 
   if @scanner.is_in_message() { @owes_damage_report = true }
   @scanner = Scanner.new()
@@ -189,6 +199,8 @@ fn Session.collect_owed(edit self) -> Event? {
 }
 
 fn Session.interpret(edit self, token: Token, now: MonotonicTime) -> Event? {
+  proved require not @owes_damage_report
+
   // Only an answer with the number of the last probe that was sent counts.
   claim (result is some(:ready))
     == (token is :line(:probe_answer(number)) and (old @tracker).awaited_probe() == number)
@@ -228,5 +240,7 @@ table disruption(token: Token) -> Cause? {
 // The claims above are written in terms of these definitions.
 
 pub spec fn Session.is_out_of_step(self) -> Bool { not @is_ready() and not @is_busy() }
+
+pub spec fn Session.is_disrupted(self) -> Bool { @tracker.is_disrupted() }
 
 pub spec fn Session.payload_left(self) -> Int { @scanner.payload_left() }

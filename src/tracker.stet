@@ -79,6 +79,11 @@ pub spec fn Tracker.wants(self, answer: Answer?) -> Bool {
   }
 }
 
+// Something worse than a timeout has gone wrong, and no probe has mended it yet.
+pub spec fn Tracker.is_disrupted(self) -> Bool {
+  @phase is not :ready | :waiting(_) and not @trusts_late_replies
+}
+
 pub spec fn Tracker.awaited_probe(self) -> u32? {
   if @phase is :probe_sent(_) { @probe_number -% 1 } else { none }
 }
