@@ -31,6 +31,46 @@ pub fn commands_without_outcome(edit session: Session, calls: [Call]) -> Int {
   accepted - outcomes
 }
 
+// Whatever is called and whatever arrives, a program sees each message start, then just as many
+// bytes as its header counts, and then one end. Only a damaged message can have fewer.
+pub fn keeps_messages_whole(first_probe: u32, calls: [Call]) -> Bool {
+  claim result
+
+  var session = Session(first_probe), is_open = false, bytes_owed = 0
+  for call in calls {
+    invariant is_open == session.owes_message_end()
+    invariant if session.message_left() > 0 { bytes_owed == max(session.message_left() - 2, 0) }
+
+    match call {
+      :submit(command, deadline) => _ = session.submit(command, deadline) catch _ { continue }
+      :poll(bytes, now) => {
+        var input = Input(bytes)
+        match session.poll(edit input, now) {
+          some(:message_start(header)) => {
+            if replace(edit is_open, true) { return false }
+            bytes_owed = header.size
+          }
+          some(:message_bytes(piece)) => {
+            if not is_open or piece.size > bytes_owed { return false }
+            bytes_owed -= piece.size
+          }
+          some(:message_end) => if not replace(edit is_open, false) or bytes_owed > 0 {
+            return false
+          }
+          some(:message_damaged) => if not replace(edit is_open, false) { return false }
+          else => {}
+        }
+      }
+      :reset => session.reset()
+    }
+  }
+
+  // One that's still open ends at the latest when the session is reset.
+  session.reset()
+  var input = Input("")
+  is_open == (session.poll(edit input, MonotonicTime.distant_past()) is some(:message_damaged))
+}
+
 // A line that the modem owes. Unlike a real one, a reply here names the step of its command.
 type Owed = reply(Int, Reply) | probe_answer(u32) | probe_refusal(u16)
 

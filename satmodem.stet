@@ -69,7 +69,7 @@ pub type Session {
 pub fn Session.new(first_probe: u32, probe_interval: Duration = 2s) -> Session {
   require probe_interval > 0s
 
-  claim result.is_out_of_step() and result.is_disrupted()
+  claim result.is_out_of_step() and result.is_disrupted() and not result.owes_message_end()
 
   Session { scanner: Scanner.new(), tracker: Tracker.new(first_probe, probe_interval) }
 }
@@ -94,6 +94,7 @@ pub fn Session.submit(edit self, command: Command, deadline: MonotonicTime) -> R
   }
 
   claim @payload_left() == (old self).payload_left()
+  claim @owes_message_end() == (old self).owes_message_end()
 
   // It waits for the kind of answer that the protocol gives this command, and for no other.
   claim if succeeds {
@@ -130,8 +131,23 @@ pub fn Session.poll(edit self, edit input: Input, now: MonotonicTime) -> Event? 
     } else {
       input.rest == bytes
         and @payload_left() == before.payload_left()
-        and result is none | some(:finished(:unknown(_)) | :probe(_) | :message_damaged)
+        and result is none | some(:finished(:unknown(_)) | :probe(_))
     }
+  }
+
+  // Each message that starts gets one end, and has no bytes outside those two.
+  claim match result {
+    some(:message_start(_)) => not before.owes_message_end() and @owes_message_end()
+    some(:message_bytes(_)) => before.payload_left() > 0 and @owes_message_end()
+    some(:message_end | :message_damaged) => before.owes_message_end() and not @owes_message_end()
+    else => @owes_message_end() == before.owes_message_end()
+  }
+
+  // That end comes by the second byte after the payload, or with the first poll after a reset.
+  claim if result is some(:message_start(header)) { @message_left() == header.size + 2 }
+  claim if before.owes_message_end() and @owes_message_end() {
+    @message_left() > 0
+      and @message_left() == before.message_left() - (bytes.size - input.rest.size)
   }
 
   // A command stops being pending just when its outcome is returned, which is by its deadline.
@@ -163,6 +179,11 @@ pub fn Session.poll(edit self, edit input: Input, now: MonotonicTime) -> Event? 
 
   while input.rest.size > 0 {
     invariant if before.payload_left() > 0 { input.rest == bytes and identical(self, before) }
+    invariant @owes_message_end() == before.owes_message_end() and not @owes_damage_report
+    invariant if @owes_message_end() {
+      @message_left() == before.message_left() - (bytes.size - input.rest.size)
+    }
+
     invariant @is_busy() == before.is_busy() and @is_ready() == before.is_ready()
 
     (used, token) = @scanner.scan(input.rest)
@@ -186,6 +207,7 @@ pub fn Session.next_deadline(self) -> MonotonicTime? {
 // payload would be read as lines. That's also why a payload never times out by itself.
 pub fn Session.reset(edit self) {
   claim @is_busy() == (old self).is_busy() and @is_disrupted()
+  claim @owes_message_end() == (old self).owes_message_end() and @message_left() == 0
 
   if @scanner.is_in_message() { @owes_damage_report = true }
   @scanner = Scanner.new()
@@ -244,3 +266,9 @@ pub spec fn Session.is_out_of_step(self) -> Bool { not @is_ready() and not @is_b
 pub spec fn Session.is_disrupted(self) -> Bool { @tracker.is_disrupted() }
 
 pub spec fn Session.payload_left(self) -> Int { @scanner.payload_left() }
+
+pub spec fn Session.message_left(self) -> Int { @scanner.message_left() }
+
+pub spec fn Session.owes_message_end(self) -> Bool {
+  @owes_damage_report or @scanner.is_in_message()
+}

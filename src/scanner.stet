@@ -24,6 +24,18 @@ pub spec fn Scanner.payload_left(self) -> Int {
   if @mode is :in_payload(remaining) { Int(remaining) } else { 0 }
 }
 
+// The same, with the CR LF that closes it.
+pub spec fn Scanner.message_left(self) -> Int {
+  claim @payload_left() == max(result - 2, 0)
+
+  match @mode {
+    :in_payload(remaining) => remaining + 2
+    :before_cr => 2
+    :before_lf => 1
+    :in_line | :skipping_line => 0
+  }
+}
+
 // Reads one token at most, and returns how many bytes it used. A payload is a slice of `bytes`.
 pub fn Scanner.scan(edit self, bytes: [u8]) -> (Size, Token) {
   require bytes.size > 0
