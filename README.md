@@ -26,8 +26,9 @@ fn main() {
 
     // With a real port, wait here for bytes, until session.next_deadline() at the latest.
     bytes = modem.read(now, max_bytes: 256)
+    read_at = Clock.monotonic()
     var input = Input(bytes)
-    while session.poll(edit input, Clock.monotonic()) is some(event) {
+    while session.poll(edit input, read_at) is some(event) {
       match event {
         :probe(request) => modem.write(request.bytes(), now)
         :finished(outcome) => return Console.print("{outcome}")  // answered(sent(0))
@@ -38,7 +39,8 @@ fn main() {
 }
 ```
 
-- After each read, and at `next_deadline()`, call `poll` until it returns none.
+- After each read, and at `next_deadline()`, call `poll` until it returns none. Give those calls the
+  same time, or a write that's slower than the probe interval would call for probes without end.
 - Write each `Request` whole and in order. `request.write(piece => …)` needs no heap.
 - `submit` takes one command at a time. It fails with `busy`, `out_of_step` or `too_long`, and then
   there's no outcome to wait for.

@@ -71,6 +71,24 @@ pub fn keeps_messages_whole(first_probe: u32, calls: [Call]) -> Bool {
   is_open == (session.poll(edit input, MonotonicTime.distant_past()) is some(:message_damaged))
 }
 
+// Polling until none comes to an end, whatever the session's state and whatever arrives. By then
+// no command is pending past its deadline.
+pub fn poll_until_none(edit session: Session, bytes: [u8], now: MonotonicTime) -> Int {
+  claim terminates
+  claim never panics
+  claim result <= 2 * bytes.size + 3
+  claim if session.is_busy() { session.next_deadline() is some(deadline) and now < deadline }
+
+  var input = Input(bytes), events = 0
+  loop {
+    invariant events + session.events_left(input.rest, now) <= 2 * bytes.size + 3
+    decreases session.events_left(input.rest, now)
+
+    if session.poll(edit input, now) is none { return events }
+    events += 1
+  }
+}
+
 // A line that the modem owes. Unlike a real one, a reply here names the step of its command.
 type Owed = reply(Int, Reply) | probe_answer(u32) | probe_refusal(u16)
 

@@ -62,6 +62,7 @@ pub type Session {
   owes_damage_report: Bool = false,  // A reset cut a message short, and `poll` hasn't said so yet.
 }
   claim if @owes_damage_report { @tracker.is_disrupted() and not @scanner.is_in_message() }
+  claim @tracker.waits_between_probes()
 
 // The session begins by probing. It writes a new probe at this interval until the last one is
 // answered, and waits longer if the modem turns out to be slow. Pick `first_probe` at random, so
@@ -173,7 +174,18 @@ pub fn Session.poll(edit self, edit input: Input, now: MonotonicTime) -> Event? 
     @is_disrupted() and result is not some(:late(_) | :finished(:answered(_) | :done | :refused(_)))
   }
 
+  // Each event brings polling nearer to its end, and then all of the input has been used.
+  claim if result is not none {
+    @events_left(input.rest, now) < before.events_left(bytes, now)
+  }
+
   claim if result is none { input.rest.is_empty() }
+
+  // A program that sleeps until `next_deadline` misses nothing, and doesn't wake for nothing.
+  claim if now < MonotonicTime.distant_future() {
+    (if result is none { not @is_due(now) })
+      and (if bytes.is_empty() { (result is not none) == before.is_due(now) })
+  }
 
   if @collect_owed() is some(event) { return event }
 
@@ -184,6 +196,8 @@ pub fn Session.poll(edit self, edit input: Input, now: MonotonicTime) -> Event? 
       @message_left() == before.message_left() - (bytes.size - input.rest.size)
     }
 
+    invariant @events_left(input.rest, now) <= before.events_left(bytes, now)
+    invariant if bytes.is_empty() { identical(self, before) }
     invariant @is_busy() == before.is_busy() and @is_ready() == before.is_ready()
 
     (used, token) = @scanner.scan(input.rest)
@@ -198,6 +212,8 @@ pub fn Session.poll(edit self, edit input: Input, now: MonotonicTime) -> Event? 
 
 // When to call `poll` even if nothing arrives. It may be in the past.
 pub fn Session.next_deadline(self) -> MonotonicTime? {
+  claim (result is none) == @is_ready()
+
   if @owes_damage_report { MonotonicTime.distant_past() } else { @tracker.next_deadline() }
 }
 
@@ -271,4 +287,14 @@ pub spec fn Session.message_left(self) -> Int { @scanner.message_left() }
 
 pub spec fn Session.owes_message_end(self) -> Bool {
   @owes_damage_report or @scanner.is_in_message()
+}
+
+pub spec fn Session.is_due(self, now: MonotonicTime) -> Bool {
+  @next_deadline() is some(deadline) and deadline <= now
+}
+
+// The most events that polling this input could still return. A byte can complete one, and call for
+// a probe too.
+pub spec fn Session.events_left(self, input: [u8], now: MonotonicTime) -> Int {
+  2 * input.size + Int(@owes_damage_report) + @tracker.events_left(now)
 }

@@ -88,6 +88,21 @@ pub spec fn Tracker.awaited_probe(self) -> u32? {
   if @phase is :probe_sent(_) { @probe_number -% 1 } else { none }
 }
 
+// If a probe could wait no time at all, the next would be due at once, and polling would never end.
+pub spec fn Tracker.waits_between_probes(self) -> Bool {
+  @probe_interval > 0s and (if @phase is :probe_sent(probing) { probing.patience > 0s })
+}
+
+// How many outcomes and probes there could be to collect at this time, if nothing more arrives.
+pub spec fn Tracker.events_left(self, now: MonotonicTime) -> Int {
+  match @phase {
+    :ready => 0
+    :waiting(_) | :giving_up(_) => 2
+    :probe_due => 1
+    :probe_sent(probing) => Int(now - probing.quiet_since >= probing.patience)
+  }
+}
+
 pub fn Tracker.start(edit self, wanted: AnswerKind?, deadline: MonotonicTime) {
   require @is_ready()
 
