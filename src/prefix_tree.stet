@@ -121,8 +121,21 @@ pub fn Walk.advance<Label: Plain>(
 ) -> (Size, Progress<Label>) {
   claim min(1, bytes.size) <= result.0 <= bytes.size
 
+  // It's the same as walking those bytes one at a time, and only the last can end the pattern.
+  claim if bytes.size > 0 {
+    (old self).after_incomplete(tree, bytes[..result.0 - 1]) is some(last)
+      and identical((self, result.1), last.step(tree, bytes[result.0 - 1]))
+  }
+
+  spec start = self
   var node = @node
   for at, byte in bytes {
+    invariant identical(start.after_incomplete(tree, bytes[..at]), some(Walk { ..self, node }))
+    invariant if at > 0 {
+      start.after_incomplete(tree, bytes[..at - 1]) is some(last)
+        and identical(last.step(tree, bytes[at - 1]), (Walk { ..self, node }, :incomplete))
+    }
+
     node = tree.edges[node][byte]
     match tree.nodes[node] {
       :literal => {}
@@ -149,4 +162,31 @@ fn Walk.numbers(self) -> Numbers {
 fn Walk.restart<Label: Plain>(edit self, ending: Progress<Label>) -> Progress<Label> {
   self = Walk {}
   ending
+}
+
+// The claim on `advance` is written in terms of these definitions.
+
+// What one byte does to a walk.
+pub spec fn Walk.step<Label: Plain>(self, tree: Tree<Label>, byte: u8) -> (Walk, Progress<Label>) {
+  var next = Walk { ..self, node: tree.edges[@node][byte] }
+  match tree.nodes[next.node] {
+    :literal => {}
+    :minus(slot) => next.signs[slot] = -1
+    :digit(slot) => {
+      longer = @magnitudes[slot] * 10 + byte - '0'
+      if not 0 <= longer <= 0xffff_ffff { return (Walk {}, :mismatched) }
+      next.magnitudes[slot] = u32(longer)
+    }
+    :leaf(label) => return (Walk {}, :matched(label, @numbers()))
+    :dead => return (Walk {}, :mismatched)
+  }
+
+  (next, :incomplete)
+}
+
+// Where these bytes lead, or none if one of them completes a pattern or rules them all out.
+pub spec fn Walk.after_incomplete<Label: Plain>(self, tree: Tree<Label>, bytes: [u8]) -> Walk? {
+  byte = bytes.last() else return self
+  (next, progress) = (try @after_incomplete(tree, bytes[..bytes.size - 1])).step(tree, byte)
+  if progress is :incomplete { next } else { none }
 }

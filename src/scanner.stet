@@ -1,4 +1,6 @@
 // Splits the modem's bytes into lines and counted payloads. It knows nothing of commands.
+part bytewise
+
 import ./prefix_tree { Walk }
 import ./shapes { Line }
 
@@ -42,6 +44,10 @@ pub fn Scanner.scan(edit self, bytes: [u8]) -> (Size, Token) {
 
   claim 1 <= result.0 <= bytes.size
 
+  // How the bytes are split into reads doesn't change what they mean.
+  claim identical(self, (old self).after(bytes[..result.0]))
+  claim result.1.items() == (old self).items_in(bytes[..result.0])
+
   // Only the count decides where a payload ends.
   claim if (old self).payload_left() > 0 {
     result.0 == min((old self).payload_left(), bytes.size)
@@ -57,12 +63,14 @@ pub fn Scanner.scan(edit self, bytes: [u8]) -> (Size, Token) {
   match @mode {
     :in_line => @scan_line(bytes)
     :skipping_line => {
+      proof skipped_bytes(self, bytes[..bytes.find('\n') else bytes.size])
       end = bytes.find('\n') else return (bytes.size, :incomplete)
       @mode = :in_line
       (end + 1, :incomplete)
     }
     :in_payload(remaining) => {
       size = u16(min(Int(remaining), bytes.size))
+      proof part_of_a_payload(self, bytes[..size])
       @expect_payload(remaining - size)
       (size, :payload(bytes[..size]))
     }
@@ -83,8 +91,13 @@ pub fn Scanner.scan(edit self, bytes: [u8]) -> (Size, Token) {
 
 fn Scanner.scan_line(edit self, bytes: [u8]) -> (Size, Token) {
   require bytes.size > 0
+  proved require @mode is :in_line
+
+  claim identical(self, (old self).after(bytes[..result.0]))
+  claim result.1.items() == (old self).items_in(bytes[..result.0])
 
   (used, progress) = @walk.advance(shapes.tree, bytes)
+  proof part_of_a_line(old self, bytes[..used - 1])
   decoded: Line? = match progress {
     :incomplete => return (used, :incomplete)
     :matched(shape, numbers) => shapes.decode(shape, numbers)
