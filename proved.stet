@@ -1,6 +1,7 @@
 // Laws about whole runs of calls. This file is only here for its proofs, and can't be imported.
 import ./satmodem { Command, Input, Session }
 import ./src/commands { AnswerKind }
+import ./src/scanner { Item, Scanner }
 import ./src/shapes { Answer, Reply }
 import ./src/tracker { Cause, Tracker }
 
@@ -87,6 +88,51 @@ pub fn poll_until_none(edit session: Session, bytes: [u8], now: MonotonicTime) -
     if session.poll(edit input, now) is none { return events }
     events += 1
   }
+}
+
+// One read from the line, and a command that the program tries to submit before it.
+pub type Read { command: Command?, deadline: MonotonicTime, bytes: [u8], now: MonotonicTime }
+
+// The notices, messages and garbled lines that a program is given depend on the bytes alone, and
+// not on how they're split into reads, when they arrive, or what it submits meanwhile.
+pub fn news_ignores_reads(first_probe: u32, reads: [Read]) -> ProofOnly<Bool> {
+  claim result
+
+  var session = Session(first_probe)
+  spec start = session.reader()
+  spec var stream: [u8] = []
+  spec var news: [Item] = []
+  for at, next in reads {
+    invariant has_read(session, start, stream, news)
+    invariant stream == reads[..at].flat_map(each => each.bytes)
+
+    if next.command is some(command) {
+      _ = session.submit(command, next.deadline) catch _ { none }
+    }
+
+    var input = Input(next.bytes)
+    spec whole = stream + next.bytes
+    loop {
+      invariant has_read(session, start, stream, news) and stream + input.rest == whole
+
+      spec rest = input.rest
+      event = session.poll(edit input, next.now)
+      proof scanner.reads_join(start, stream, satmodem.used(rest, input))
+      spec stream += satmodem.used(rest, input)
+      spec news += satmodem.news_in(event)
+      if event is none { break }
+    }
+
+    prove stream == whole
+  }
+
+  proof_only(news == start.items_in(reads.flat_map(each => each.bytes)).filter(satmodem.is_news))
+}
+
+spec fn has_read(session: Session, start: Scanner, stream: [u8], news: [Item]) -> Bool {
+  identical(session.reader(), start.after(stream))
+    and news == start.items_in(stream).filter(satmodem.is_news)
+    and (if session.owes_message_end() { session.message_left() > 0 })
 }
 
 // A line that the modem owes. Unlike a real one, a reply here names the step of its command.

@@ -8,7 +8,7 @@ pub module
 must only panic explicitly
 
 import ./src/commands
-import ./src/scanner { Scanner, Token }
+import ./src/scanner { Item, Scanner, Token }
 import ./src/shapes
 import ./src/tracker { Tracker }
 
@@ -94,6 +94,7 @@ pub fn Session.submit(edit self, command: Command, deadline: MonotonicTime) -> R
     identical(self, old self)
   }
 
+  claim identical(@reader(), (old self).reader())
   claim @payload_left() == (old self).payload_left()
   claim @owes_message_end() == (old self).owes_message_end()
 
@@ -119,6 +120,15 @@ pub fn Session.poll(edit self, edit input: Input, now: MonotonicTime) -> Event? 
   claim never panics
   claim never allocates
   claim terminates
+
+  // It reads on from where it stopped, and returns each notice and each part of a message it meets.
+  claim input.rest.size <= bytes.size and input.rest == bytes[bytes.size - input.rest.size..]
+  claim identical(@reader(), before.reader().after(used(bytes, input)))
+  claim if before.owes_damage_report {
+    result is some(:message_damaged) and input.rest == bytes
+  } else {
+    news_in(result) == before.heard(bytes, input).filter(is_news)
+  }
 
   // After a header, as many bytes as it counts come back as the message's, and as nothing else.
   claim if result is some(:message_start(header)) { @payload_left() == header.size }
@@ -199,9 +209,17 @@ pub fn Session.poll(edit self, edit input: Input, now: MonotonicTime) -> Event? 
     invariant @events_left(input.rest, now) <= before.events_left(bytes, now)
     invariant if bytes.is_empty() { identical(self, before) }
     invariant @is_busy() == before.is_busy() and @is_ready() == before.is_ready()
+    invariant input.rest.size <= bytes.size and input.rest == bytes[bytes.size - input.rest.size..]
+    invariant identical(@scanner, before.scanner.after(used(bytes, input)))
+    invariant before.heard(bytes, input).filter(is_news) == []
 
-    (used, token) = @scanner.scan(input.rest)
-    input.rest = input.rest[used..]
+    spec earlier = used(bytes, input)
+    spec rest = input.rest
+    (size, token) = @scanner.scan(input.rest)
+    input.rest = input.rest[size..]
+    prove used(bytes, input) == earlier + rest[..size]
+    proof scanner.reads_join(before.scanner, earlier, rest[..size])
+    prove before.heard(bytes, input) == before.scanner.items_in(earlier) + token.items()
     if @interpret(token, now) is some(event) { return event }
   }
 
@@ -238,6 +256,8 @@ fn Session.collect_owed(edit self) -> Event? {
 
 fn Session.interpret(edit self, token: Token, now: MonotonicTime) -> Event? {
   proved require not @owes_damage_report
+
+  claim news_in(result) == token.items().filter(is_news)
 
   // Only an answer with the number of the last probe that was sent counts.
   claim (result is some(:ready))
@@ -297,4 +317,33 @@ pub spec fn Session.is_due(self, now: MonotonicTime) -> Bool {
 // a probe too.
 pub spec fn Session.events_left(self, input: [u8], now: MonotonicTime) -> Int {
   2 * input.size + Int(@owes_damage_report) + @tracker.events_left(now)
+}
+
+internal spec fn Session.reader(self) -> Scanner { @scanner }
+
+// The bytes of a read that polling has used so far.
+internal spec fn used(bytes: [u8], input: Input) -> [u8] {
+  bytes[..max(bytes.size - input.rest.size, 0)]
+}
+
+// What those bytes mean to a session that had yet to read them.
+internal spec fn Session.heard(self, bytes: [u8], input: Input) -> [Item] {
+  @scanner.items_in(used(bytes, input))
+}
+
+// News is what a program is told of whatever has become of its commands.
+internal spec fn is_news(item: Item) -> Bool {
+  item is not :line(:blank | :reply(_) | :probe_answer(_))
+}
+
+internal spec fn news_in(event: Event?) -> [Item] {
+  match event {
+    some(:notice(notice)) => [:line(:notice(notice))]
+    some(:message_start(header)) => [:line(:message_header(header))]
+    some(:message_bytes(piece)) => scanner.payload_items(piece)
+    some(:message_end) => [:message_end]
+    some(:message_damaged) => [:message_damaged]
+    some(:garbled) => [:garbled]
+    some(:finished(_) | :probe(_) | :ready | :late(_) | :unexpected_reply) | none => []
+  }
 }
