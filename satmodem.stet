@@ -173,9 +173,61 @@ pub fn Session.poll(edit self, edit input: Input, now: MonotonicTime) -> Event? 
   claim @tracker.command_deadline() is none
     or @tracker.command_deadline() == before.tracker.command_deadline()
 
+  // A command's outcome is just what the replies since it was submitted spell.
+  claim if result is some(:finished(outcome)) and outcome is not :unknown(_) {
+    before.tracker.can_end_with(outcome)
+      and before.replies_so_far(bytes, input) == outcome.replies()
+      and @is_ready()
+  }
+
+  claim if @is_waiting() {
+    @tracker.held() == before.replies_so_far(bytes, input)
+      and @tracker.wanted() == before.tracker.wanted()
+  }
+
+  claim if before.is_ready() and @is_ready() { before.replies_so_far(bytes, input) == [] }
+
+  // The session only falls out of step for a reason: its deadline passed before the end of the
+  // reply was read, a reply fitted no outcome, or something disrupted it.
+  claim if before.is_in_step() and not @is_in_step() {
+    match result {
+      some(:finished(:unknown(:timed_out))) => {
+        before.tracker.command_deadline() is some(deadline)
+          and deadline <= now
+          and input.rest.is_empty()
+          and before.replies_so_far(bytes, input) is [] | [:answer(_)]
+      }
+      some(:unexpected_reply) => before.replies_so_far(bytes, input) != []
+        and every outcome: Outcome {
+          not (before.tracker.can_end_with(outcome)
+            and before.replies_so_far(bytes, input).is_prefix_of(outcome.replies()))
+        }
+      else => result is some(:notice(:booted) | :garbled | :message_damaged)
+    }
+  }
+
   // Giving a command up puts the session out of step, and only a probe's answer brings it back.
   claim if result is some(:finished(:unknown(_))) { @is_out_of_step() }
   claim if before.is_out_of_step() { @is_out_of_step() or result is some(:ready) }
+
+  // That's the answer to the last probe that was returned, and nothing after it has been read.
+  claim (result is some(:ready))
+    == (before.tracker.awaited_probe() is some(number)
+      and before.heard(bytes, input).has(:line(:probe_answer(number))))
+  claim if result is some(:ready) {
+    @is_ready()
+      and before.tracker.awaited_probe() is some(number)
+      and before.heard(bytes, input).last() == some(:line(:probe_answer(number)))
+  }
+
+  // Each probe has the next number.
+  claim if result is some(:probe(request)) {
+    request == commands.probe(before.tracker.probe_number)
+      and @tracker.awaited_probe() == before.tracker.probe_number
+  } else {
+    @tracker.probe_number == before.tracker.probe_number
+      and (result is some(:ready) or @tracker.awaited_probe() == before.tracker.awaited_probe())
+  }
 
   // After a boot or anything unreadable, no reply is even reported until a probe is answered.
   claim if result is some(:notice(:booted) | :garbled | :message_damaged | :unexpected_reply) {
@@ -214,6 +266,13 @@ pub fn Session.poll(edit self, edit input: Input, now: MonotonicTime) -> Event? 
     invariant input.rest.size <= bytes.size and input.rest == bytes[bytes.size - input.rest.size..]
     invariant identical(@scanner, before.scanner.after(used(bytes, input)))
     invariant before.heard(bytes, input).filter(is_news) == []
+    invariant @is_waiting() == before.is_waiting() and @tracker.wanted() == before.tracker.wanted()
+    invariant if @is_in_step() { @tracker.held() == before.replies_so_far(bytes, input) }
+
+    invariant @tracker.awaited_probe() == before.tracker.awaited_probe()
+    invariant if @tracker.awaited_probe() is some(number) {
+      not before.heard(bytes, input).has(:line(:probe_answer(number)))
+    }
 
     spec earlier = used(bytes, input)
     spec rest = input.rest
@@ -260,6 +319,7 @@ fn Session.interpret(edit self, token: Token, now: MonotonicTime) -> Event? {
   proved require not @owes_damage_report
 
   claim news_in(result) == token.items().filter(is_news)
+  claim replies_in(token.items()) == if token is :line(:reply(reply)) { [reply] } else { [] }
 
   // Only an answer with the number of the last probe that was sent counts.
   claim (result is some(:ready))

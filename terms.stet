@@ -51,3 +51,16 @@ internal spec fn news_in(event: Event?) -> [Item] {
     some(:finished(_) | :probe(_) | :ready | :late(_) | :unexpected_reply) | none => []
   }
 }
+
+internal spec fn replies_in(items: [Item]) -> [Reply] {
+  items.filter_map(item => if item is :line(:reply(reply)) { some(reply) } else { none })
+}
+
+internal spec fn Session.is_waiting(self) -> Bool { @tracker.command_deadline() is not none }
+
+internal spec fn Session.is_in_step(self) -> Bool { @is_ready() or @is_waiting() }
+
+// Those that have been read since the pending command was submitted.
+internal spec fn Session.replies_so_far(self, bytes: [u8], input: Input) -> [Reply] {
+  @tracker.held() + replies_in(@heard(bytes, input))
+}

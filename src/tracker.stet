@@ -18,6 +18,16 @@ pub type Outcome =
   | refused(u16)
   | unknown(Cause)  // The modem may have carried the command out, or may do so yet.
 
+// What the modem says to end a command with this outcome.
+pub spec fn Outcome.replies(self) -> [Reply] {
+  match self {
+    :answered(answer) => [:answer(answer), :ok]
+    :done => [:ok]
+    :refused(code) => [:error(code)]
+    :unknown(_) => []
+  }
+}
+
 // What a reply turned out to be.
 pub type Verdict =
   | held  // It's the pending command's answer, which is kept until its OK.
@@ -27,6 +37,7 @@ pub type Verdict =
   | untrusted
 
 type Pending { wanted: AnswerKind?, deadline: MonotonicTime, answer: Answer? = none }
+  claim if @answer is some(answer) { @wanted == commands.kind_of(answer) }
 
 // The probes that have been written since the two ends fell out of step.
 type Probing {
@@ -71,11 +82,34 @@ pub spec fn Tracker.command_deadline(self) -> MonotonicTime? {
   if @phase is :waiting(pending) { pending.deadline } else { none }
 }
 
+pub spec fn Tracker.wanted(self) -> AnswerKind? {
+  if @phase is :waiting(pending) { pending.wanted } else { none }
+}
+
 // Whether the pending command can be carried out with this answer, or with none.
 pub spec fn Tracker.wants(self, answer: Answer?) -> Bool {
   @phase is :waiting(pending) and match answer {
     some(given) => pending.wanted == commands.kind_of(given)
     none => pending.wanted is none
+  }
+}
+
+// The replies that the pending command has had so far.
+pub spec fn Tracker.held(self) -> [Reply] {
+  if @phase is :waiting(pending) and pending.answer is some(answer) {
+    [:answer(answer)]
+  } else {
+    []
+  }
+}
+
+// Whether the modem can end the pending command with this outcome.
+pub spec fn Tracker.can_end_with(self, outcome: Outcome) -> Bool {
+  match outcome {
+    :answered(answer) => @wants(answer)
+    :done => @wants(none)
+    :refused(_) => @phase is :waiting(_)
+    :unknown(_) => false
   }
 }
 
