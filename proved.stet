@@ -1,9 +1,11 @@
 // Laws about whole runs of calls. This file is only here for its proofs, and can't be imported.
+part own_outcomes
+
 import ./satmodem { Command, Input, Session }
 import ./src/commands { AnswerKind }
 import ./src/scanner { Item, Scanner }
 import ./src/shapes { Answer, Reply }
-import ./src/tracker { Cause, Tracker }
+import ./src/tracker { Cause, Outcome, Tracker }
 
 pub type Call = submit(Command, MonotonicTime) | poll([u8], MonotonicTime) | reset
 
@@ -99,7 +101,7 @@ pub fn news_ignores_reads(first_probe: u32, reads: [Read]) -> ProofOnly<Bool> {
   claim result
 
   var session = Session(first_probe)
-  spec start = session.reader()
+  spec start = session.scanner
   spec var stream: [u8] = []
   spec var news: [Item] = []
   for at, next in reads {
@@ -130,7 +132,7 @@ pub fn news_ignores_reads(first_probe: u32, reads: [Read]) -> ProofOnly<Bool> {
 }
 
 spec fn has_read(session: Session, start: Scanner, stream: [u8], news: [Item]) -> Bool {
-  identical(session.reader(), start.after(stream))
+  identical(session.scanner, start.after(stream))
     and news == start.items_in(stream).filter(satmodem.is_news)
     and (if session.owes_message_end() { session.message_left() > 0 })
 }

@@ -59,8 +59,8 @@ NotAccepted is Shown {
 }
 
 pub type Session {
-  scanner: Scanner,
-  tracker: Tracker,
+  internal readonly scanner: Scanner,
+  internal readonly tracker: Tracker,
   owes_damage_report: Bool = false,  // A reset cut a message short, and `poll` hasn't said so yet.
 }
   claim if @owes_damage_report { @tracker.is_disrupted() and not @scanner.is_in_message() }
@@ -96,7 +96,7 @@ pub fn Session.submit(edit self, command: Command, deadline: MonotonicTime) -> R
     identical(self, old self)
   }
 
-  claim identical(@reader(), (old self).reader())
+  claim identical(@scanner, (old self).scanner)
   claim @payload_left() == (old self).payload_left()
   claim @owes_message_end() == (old self).owes_message_end()
 
@@ -125,7 +125,7 @@ pub fn Session.poll(edit self, edit input: Input, now: MonotonicTime) -> Event? 
 
   // It reads on from where it stopped, and returns each notice and each part of a message it meets.
   claim input.rest.size <= bytes.size and input.rest == bytes[bytes.size - input.rest.size..]
-  claim identical(@reader(), before.reader().after(used(bytes, input)))
+  claim identical(@scanner, before.scanner.after(used(bytes, input)))
   claim if before.owes_damage_report {
     result is some(:message_damaged) and input.rest == bytes
   } else {
@@ -281,6 +281,10 @@ pub fn Session.poll(edit self, edit input: Input, now: MonotonicTime) -> Event? 
     prove used(bytes, input) == earlier + rest[..size]
     proof scanner.reads_join(before.scanner, earlier, rest[..size])
     prove before.heard(bytes, input) == before.scanner.items_in(earlier) + token.items()
+    prove if @is_in_step() {
+      before.replies_so_far(bytes, input) == @tracker.held() + replies_in(token.items())
+    }
+
     if @interpret(token, now) is some(event) { return event }
   }
 
@@ -320,6 +324,9 @@ fn Session.interpret(edit self, token: Token, now: MonotonicTime) -> Event? {
 
   claim news_in(result) == token.items().filter(is_news)
   claim replies_in(token.items()) == if token is :line(:reply(reply)) { [reply] } else { [] }
+  claim if result is none and @is_in_step() {
+    @tracker.held() == (old @tracker).held() + replies_in(token.items())
+  }
 
   // Only an answer with the number of the last probe that was sent counts.
   claim (result is some(:ready))

@@ -23,8 +23,6 @@ pub spec fn Session.events_left(self, input: [u8], now: MonotonicTime) -> Int {
   2 * input.size + Int(@owes_damage_report) + @tracker.events_left(now)
 }
 
-internal spec fn Session.reader(self) -> Scanner { @scanner }
-
 // The bytes of a read that polling has used so far.
 internal spec fn used(bytes: [u8], input: Input) -> [u8] {
   bytes[..max(bytes.size - input.rest.size, 0)]

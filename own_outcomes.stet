@@ -1,0 +1,147 @@
+// The law that no command gets another's reply, for a program that calls a real Session with bytes.
+part of proved
+
+// What the modem makes of a command, and which lines of its reply never arrive.
+pub type Handling { truth: Outcome, loses_answer: Bool, loses_end: Bool }
+
+pub type ProbeFate = answered | refused(u16) | lost
+
+pub type Turn =
+  | submit(Command, MonotonicTime, Handling)
+  | poll([u8], MonotonicTime, ProbeFate)  // The fate is that of a probe, if the poll returns one.
+  | reset
+
+// The bytes can be anything, split in any way and as late as you like, as long as the replies and
+// probe answers among them are the modem's, in its order. The modem may begin by finishing its
+// replies to an earlier run. Then each command's outcome is unknown, or what the modem really did.
+pub fn gives_own_outcomes(
+  first_probe: u32,
+  interval: Duration,
+  left_over: [Reply],
+  turns: [Turn],
+) -> ProofOnly<Bool> {
+  require interval > 0s
+  require turns.size <= 1 << 32  // A probe's number could come round again after that.
+
+  claim result
+
+  var session = Session(first_probe, interval)
+  var handling = Handling { truth: :done, loses_answer: false, loses_end: false }
+  spec var due: [Item] = as_items(left_over)  // What the modem has yet to be heard saying.
+  spec var probes: Int = 0
+  spec var modem_behaves = true
+  spec var is_right = true
+  for at, turn in turns {
+    invariant 0 <= probes <= at
+      and session.tracker.probe_number == (first_probe + probes) % (1 << 32)
+    invariant if modem_behaves {
+      is_right and is_due(session, due, handling, first_probe, probes)
+    }
+
+    match turn {
+      :submit(command, deadline, given) => {
+        _ = session.submit(command, deadline) catch _ { continue }
+        handling = given
+        spec modem_behaves = modem_behaves and can_end(command, handling.truth)
+        spec due += as_items(handling.replies())
+      }
+      :poll(bytes, now, fate) => {
+        spec before = session
+        var input = Input(bytes)
+        event = session.poll(edit input, now)
+        spec heard = before.heard(bytes, input)
+        spec said = heard.filter(is_asked_for)
+        proof only_asked_for_matters(heard)
+        spec modem_behaves = modem_behaves and said.is_prefix_of(due)
+        spec rest = due[min(said.size, due.size)..]
+        prove if modem_behaves { due == said + rest }
+        prove if modem_behaves {
+          satmodem.replies_in(due) == satmodem.replies_in(heard) + satmodem.replies_in(rest)
+        }
+
+        spec due = rest
+        if event is some(:finished(outcome)) {
+          spec is_right = is_right and (outcome is :unknown(_) or outcome == handling.truth)
+        }
+
+        if event is some(:probe(request)) {
+          spec number = u32.wrap(first_probe + probes)
+          spec is_right = is_right and request == commands.probe(number)
+          spec due += fate.lines(number)
+          spec probes += 1
+        }
+      }
+      :reset => session.reset()
+    }
+  }
+
+  proof_only(if modem_behaves { is_right })
+}
+
+spec fn can_end(command: Command, outcome: Outcome) -> Bool {
+  match outcome {
+    :answered(answer) => commands.fits(command, answer)
+    :done => commands.fits(command, none)
+    :refused(_) => true
+    :unknown(_) => false
+  }
+}
+
+spec fn Handling.replies(self) -> [Reply] {
+  answer: [Reply] = if @truth is :answered(given) and not @loses_answer {
+    [:answer(given)]
+  } else {
+    []
+  }
+
+  end: Reply = if @truth is :refused(code) { :error(code) } else { :ok }
+  if @loses_end { answer } else { answer + [end] }
+}
+
+spec fn ProbeFate.lines(self, number: u32) -> [Item] {
+  match self {
+    :answered => [:line(:probe_answer(number))]
+    :refused(code) => [:line(:reply(:error(code)))]
+    :lost => []
+  }
+}
+
+spec fn as_items(replies: [Reply]) -> [Item] {
+  claim satmodem.replies_in(result) == replies
+
+  replies.map(reply => Item.line(:reply(reply)))
+}
+
+spec fn is_asked_for(item: Item) -> Bool { item is :line(:reply(_) | :probe_answer(_)) }
+
+// The answer that would make the session ready is the last line that's due, so a command starts
+// with nothing ahead of it, and all that's due while it waits is its own.
+spec fn is_due(
+  session: Session,
+  due: [Item],
+  handling: Handling,
+  first_probe: u32,
+  probes: Int,
+) -> Bool {
+  if session.is_ready() {
+    due == []
+  } else if session.is_waiting() {
+    session.tracker.can_end_with(handling.truth)
+      and (every item in due { item is :line(:reply(_)) })
+      and session.tracker.held() + satmodem.replies_in(due) == handling.replies()
+  } else {
+    every at in 0..due.size {
+      if due[at] is :line(:probe_answer(number)) {
+        (number -% first_probe) < probes
+          and (at == due.size - 1 or session.tracker.awaited_probe() != number)
+      }
+    }
+  }
+}
+
+proof fn only_asked_for_matters(items: [Item]) {
+  claim satmodem.replies_in(items.filter(is_asked_for)) == satmodem.replies_in(items)
+  claim if items.last() is some(last) and is_asked_for(last) {
+    items.filter(is_asked_for).last() == last
+  }
+}
