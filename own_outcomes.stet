@@ -49,7 +49,7 @@ pub fn gives_own_outcomes(
         spec before = session
         var input = Input(bytes)
         event = session.poll(edit input, now)
-        spec heard = before.heard(bytes, input)
+        spec heard = before.heard(bytes, input.rest)
         spec said = heard.filter(is_asked_for)
         proof only_asked_for_matters(heard)
         spec modem_behaves = modem_behaves and said.is_prefix_of(due)
@@ -59,16 +59,32 @@ pub fn gives_own_outcomes(
           satmodem.replies_in(due) == satmodem.replies_in(heard) + satmodem.replies_in(rest)
         }
 
+        prove if modem_behaves and event is some(:ready) { rest == [] }
+        prove if modem_behaves
+            and event is some(:finished(outcome))
+            and outcome is not :unknown(_) {
+          rest == []
+        } by {
+          if event is some(:finished(outcome)) { nothing_follows_the_end(outcome, handling, rest) }
+        }
+
         spec due = rest
+        prove if modem_behaves and event is not some(:probe(_)) {
+          is_due(session, due, handling, first_probe, probes)
+        }
+
         if event is some(:finished(outcome)) {
           spec is_right = is_right and (outcome is :unknown(_) or outcome == handling.truth)
         }
 
         if event is some(:probe(request)) {
           spec number = u32.wrap(first_probe + probes)
+          prove (number -% first_probe) == probes and session.tracker.awaited_probe() == number
+          prove if modem_behaves { not due.has(:line(:probe_answer(number))) }
           spec is_right = is_right and request == commands.probe(number)
           spec due += fate.lines(number)
           spec probes += 1
+          prove if modem_behaves { is_due(session, due, handling, first_probe, probes) }
         }
       }
       :reset => session.reset()
@@ -143,5 +159,17 @@ proof fn only_asked_for_matters(items: [Item]) {
   claim satmodem.replies_in(items.filter(is_asked_for)) == satmodem.replies_in(items)
   claim if items.last() is some(last) and is_asked_for(last) {
     items.filter(is_asked_for).last() == last
+  }
+}
+
+proof fn nothing_follows_the_end(outcome: Outcome, handling: Handling, rest: [Item]) {
+  claim if outcome is not :unknown(_)
+      and outcome.replies() + satmodem.replies_in(rest) == handling.replies()
+      and (every item in rest { item is :line(:reply(_)) }) {
+    rest == []
+  }
+
+  if rest.size > 0 and rest[0] is :line(:reply(reply)) {
+    prove satmodem.replies_in(rest).has(reply)
   }
 }

@@ -119,8 +119,8 @@ pub fn news_ignores_reads(first_probe: u32, reads: [Read]) -> ProofOnly<Bool> {
 
       spec rest = input.rest
       event = session.poll(edit input, next.now)
-      proof scanner.reads_join(start, stream, satmodem.used(rest, input))
-      spec stream += satmodem.used(rest, input)
+      proof scanner.reads_join(start, stream, satmodem.used(rest, input.rest))
+      spec stream += satmodem.used(rest, input.rest)
       spec news += satmodem.news_in(event)
       if event is none { break }
     }

@@ -5,7 +5,7 @@
 
 pub module
 
-part terms
+part rules, proofs/poll
 
 must only panic explicitly
 
@@ -116,181 +116,30 @@ pub fn Session.submit(edit self, command: Command, deadline: MonotonicTime) -> R
 // The input is used up before the time is looked at, so a reply that has already been read is in
 // time, however late the program is in polling.
 pub fn Session.poll(edit self, edit input: Input, now: MonotonicTime) -> Event? {
-  spec before = old self
-  spec bytes = old input.rest
+  spec start = Start { session: old self, bytes: old input.rest, now }
 
   claim never panics
   claim never allocates
   claim terminates
 
-  // It reads on from where it stopped, and returns each notice and each part of a message it meets.
-  claim input.rest.size <= bytes.size and input.rest == bytes[bytes.size - input.rest.size..]
-  claim identical(@scanner, before.scanner.after(used(bytes, input)))
-  claim if before.owes_damage_report {
-    result is some(:message_damaged) and input.rest == bytes
-  } else {
-    news_in(result) == before.heard(bytes, input).filter(is_news)
-  }
-
-  // After a header, as many bytes as it counts come back as the message's, and as nothing else.
-  claim if result is some(:message_start(header)) { @payload_left() == header.size }
-  claim if before.payload_left() > 0 {
-    if result is some(:message_bytes(piece)) {
-      piece.size == min(before.payload_left(), bytes.size)
-        and piece == bytes[..piece.size]
-        and input.rest == bytes[piece.size..]
-        and @payload_left() == before.payload_left() - piece.size
-        and identical(@tracker, before.tracker)
-    } else {
-      input.rest == bytes
-        and @payload_left() == before.payload_left()
-        and result is none | some(:finished(:unknown(_)) | :probe(_))
-    }
-  }
-
-  // Each message that starts gets one end, and has no bytes outside those two.
-  claim match result {
-    some(:message_start(_)) => not before.owes_message_end() and @owes_message_end()
-    some(:message_bytes(_)) => before.payload_left() > 0 and @owes_message_end()
-    some(:message_end | :message_damaged) => before.owes_message_end() and not @owes_message_end()
-    else => @owes_message_end() == before.owes_message_end()
-  }
-
-  // That end comes by the second byte after the payload, or with the first poll after a reset.
-  claim if result is some(:message_start(header)) { @message_left() == header.size + 2 }
-  claim if before.owes_message_end() and @owes_message_end() {
-    @message_left() > 0
-      and @message_left() == before.message_left() - (bytes.size - input.rest.size)
-  }
-
-  // A command stops being pending just when its outcome is returned, which is by its deadline.
-  claim (result is some(:finished(_))) == (before.is_busy() and not @is_busy())
-  claim if @is_busy() { before.is_busy() }
-  claim if result is none and @is_busy() {
-    @tracker.command_deadline() is some(deadline) and now < deadline
-  }
-
-  claim @tracker.command_deadline() is none
-    or @tracker.command_deadline() == before.tracker.command_deadline()
-
-  // A command's outcome is just what the replies since it was submitted spell.
-  claim if result is some(:finished(outcome)) and outcome is not :unknown(_) {
-    before.tracker.can_end_with(outcome)
-      and before.replies_so_far(bytes, input) == outcome.replies()
-      and @is_ready()
-  }
-
-  claim if @is_waiting() {
-    @tracker.held() == before.replies_so_far(bytes, input)
-      and @tracker.wanted() == before.tracker.wanted()
-  }
-
-  claim if before.is_ready() and @is_ready() { before.replies_so_far(bytes, input) == [] }
-
-  // The session only falls out of step for a reason: its deadline passed before the end of the
-  // reply was read, a reply fitted no outcome, or something disrupted it.
-  claim if before.is_in_step() and not @is_in_step() {
-    match result {
-      some(:finished(:unknown(:timed_out))) => {
-        before.tracker.command_deadline() is some(deadline)
-          and deadline <= now
-          and input.rest.is_empty()
-          and before.replies_so_far(bytes, input) is [] | [:answer(_)]
-      }
-      some(:unexpected_reply) => before.replies_so_far(bytes, input) != []
-        and every outcome: Outcome {
-          not (before.tracker.can_end_with(outcome)
-            and before.replies_so_far(bytes, input).is_prefix_of(outcome.replies()))
-        }
-      else => result is some(:notice(:booted) | :garbled | :message_damaged)
-    }
-  }
-
-  // Giving a command up puts the session out of step, and only a probe's answer brings it back.
-  claim if result is some(:finished(:unknown(_))) { @is_out_of_step() }
-  claim if before.is_out_of_step() { @is_out_of_step() or result is some(:ready) }
-
-  // That's the answer to the last probe that was returned, and nothing after it has been read.
-  claim (result is some(:ready))
-    == (before.tracker.awaited_probe() is some(number)
-      and before.heard(bytes, input).has(:line(:probe_answer(number))))
-  claim if result is some(:ready) {
-    @is_ready()
-      and before.tracker.awaited_probe() is some(number)
-      and before.heard(bytes, input).last() == some(:line(:probe_answer(number)))
-  }
-
-  // Each probe has the next number.
-  claim if result is some(:probe(request)) {
-    request == commands.probe(before.tracker.probe_number)
-      and @tracker.awaited_probe() == before.tracker.probe_number
-  } else {
-    @tracker.probe_number == before.tracker.probe_number
-      and (result is some(:ready) or @tracker.awaited_probe() == before.tracker.awaited_probe())
-  }
-
-  // After a boot or anything unreadable, no reply is even reported until a probe is answered.
-  claim if result is some(:notice(:booted) | :garbled | :message_damaged | :unexpected_reply) {
-    @is_disrupted()
-  }
-
-  claim if before.is_disrupted() and result is not some(:ready) {
-    @is_disrupted() and result is not some(:late(_) | :finished(:answered(_) | :done | :refused(_)))
-  }
-
-  // Each event brings polling nearer to its end, and then all of the input has been used.
-  claim if result is not none {
-    @events_left(input.rest, now) < before.events_left(bytes, now)
-  }
-
-  claim if result is none { input.rest.is_empty() }
-
-  // A program that sleeps until `next_deadline` misses nothing, and doesn't wake for nothing.
-  claim if now < MonotonicTime.distant_future() {
-    (if result is none { not @is_due(now) })
-      and (if bytes.is_empty() { (result is not none) == before.is_due(now) })
-  }
+  // The rules are in rules.stet.
+  claim start.to(self, input.rest, result).keeps_the_rules()
 
   if @collect_owed() is some(event) { return event }
 
   while input.rest.size > 0 {
-    invariant if before.payload_left() > 0 { input.rest == bytes and identical(self, before) }
-    invariant @owes_message_end() == before.owes_message_end() and not @owes_damage_report
-    invariant if @owes_message_end() {
-      @message_left() == before.message_left() - (bytes.size - input.rest.size)
-    }
+    invariant start.to(self, input.rest, none).is_quiet()
 
-    invariant @events_left(input.rest, now) <= before.events_left(bytes, now)
-    invariant if bytes.is_empty() { identical(self, before) }
-    invariant @is_busy() == before.is_busy() and @is_ready() == before.is_ready()
-    invariant input.rest.size <= bytes.size and input.rest == bytes[bytes.size - input.rest.size..]
-    invariant identical(@scanner, before.scanner.after(used(bytes, input)))
-    invariant before.heard(bytes, input).filter(is_news) == []
-    invariant @is_waiting() == before.is_waiting() and @tracker.wanted() == before.tracker.wanted()
-    invariant if @is_in_step() { @tracker.held() == before.replies_so_far(bytes, input) }
-
-    invariant @tracker.awaited_probe() == before.tracker.awaited_probe()
-    invariant if @tracker.awaited_probe() is some(number) {
-      not before.heard(bytes, input).has(:line(:probe_answer(number)))
-    }
-
-    spec earlier = used(bytes, input)
-    spec rest = input.rest
-    (size, token) = @scanner.scan(input.rest)
-    input.rest = input.rest[size..]
-    prove used(bytes, input) == earlier + rest[..size]
-    proof scanner.reads_join(before.scanner, earlier, rest[..size])
-    prove before.heard(bytes, input) == before.scanner.items_in(earlier) + token.items()
-    prove if @is_in_step() {
-      before.replies_so_far(bytes, input) == @tracker.held() + replies_in(token.items())
-    }
-
-    if @interpret(token, now) is some(event) { return event }
+    spec so_far = start.to(self, input.rest, none)
+    event = @read_token(edit input, now)
+    proof parts_join(so_far, self, input.rest, event)
+    if event is not none { return event }
   }
 
-  @tracker.check_deadline(now)
-  if @collect_owed() is some(event) { return event }
-  :probe(commands.probe(try @tracker.collect_probe(now)))
+  spec all_read = start.to(self, input.rest, none)
+  event = @check_time(now)
+  proof parts_join(all_read, self, input.rest, event)
+  event
 }
 
 // When to call `poll` even if nothing arrives. It may be in the past.
@@ -317,6 +166,42 @@ pub fn Session.reset(edit self) {
 fn Session.collect_owed(edit self) -> Event? {
   if replace(edit @owes_damage_report, false) { return :message_damaged }
   :finished(try @tracker.collect_given_up())
+}
+
+fn Session.read_token(edit self, edit input: Input, now: MonotonicTime) -> Event? {
+  spec start = Start { session: old self, bytes: old input.rest, now }
+
+  proved require input.rest.size > 0 and not @owes_event()
+
+  claim input.rest.size < start.bytes.size
+  claim if result is none { start.to(self, input.rest, none).is_quiet() }
+  claim if result is not none { start.to(self, input.rest, result).keeps_the_rules() }
+
+  (size, token) = @scanner.scan(input.rest)
+  input.rest = input.rest[size..]
+  prove start.session.heard(start.bytes, input.rest) == token.items()
+  event = @interpret(token, now)
+  spec call = start.to(self, input.rest, event)
+  prove call.reads_on()
+  prove call.passes_on_news()
+  prove call.keeps_payload_apart()
+  prove call.ends_each_message_once()
+  prove call.credits_what_was_said()
+  prove call.is_ready_only_after_probe()
+  prove call.loses_step_for_a_reason()
+  event
+}
+
+fn Session.check_time(edit self, now: MonotonicTime) -> Event? {
+  spec start = Start { session: old self, bytes: [], now }
+
+  proved require not @owes_event()
+
+  claim start.to(self, [], result).keeps_the_rules()
+
+  @tracker.check_deadline(now)
+  if @collect_owed() is some(event) { return event }
+  :probe(commands.probe(try @tracker.collect_probe(now)))
 }
 
 fn Session.interpret(edit self, token: Token, now: MonotonicTime) -> Event? {

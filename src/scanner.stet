@@ -29,6 +29,7 @@ pub spec fn Scanner.payload_left(self) -> Int {
 // The same, with the CR LF that closes it.
 pub spec fn Scanner.message_left(self) -> Int {
   claim @payload_left() == max(result - 2, 0)
+  claim result >= 0 and @is_in_message() == (result > 0)
 
   match @mode {
     :in_payload(remaining) => remaining + 2
@@ -40,6 +41,8 @@ pub spec fn Scanner.message_left(self) -> Int {
 
 // Reads one token at most, and returns how many bytes it used. A payload is a slice of `bytes`.
 pub fn Scanner.scan(edit self, bytes: [u8]) -> (Size, Token) {
+  spec left = (old self).message_left()
+
   require bytes.size > 0
 
   claim 1 <= result.0 <= bytes.size
@@ -58,6 +61,15 @@ pub fn Scanner.scan(edit self, bytes: [u8]) -> (Size, Token) {
     @payload_left() == header.size
   } else {
     @payload_left() == 0 and result.1 is not :payload(_)
+  }
+
+  // A header opens a message, which then has only its bytes and one end.
+  claim match result.1 {
+    :line(:message_header(header)) => left == 0 and @message_left() == header.size + 2
+    :line(_) | :garbled => left == 0 and @message_left() == 0
+    :incomplete if left == 0 => @message_left() == 0
+    :incomplete | :payload(_) => @message_left() == left - result.0 and @message_left() > 0
+    :message_end | :message_damaged => left > 0 and @message_left() == 0
   }
 
   match @mode {
