@@ -168,8 +168,4 @@ proof fn nothing_follows_the_end(outcome: Outcome, handling: Handling, rest: [It
       and (every item in rest { item is :line(:reply(_)) }) {
     rest == []
   }
-
-  if rest.size > 0 and rest[0] is :line(:reply(reply)) {
-    prove satmodem.replies_in(rest).has(reply)
-  }
 }

@@ -124,8 +124,6 @@ pub fn news_ignores_reads(first_probe: u32, reads: [Read]) -> ProofOnly<Bool> {
       spec news += satmodem.news_in(event)
       if event is none { break }
     }
-
-    prove stream == whole
   }
 
   proof_only(news == start.items_in(reads.flat_map(each => each.bytes)).filter(satmodem.is_news))

@@ -39,6 +39,8 @@ proof fn parts_join(first: Poll, after: Session, rest: [u8], event: Event?) {
   claim if second.keeps_the_rules() { whole.keeps_the_rules() }
 
   if second.reads_on() { reading_joins(first, second, whole) }
+
+  // Taking the rules one at a time shows which of them a later change has broken.
   if second.keeps_the_rules() {
     prove whole.reads_on()
     prove whole.passes_on_news()

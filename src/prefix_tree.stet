@@ -131,10 +131,6 @@ pub fn Walk.advance<Label: Plain>(
   var node = @node
   for at, byte in bytes {
     invariant identical(start.after_incomplete(tree, bytes[..at]), some(Walk { ..self, node }))
-    invariant if at > 0 {
-      start.after_incomplete(tree, bytes[..at - 1]) is some(last)
-        and identical(last.step(tree, bytes[at - 1]), (Walk { ..self, node }, :incomplete))
-    }
 
     node = tree.edges[node][byte]
     match tree.nodes[node] {
