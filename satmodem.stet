@@ -100,6 +100,8 @@ pub fn Session.submit(edit self, command: Command, deadline: MonotonicTime) -> R
   claim @payload_left() == (old self).payload_left()
   claim @owes_message_end() == (old self).owes_message_end()
 
+  claim if succeeds { commands.request_for(command) == result }
+
   // It waits for the kind of answer that the protocol gives this command, and for no other.
   claim if succeeds {
     every answer: Answer? { @tracker.wants(answer) == commands.fits(command, answer) }

@@ -156,3 +156,25 @@ test "they agree when any byte of any shape is lost, changed or added" {
 test "they agree on the largest message" {
   expect_agreement(concat([framed(List.filled_by(65_535, i => u8.wrap(i))), "OK\r\n"]), 4096)
 }
+
+test "they agree on each number at and around every limit" {
+  (before, after) = each(
+    ("ERROR: ", "\r\n"),
+    ("+SIG: ", "\r\n"),
+    ("+POS: ", ",1\r\n"),
+    ("+POS: 1,", "\r\n"),
+    ("+SENT: ", "\r\n"),
+    ("+MAIL: ", "\r\n"),
+    ("+SYNC: ", "\r\n"),
+    ("!SIG: ", "\r\n"),
+    ("!RING: ", "\r\n"),
+    ("!MSG: ", ",1:x\r\n"),
+    ("!MSG: 1,", ":x\r\n"),
+  )
+  for limit in [0, 5, 255, 65_535, 90_000_000, 180_000_000, (1 << 31) - 1, (1 << 32) - 1] {
+    for number in [limit, limit + 1, -limit, -limit - 1] {
+      expect_agreement("{before}{number}{after}OK\r\n", 3)
+      expect_agreement("{before}{number.zero_pad(30)}{after}OK\r\n", 3)
+    }
+  }
+}
