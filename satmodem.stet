@@ -158,6 +158,7 @@ pub fn Session.next_deadline(self) -> MonotonicTime? {
 pub fn Session.reset(edit self) {
   claim @is_busy() == (old self).is_busy() and @is_disrupted()
   claim @owes_message_end() == (old self).owes_message_end() and @message_left() == 0
+  claim identical(@scanner, Scanner.new())
 
   if @scanner.is_in_message() { @owes_damage_report = true }
   @scanner = Scanner.new()

@@ -1,0 +1,213 @@
+// Compares a Session with a plain version of the rules in NOTES.md, which takes whole lines and
+// keeps a list of its probes. They have to agree on every event, and on when to wake up next.
+import random
+import satmodem { Cause, Event, Input, Notice, Outcome, Reply, Session }
+import ./helpers { at }
+
+// An event that owns what it holds.
+type Seen =
+  | finished(Outcome)
+  | probe(Text)
+  | ready
+  | late(Reply)
+  | notice(Notice)
+  | garbled
+  | unexpected_reply
+
+// The command is check_signal, or else set_radio.
+type Pending { wants_signal: Bool, deadline: MonotonicTime, has_answer: Bool = false }
+
+type Model {
+  interval: Duration,
+  next_number: u32,
+  now: MonotonicTime = at(0s),
+  is_in_step: Bool = false,
+  only_timed_out: Bool = false,
+  pending: Pending? = none,
+  outstanding: List<u32> = [],
+  silent_since: MonotonicTime = at(0s),
+  wait: Duration = 0s,
+  may_double: Bool = false,
+  seen: List<Seen> = [],
+}
+
+fn Model.give_up(edit self, cause: Cause) {
+  if @pending.take() is not none { @seen.push(:finished(:unknown(cause))) }
+  @is_in_step = false
+  @only_timed_out = cause is :timed_out
+  if cause is :modem_booted | :reset { @wait = @interval }
+}
+
+fn Model.hear_reply(edit self, reply: Reply) {
+  if not @is_in_step {
+    if @only_timed_out { @seen.push(:late(reply)) }
+    return
+  }
+
+  match (@pending.map(pending => (pending.wants_signal, pending.has_answer)), reply) {
+    (some((true, false)), :answer(:signal(_))) => {
+      if edit @pending is some(pending) { pending.has_answer = true }
+    }
+    (some((true, true)), :ok) => @finish(:answered(:signal(3)))
+    (some((false, _)), :ok) => @finish(:done)
+    (some((_, false)), :error(code)) => @finish(:refused(code))
+    else => {
+      @seen.push(:unexpected_reply)
+      @give_up(:unexpected_reply)
+    }
+  }
+}
+
+fn Model.finish(edit self, outcome: Outcome) {
+  @pending = none
+  @seen.push(:finished(outcome))
+}
+
+fn Model.hear_probe_answer(edit self, number: u32) {
+  index = @outstanding.find(number) else return
+  @outstanding.remove_range(0, index + 1)
+  if @outstanding.is_empty() {
+    @is_in_step = true
+    @seen.push(:ready)
+  } else {
+    @silent_since = @now
+    if replace(edit @may_double, false) { @wait = @wait * 2 }
+  }
+}
+
+fn Model.look_at_clock(edit self) {
+  if @pending is some(pending) and @now >= pending.deadline { @give_up(:timed_out) }
+  if @is_in_step { return }
+  if @outstanding.is_empty() { @wait = @interval } else if @now < @silent_since + @wait { return }
+
+  @seen.push(:probe("AT+SYNC={@next_number}\r"))
+  @outstanding.push(@next_number)
+  @next_number = @next_number +% 1
+  @silent_since = @now
+  @may_double = true
+}
+
+fn Model.next_deadline(self) -> MonotonicTime? {
+  if @is_in_step { @pending?.deadline } else { @silent_since + @wait }
+}
+
+table Said | line: Str          | reply: Reply {
+  ok       | "OK\r\n"           | :ok
+  error    | "ERROR: 300\r\n"   | :error(300)
+  signal   | "+SIG: 3\r\n"      | :answer(:signal(3))
+  sent     | "+SENT: 70000\r\n" | :answer(:sent(70_000))
+}
+
+// Does one thing at random to both, and returns the bytes that arrive.
+fn act(edit session: Session, edit model: Model, edit rng: random.Rng) -> Text {
+  match rng.below(20) {
+    0..=4 => {
+      pending = Pending { wants_signal: rng.chance(0.5), deadline: model.now + 1s * rng.below(9) }
+      is_free = model.is_in_step and model.pending is none
+      expect session.is_ready() == is_free and session.is_busy() == (model.pending is not none)
+      if is_free {
+        _ = session.submit(
+          if pending.wants_signal { :check_signal } else { :set_radio(true) },
+          pending.deadline,
+        )
+        model.pending = pending
+      }
+    }
+    5..=8 => {
+      // Left to chance, a command would seldom get both lines of its reply.
+      said: Said = if model.pending is some(pending) and rng.chance(0.5) {
+        if pending.wants_signal and not pending.has_answer { :signal } else { :ok }
+      } else {
+        Said.all[rng.below(4)]
+      }
+
+      model.hear_reply(said.reply)
+      return said.line
+    }
+    9..=12 => {
+      number = model.next_number -% [u32(0), 1, 1, 2, 2, 3, 4, 5, 65_537][rng.below(9)]
+      model.hear_probe_answer(number)
+      return "+SYNC: {number}\r\n"
+    }
+    13 => return disrupt(edit session, edit model, rng.below(3))
+    14..=16 => model.now += 500ms * rng.below(12)
+    else => if model.next_deadline() is some(due) {
+      model.now = max(model.now, due - 1us * rng.below(2))
+    }
+  }
+
+  ""
+}
+
+fn disrupt(edit session: Session, edit model: Model, choice: Int) -> Text {
+  match choice {
+    0 => {
+      model.seen.push(:notice(:booted))
+      model.give_up(:modem_booted)
+      "!BOOT\r\n"
+    }
+    1 => {
+      model.seen.push(:garbled)
+      model.give_up(:garbled)
+      "+SIG: 9\r\n"
+    }
+    else => {
+      // The reset has to forget this half of a line.
+      var input = Input("+SI")
+      expect session.poll(edit input, model.now) is none
+      session.reset()
+      model.give_up(:reset)
+      ""
+    }
+  }
+}
+
+fn seen(event: Event) -> Seen {
+  match event {
+    :finished(outcome) => :finished(outcome)
+    :probe(request) => :probe(request.bytes().utf8_lossy())
+    :ready => :ready
+    :late(reply) => :late(reply)
+    :notice(notice) => :notice(notice)
+    :garbled => :garbled
+    :unexpected_reply => :unexpected_reply
+    :message_start(_) | :message_bytes(_) | :message_end | :message_damaged => {
+      panic("no message was sent")
+    }
+  }
+}
+
+// Returns all that was seen.
+fn expect_agreement(seed: u32, first_probe: u32, interval: Duration) -> List<Seen> {
+  var session = Session(first_probe, interval), model = Model { interval, next_number: first_probe }
+  var rng = random.new(seed), bytes = "", all = List<Seen>()
+  for _ in 0..1000 {
+    model.look_at_clock()
+    var input = Input(bytes), found = List<Seen>()
+    while session.poll(edit input, model.now) is some(event) { found.push(seen(event)) }
+    expect found == replace(edit model.seen, [])
+    expect session.next_deadline() == model.next_deadline()
+    all.append(found)
+    bytes = act(edit session, edit model, edit rng)
+  }
+
+  all
+}
+
+test "a session agrees with the plain rules, whatever the modem says and when" (seed: u32) {
+  _ = expect_agreement(seed, first_probe: each(7, 0xffff_fff0), interval: each(1us, 2s, 7s))
+}
+
+test "those runs meet every kind of outcome" {
+  var all = List<Seen>()
+  for seed in 0..10 {
+    all.append(expect_agreement(u32(seed), first_probe: 0, interval: 2s))
+  }
+
+  for outcome in [Outcome.answered(:signal(3)), :done, :refused(300)] {
+    expect all.has(:finished(outcome))
+  }
+
+  for cause in Cause.all { expect all.has(:finished(:unknown(cause))) }
+  for said in Said.all { expect all.has(:late(said.reply)) }
+}
