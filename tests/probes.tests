@@ -195,3 +195,29 @@ test "a long stall doesn't slow the recovery from a lost last probe" {
   link.await_ready(10m)
   link.expect_own_ids()
 }
+
+// Probes and their answers count as payload until the count runs out, at a dozen bytes each.
+test "a session recovers by itself when the largest payload goes missing, in either direction" {
+  var link = Link { read_size: 4096, read_interval: 1s }
+  link.await_ready()
+  request = link.session.submit(:send("x".repeat(65_535)), link.now + 5s).bytes()
+  if each(true, false) {
+    link.modem.write(request[.."AT+SEND=65535:".size], link.now)
+  } else {
+    expect helpers.events(edit link.session, "!MSG: 1,65535:", 1s) is [:message_start(_)]
+  }
+
+  link.await_ready(3h)
+  expect link.outcome.take() == :unknown(:timed_out) and link.now > at(2h)
+  id = u32(link.modem.sent.size)
+  expect link.send("A") == :answered(:sent(id))
+}
+
+test "a session recovers by itself when any line is cut short" {
+  line = each("+SYNC: 1\r\n", "+POS: -1,2\r\n", "!MSG: 1,20:", "!MSG: 1,1:x\r\n", "OK\r\n")
+  var link = Link { read_size: 16, read_interval: 100ms, session: Session(first_probe: 7) }
+  link.listen()
+  _ = helpers.events(edit link.session, line.bytes[..each(0..=line.size)], 100ms)
+  link.await_ready(10s)
+  expect link.send("A") == :answered(:sent(0))
+}
