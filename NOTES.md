@@ -12,6 +12,9 @@ None.
 6. Nothing that arrives can crash the parser, hang it or make its state grow.
 7. Once the line is clean, the session gets back in step by itself, even if the modem is always
    slower than the probe interval.
+8. Each `message_start` is followed by one `message_end` or one `message_damaged`.
+9. Polling until none, with the same time in each call, comes to an end.
+10. A session takes a few hundred bytes at most.
 
 ## Other rules
 - A new session takes no command until a probe has been answered.
@@ -28,7 +31,6 @@ None.
   once at most for each probe written. Any other number is ignored. The wait is the interval again
   after `ready`, `!BOOT` or `reset`.
 - A payload never times out. Only its count or `reset` ends it.
-- Each `message_start` is followed by one `message_end` or one `message_damaged`.
 - A garbled line is reported once, and skipped through its LF. A bare LF, an unknown notice and a
   number out of range all count as garbled. Blank lines and leading zeros are allowed.
 - The simulator's mailbox holds 65,535 messages, and posting another panics.

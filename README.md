@@ -99,28 +99,58 @@ believed then until a probe is answered, but notices and messages are still deli
 mail isn't lost. **Such a payload could spell a notice, a message or a probe's answer,** and would be
 believed. Pick `first_probe` at random, to make that answer hard to guess.
 
+If a payload loses bytes in either direction, what follows is taken as the rest of it, probes and
+their answers included, and the message may still look complete. The session recovers once the count
+runs out, which for the largest payload takes over two hours, so power-cycle the modem before then.
+
 ## What's proved
+These are about `Session`'s own `submit`, `poll` and `reset`. [rules.stet](rules.stet) has the rules
+for one call of `poll`, and [proved.stet](proved.stet) has the laws about whole runs. Where they speak
+of a line or a header, that's as the parser reads it. That it reads them rightly is only tested.
+
+**Commands**
+- Each accepted command gets exactly one outcome, apart from the one that's pending. Polling until
+  none at or after its deadline leaves it pending no longer.
+- Each outcome is unknown, or else just what the modem did with that command, however late the replies
+  come and even if lines are lost and probes are refused ([own_outcomes.stet](own_outcomes.stet)).
+  That assumes that the replies and probe answers that are read are the modem's own, in its order and
+  once at most, which [noise](#noise) can break. It covers runs of up to 2^32 calls, and replies left
+  over from an earlier run, but not answers to that run's probes.
+- A command takes its own kind of answer and no other. It's only given up for a reset, a boot, a
+  garbled line, a damaged message, a reply that doesn't fit, or a deadline that passes before its
+  whole reply is read.
+- Each of those leaves the session out of step, and all but the deadline do so with no command pending
+  too. Then no command is accepted until the answer to the last probe is read, which always makes the
+  session ready. After any but a timeout, no reply is even reported as late until then.
+
+**Messages and notices**
 - Once a message's header has been read, as many bytes as it counts are returned unchanged as the
   message's, unless you call `reset`. They have no effect on any command or probe.
-- Over any run of calls, each accepted command gets exactly one outcome, apart from the one that's
-  pending. Polling until none at or after its deadline leaves it pending no longer.
-- Once a command has been given up, no other is accepted until the modem answers with the number of
-  the probe that the session is waiting for.
-- With a modem that answers in order and once at most, however late, and even if lines are lost and
-  probes are refused, the tracker never credits a command with the reply to another command or to a
-  probe. This is about lines that have already been parsed, and runs in which probe numbers don't
-  wrap around ([proved.stet](proved.stet)).
+- Each `message_start` gets exactly one end, by the second byte after its payload or the first poll
+  after a reset. Until one of those comes, it stays open. A `message_end` follows all of its bytes.
+- How the bytes are split into reads doesn't change the lines that are read. Without a reset, the
+  notices, messages and garbled lines that you're given depend on the bytes alone.
+
+**Polling**
 - `poll` and `submit` never panic or allocate, and each call of `poll` ends.
+- Polling until none at one time ends, after at most two events for each byte and three more.
+- With no input, `poll` has an event just when `next_deadline()` has come, and once it returns none,
+  that's in the future, for any time before `distant_future()`. Only a ready session has no deadline.
 
 ## What's only tested
-- That bytes become the right lines and numbers, however they're split. The scanner is compared with
-  a plain parser, on generated and damaged input.
-- The spelling of commands and probes, when probes are written, `next_deadline` and the simulator.
-- That the session gets back in step, and sends get their own outcomes however the bytes are read,
-  after probes that are lost, damaged or slow.
+- That bytes become the right lines and numbers. The scanner is compared with a plain parser, on
+  generated and damaged input, and on each number at its limits.
+- The spelling of commands and probes, up to the largest send, and the simulator.
+- When probes are written, which replies are reported as late, and the cause that an unknown outcome
+  names. A session is compared with a plain model of those rules.
+- That the session gets back in step after probes that are lost, damaged or slow, and after lines and
+  payloads that are cut short.
 - That the parts work together and recover, on random voyages with slow replies, hostile payloads,
   noise and power cuts.
+- That a `Session` takes 96 bytes at most. The compiler checks that it owns no heap.
 
-The size of a session was measured by hand. So was its speed, with [bench/main.stet](bench/main.stet):
-one core reads 300 to 470 MB/s of replies and notices, or about 90 MB/s a byte at a time. A piece of
-a payload takes under 20 ns, whatever its size.
+It's checked at run time that `probe_interval` is positive, and `Session.new` panics if it isn't.
+
+Speed was measured by hand, with [bench/main.stet](bench/main.stet). Depending on the machine, one core
+reads 270 to 470 MB/s of replies and notices, or 60 to 90 MB/s a byte at a time. A piece of a payload
+takes under 20 ns, whatever its size.
