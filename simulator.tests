@@ -40,3 +40,27 @@ test "a power cycle loses the replies that were owed" {
   modem.power_cycle()
   expect modem.heard(1s) == "!BOOT\r\n"
 }
+
+test "a send with no valid size is refused, and nothing reaches the shore" {
+  var modem = Modem.new()
+  modem.write(each("AT+SEND=13?cast 1: 4.2 C\r", "AT+SEND=:hi\r", "AT+SEND=65536:hi\r"), at(0s))
+  expect modem.heard(1s) == "ERROR: 1\r\n" and modem.sent.is_empty()
+}
+
+test "a send that's longer than its size is refused once" {
+  var modem = Modem.new()
+  modem.write("AT+SEND=5:4.?2 C\rAT+SYNC=1\r", at(0s))
+  expect modem.heard(1s) == "ERROR: 1\r\n+SYNC: 1\r\n" and modem.sent.is_empty()
+}
+
+test "a send that's shorter than its size is refused once, along with the probe that it runs into" {
+  var modem = Modem.new()
+  modem.write("AT+SEND=5:42 C\rAT+SYNC=1\rAT+SYNC=2\r", at(0s))
+  expect modem.heard(1s) == "ERROR: 1\r\n+SYNC: 2\r\n" and modem.sent.is_empty()
+}
+
+test "a probe's number has 32 bits" {
+  var modem = Modem.new()
+  modem.write("AT+SYNC=4294967295\rAT+SYNC=4294967296\r", at(0s))
+  expect modem.heard(1s) == "+SYNC: 4294967295\r\nERROR: 1\r\n"
+}
