@@ -33,4 +33,6 @@ None.
 - A payload never times out. Only its count or `reset` ends it.
 - A garbled line is reported once, and skipped through its LF. A bare LF, an unknown notice and a
   number out of range all count as garbled. Blank lines and leading zeros are allowed.
+- The simulator refuses a malformed command with code 1. A send ends at the first CR after the bytes
+  that it counts, and is malformed unless that CR comes straight after them.
 - The simulator's mailbox holds 65,535 messages, and posting another panics.

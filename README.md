@@ -90,8 +90,8 @@ wrong outcome:
   is believed. That includes a change to a send's payload or size, and a probe whose number turns
   into a later probe's.
 - **Noise that splits one in two.** The modem replies twice, and the second reply can be credited to
-  the next command. That happens if a CR appears in a command, if a send's size shrinks, or if
-  `AT+SEND=size:` is damaged and the payload holds a CR.
+  the next command. That happens if a CR appears in a command or between two. It can also happen to
+  a send whose payload holds a CR, if `AT+SEND=size:` is damaged or the payload gains bytes.
 
 **On the way from the modem,** noise that leaves a line well formed, or changes a payload's byte, goes
 unnoticed. If it destroys a message's header, nothing says where the payload ends. No reply is

@@ -84,13 +84,15 @@ pub fn Modem.power_cycle(edit self) {
 
 // The size of the first command without its closing CR, once all of it has arrived.
 fn command_size(bytes: [u8]) -> Int? {
-  if bytes.strip_prefix("AT+SEND=") is some(rest)
-      and rest.cut(':') is (digits, some(body))
-      and digits.parse_digits_max(10, 65_535) is some(count) {
-    return if body.size > count { bytes.size - body.size + count } else { none }
-  }
+  (size, body) = split_send(bytes) else return bytes.find('\r')
+  rest = try body.slice(size, body.size)
+  bytes.size - rest.size + try rest.find('\r')
+}
 
-  bytes.find('\r')
+// The size that a send announces, and all that follows its colon.
+fn split_send(bytes: [u8]) -> (Int, [u8])? {
+  (digits, body) = (try bytes.strip_prefix("AT+SEND=")).cut(':')
+  (try digits.parse_digits_max(10, 65_535), try body)
 }
 
 // Returns the lines of the reply.
@@ -99,19 +101,23 @@ fn Modem.carry_out(edit self, command: [u8]) -> List<Text> {
   match (verb.utf8(), argument) {
     (some("AT+SIG?"), none) => ["+SIG: {@signal}", "OK"]
     (some("AT+POS?"), none) => ["+POS: {@position.latitude},{@position.longitude}", "OK"]
-    (some("AT+SYNC"), some(digits)) if digits.to_u64() is some(number) => ["+SYNC: {number}"]
+    (some("AT+SYNC"), some(digits)) if digits.parse_digits_max(10, 0xffff_ffff) is some(number) => {
+      ["+SYNC: {number}"]
+    }
     (some("AT+RADIO"), some([digit])) if digit is '0' | '1' => {
       had_link = @has_link()
       @is_radio_on = digit == '1'
       @report_link(had_link)
       ["OK"]
     }
-    (some("AT+SEND" | "AT+MAIL"), _) if not @has_link() => ["ERROR: {no_link}"]
-    (some("AT+SEND"), some(counted)) if counted.cut(':').1 is some(payload) => {
+    (some("AT+SEND"), _)
+        if split_send(command) is some((size, payload)) and payload.size == size => {
+      if not @has_link() { return ["ERROR: {no_link}"] }
       @sent.push(payload)
       ["+SENT: {@sent.size - 1}", "OK"]
     }
     (some("AT+MAIL"), none) => {
+      if not @has_link() { return ["ERROR: {no_link}"] }
       if @mailbox.pop_front() is some(payload) { @deliver(payload) }
       ["+MAIL: {@mailbox.size}", "OK"]
     }
