@@ -64,3 +64,16 @@ test "a probe's number has 32 bits" {
   modem.write("AT+SYNC=4294967295\rAT+SYNC=4294967296\r", at(0s))
   expect modem.heard(1s) == "+SYNC: 4294967295\r\nERROR: 1\r\n"
 }
+
+// This fails by running out of time, if each read costs as much as all that's waiting.
+test "4 MB of messages can be read 16 bytes at a time" {
+  var modem = Modem.new(), expected = List<u8>(), heard = List<u8>()
+  payload = List.filled_by(65_535, i => u8.wrap(i))
+  for id in 0..64 {
+    modem.deliver(payload)
+    expected.extend(concat(["!MSG: {id},65535:", payload, "\r\n"]))
+  }
+
+  for _ in 0..expected.size.ceil_div(16) { heard.extend(modem.read(at(0s), 16)) }
+  expect heard == expected and modem.heard(0s) == ""
+}
