@@ -77,3 +77,20 @@ test "4 MB of messages can be read 16 bytes at a time" {
   for _ in 0..expected.size.ceil_div(16) { heard.extend(modem.read(at(0s), 16)) }
   expect heard == expected and modem.heard(0s) == ""
 }
+
+// So does this, if any part of the modem takes time that grows faster than the traffic.
+test "megabytes of any kind of command get the same replies, in pieces of any size" {
+  (command, reply, times): (Text, Str, Int) = each(
+    ("AT+SYNC=4294967295\r", "+SYNC: 4294967295\r\n", 400_000),
+    ("AT+SEND=65535:{":\r:".repeat(21_845)}\r", "ERROR: 2\r\n", 64),
+    ("AT+SEND={"?".repeat(8 << 20)}\r", "ERROR: 1\r\n", 1),
+  )
+  piece_size = each(16, 1 << 30)
+  var modem = Modem.new(), heard = List<u8>()
+  modem.change_signal(0)
+  for piece in command.repeat(times).bytes.chunks(piece_size) { modem.write(piece, at(0s)) }
+
+  expected = "!SIG: 0\r\n!LINK: DOWN\r\n{reply.repeat(times)}"
+  for _ in 0..expected.size.ceil_div(piece_size) { heard.extend(modem.read(at(1s), piece_size)) }
+  expect heard == expected.bytes and modem.heard(1s) == ""
+}
