@@ -25,19 +25,18 @@ pub type Modem {
   is_radio_on: Bool = true,
   mailbox: Deque<Payload> = Deque(),
   next_incoming_id: u32 = 0,
-  from_host: List<u8> = [],
+  command: List<u8> = [],      // What has arrived of the next one.
+  payload_left: Size? = none,  // This is none until that command's first colon.
   replies: Deque<Scheduled> = Deque(),
-  to_host: List<u8> = [],
+  to_host: Deque<u8> = Deque(),
 }
 
 pub fn Modem.new() -> Modem { Modem {} }
 
 // Takes bytes from the host, in pieces of any size, and carries out each command that's complete.
 pub fn Modem.write(edit self, bytes: [u8], now: MonotonicTime) {
-  @from_host.extend(bytes)
-  while command_size(@from_host) is some(size) {
-    command = copy @from_host[..size]
-    @from_host.remove_range(0, size + 1)
+  for byte in bytes {
+    command = @receive(byte) else continue
     for index, line in @carry_out(command) {
       @replies.push_back(Scheduled { due: now + @latency + pause_before_ok * index, line })
     }
@@ -50,8 +49,9 @@ pub fn Modem.read(edit self, now: MonotonicTime, max_bytes: Size) -> List<u8> {
     if @replies.pop_front() is some(reply) { @say(reply.line) }
   }
 
-  rest = @to_host.split_off(min(max_bytes, @to_host.size))
-  replace(edit @to_host, rest)
+  var bytes = List<u8>()
+  while bytes.size < max_bytes and @to_host.pop_front() is some(byte) { bytes.push(byte) }
+  bytes
 }
 
 pub fn Modem.change_signal(edit self, signal: Bars) {
@@ -75,22 +75,34 @@ pub fn Modem.post_mail(edit self, take payload: Payload) {
 
 // Loses whatever was on its way in either direction.
 pub fn Modem.power_cycle(edit self) {
-  @from_host.clear()
+  _ = @take_command()
   @replies = Deque()
   @to_host.clear()
   @is_radio_on = true
   @say("!BOOT")
 }
 
-// The size of the first command without its closing CR, once all of it has arrived.
-fn command_size(bytes: [u8]) -> Int? {
-  (size, body) = split_send(bytes) else return bytes.find('\r')
-  rest = try body.slice(size, body.size)
-  bytes.size - rest.size + try rest.find('\r')
+// Returns a command without its closing CR, once all of it has arrived.
+fn Modem.receive(edit self, byte: u8) -> List<u8>? {
+  if byte == '\r' and @payload_left is none | some(0) { return @take_command() }
+  @command.push(byte)
+  match @payload_left {
+    some(left) => if left > 0 { @payload_left = left - 1 }
+    none => if byte == ':' {
+      @payload_left = if split_send(@command) is some((size, _)) { size } else { 0 }
+    }
+  }
+
+  none
+}
+
+fn Modem.take_command(edit self) -> List<u8> {
+  @payload_left = none
+  replace(edit @command, [])
 }
 
 // The size that a send announces, and all that follows its colon.
-fn split_send(bytes: [u8]) -> (Int, [u8])? {
+fn split_send(bytes: [u8]) -> (Size, [u8])? {
   (digits, body) = (try bytes.strip_prefix("AT+SEND=")).cut(':')
   (try digits.parse_digits_max(10, 65_535), try body)
 }
@@ -134,6 +146,5 @@ fn Modem.report_link(edit self, had_link: Bool) {
 }
 
 fn Modem.say(edit self, line: [u8]) {
-  @to_host.extend(line)
-  @to_host.extend("\r\n")
+  for byte in concat([line, "\r\n"]) { @to_host.push_back(byte) }
 }

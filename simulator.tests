@@ -41,6 +41,14 @@ test "a power cycle loses the replies that were owed" {
   expect modem.heard(1s) == "!BOOT\r\n"
 }
 
+test "a power cycle loses half a command" {
+  var modem = Modem.new()
+  modem.write(each("AT+SI", "AT+SEND=500:abc"), at(0s))
+  modem.power_cycle()
+  modem.write("AT+SYNC=1\r", at(0s))
+  expect modem.heard(1s) == "!BOOT\r\n+SYNC: 1\r\n"
+}
+
 test "a send with no valid size is refused, and nothing reaches the shore" {
   var modem = Modem.new()
   modem.write(each("AT+SEND=13?cast 1: 4.2 C\r", "AT+SEND=:hi\r", "AT+SEND=65536:hi\r"), at(0s))
