@@ -73,6 +73,7 @@ pub fn Session.new(first_probe: u32, probe_interval: Duration = 2s) -> Session {
   require probe_interval > 0s
 
   claim result.is_out_of_step() and result.is_disrupted() and not result.owes_message_end()
+  claim result.tracker.awaited_probe() is none and result.tracker.probe_number == first_probe
 
   Session { scanner: Scanner.new(), tracker: Tracker.new(first_probe, probe_interval) }
 }
@@ -159,6 +160,10 @@ pub fn Session.reset(edit self) {
   claim @is_busy() == (old self).is_busy() and @is_disrupted()
   claim @owes_message_end() == (old self).owes_message_end() and @message_left() == 0
   claim identical(@scanner, Scanner.new())
+
+  // Only a probe that `poll` returns changes which answer would make the session ready.
+  claim @tracker.awaited_probe() == (old @tracker).awaited_probe()
+  claim @tracker.probe_number == (old @tracker).probe_number
 
   if @scanner.is_in_message() { @owes_damage_report = true }
   @scanner = Scanner.new()
