@@ -132,7 +132,8 @@ of a line or a header, that's as the parser reads it. That it reads them rightly
   notices, messages and garbled lines that you're given depend on the bytes alone.
 
 **Polling**
-- `poll` and `submit` never panic or allocate, and each call of `poll` ends.
+- `poll` and `submit` never panic or allocate, and each call of `poll` ends. `Request.write` doesn't
+  allocate either.
 - Polling until none at one time ends, after at most two events for each byte and three more.
 - With no input, `poll` has an event just when `next_deadline()` has come, and once it returns none,
   that's in the future, for any time before `distant_future()`. Only a ready session has no deadline.

@@ -1,7 +1,7 @@
 // Laws about whole runs of calls. This file is only here for its proofs, and can't be imported.
 part own_outcomes
 
-import ./satmodem { Command, Input, Session }
+import ./satmodem { Command, Input, Request, Session }
 import ./src/commands { AnswerKind }
 import ./src/scanner { Item, Scanner }
 import ./src/shapes { Answer, Reply }
@@ -90,6 +90,15 @@ pub fn poll_until_none(edit session: Session, bytes: [u8], now: MonotonicTime) -
     if session.poll(edit input, now) is none { return events }
     events += 1
   }
+}
+
+// A program with no heap can write any request.
+pub fn last_byte_written(request: Request) -> u8? {
+  claim never allocates
+
+  var last: u8? = none
+  request.write(piece => for byte in piece { last = byte })
+  last
 }
 
 // One read from the line, and a command that the program tries to submit before it.
