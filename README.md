@@ -114,8 +114,8 @@ of a line or a header, that's as the parser reads it. That it reads them rightly
 - Each outcome is unknown, or else just what the modem did with that command, however late the replies
   come and even if lines are lost and probes are refused ([own_outcomes.stet](own_outcomes.stet)).
   That assumes that the replies and probe answers that are read are the modem's own, in its order and
-  once at most, which [noise](#noise) can break. It covers runs of up to 2^32 calls, and replies left
-  over from an earlier run, but not answers to that run's probes.
+  once at most, which [noise](#noise) can break. It covers all that the modem still owed an earlier
+  run, as long as no probe's number is used twice, which allows 2^32 probes and any number of calls.
 - A command takes its own kind of answer and no other. It's only given up for a reset, a boot, a
   garbled line, a damaged message, a reply that doesn't fit, or a deadline that passes before its
   whole reply is read.

@@ -12,37 +12,37 @@ pub type Turn =
   | reset
 
 // The bytes can be anything, split in any way and as late as you like, as long as the replies and
-// probe answers among them are the modem's, in its order. The modem may begin by finishing its
-// replies to an earlier run. Then each command's outcome is unknown, or what the modem really did.
+// probe answers among them are the modem's, in its order. The modem may begin with all that it owed
+// an earlier run. Then each command's outcome is unknown, or what the modem really did, as long as
+// no probe's number is used twice.
 pub fn gives_own_outcomes(
   first_probe: u32,
   interval: Duration,
-  left_over: [Reply],
+  left_over: [Item],
   turns: [Turn],
 ) -> ProofOnly<Bool> {
   require interval > 0s
-  require turns.size <= 1 << 32  // A probe's number could come round again after that.
 
   claim result
 
   var session = Session(first_probe, interval)
   var handling = Handling { truth: :done, loses_answer: false, loses_end: false }
-  spec var due: [Item] = as_items(left_over)  // What the modem has yet to be heard saying.
+  spec var due: [Item] = left_over  // What the modem has yet to be heard saying.
   spec var probes: Int = 0
-  spec var modem_behaves = true
+  spec var is_covered = true  // The run has met the conditions above so far.
   spec var is_right = true
   for at, turn in turns {
     invariant 0 <= probes <= at
       and session.tracker.probe_number == (first_probe + probes) % (1 << 32)
-    invariant if modem_behaves {
-      is_right and is_due(session, due, handling, first_probe, probes)
+    invariant if is_covered {
+      is_right and is_due(session, due, handling, left_over, first_probe, probes)
     }
 
     match turn {
       :submit(command, deadline, given) => {
         _ = session.submit(command, deadline) catch _ { continue }
         handling = given
-        spec modem_behaves = modem_behaves and can_end(command, handling.truth)
+        spec is_covered = is_covered and can_end(command, handling.truth)
         spec due += as_items(handling.replies())
       }
       :poll(bytes, now, fate) => {
@@ -52,25 +52,23 @@ pub fn gives_own_outcomes(
         spec heard = before.heard(bytes, input.rest)
         spec said = heard.filter(is_asked_for)
         proof only_asked_for_matters(heard)
-        spec modem_behaves = modem_behaves and said.is_prefix_of(due)
+        spec is_covered = is_covered and said.is_prefix_of(due)
         spec rest = due[min(said.size, due.size)..]
-        prove if modem_behaves { due == said + rest }
-        prove if modem_behaves {
+        prove if is_covered { due == said + rest }
+        prove if is_covered {
           satmodem.replies_in(due) == satmodem.replies_in(heard) + satmodem.replies_in(rest)
         }
 
-        prove if modem_behaves and event is some(:ready) { rest == [] }
-        prove if modem_behaves
-            and event is some(:finished(outcome))
-            and outcome is not :unknown(_) {
+        prove if is_covered and event is some(:ready) { rest == [] }
+        prove if is_covered and event is some(:finished(outcome)) and outcome is not :unknown(_) {
           rest == []
         } by {
           if event is some(:finished(outcome)) { nothing_follows_the_end(outcome, handling, rest) }
         }
 
         spec due = rest
-        prove if modem_behaves and event is not some(:probe(_)) {
-          is_due(session, due, handling, first_probe, probes)
+        prove if is_covered and event is not some(:probe(_)) {
+          is_due(session, due, handling, left_over, first_probe, probes)
         }
 
         if event is some(:finished(outcome)) {
@@ -79,19 +77,24 @@ pub fn gives_own_outcomes(
 
         if event is some(:probe(request)) {
           spec number = u32.wrap(first_probe + probes)
-          prove (number -% first_probe) == probes and session.tracker.awaited_probe() == number
-          prove if modem_behaves { not due.has(:line(:probe_answer(number))) }
+          spec is_new = probes < 1 << 32 and not left_over.has(:line(:probe_answer(number)))
+          spec is_covered = is_covered and is_new
+          prove if is_new { (number -% first_probe) == probes }
+          prove session.tracker.awaited_probe() == number
+          prove if is_covered { not due.has(:line(:probe_answer(number))) }
           spec is_right = is_right and request == commands.probe(number)
           spec due += fate.lines(number)
           spec probes += 1
-          prove if modem_behaves { is_due(session, due, handling, first_probe, probes) }
+          prove if is_covered {
+            is_due(session, due, handling, left_over, first_probe, probes)
+          }
         }
       }
       :reset => session.reset()
     }
   }
 
-  proof_only(if modem_behaves { is_right })
+  proof_only(if is_covered { is_right })
 }
 
 spec fn can_end(command: Command, outcome: Outcome) -> Bool {
@@ -136,6 +139,7 @@ spec fn is_due(
   session: Session,
   due: [Item],
   handling: Handling,
+  left_over: [Item],
   first_probe: u32,
   probes: Int,
 ) -> Bool {
@@ -148,7 +152,7 @@ spec fn is_due(
   } else {
     every at in 0..due.size {
       if due[at] is :line(:probe_answer(number)) {
-        (number -% first_probe) < probes
+        ((number -% first_probe) < probes or left_over.has(due[at]))
           and (at == due.size - 1 or session.tracker.awaited_probe() != number)
       }
     }
