@@ -44,7 +44,10 @@ fn main() {
 - Write each `Request` whole and in order. `request.write(piece => …)` needs no heap.
 - `submit` takes one command at a time. It fails with `busy`, `out_of_step` or `too_long`, and then
   there's no outcome to wait for.
-- If probes go unanswered for too long, power-cycle the modem, discard unread input and call `reset()`.
+- If probes go unanswered or a message stays open for too long, power-cycle the modem, discard unread
+  input and call `reset()`. Time both yourself, since no event or deadline tells you.
+- Pick `first_probe` at random for each run. If an earlier run's probe had the same number, its answer
+  is believed, and a command can then get a reply that was owed to that run.
 
 | Event | Meaning |
 |-|-|
@@ -81,7 +84,9 @@ bits, and sizes, codes and waiting counts have 16. [NOTES.md](NOTES.md) has the 
 ## Noise
 Any number of probes may be lost, or so damaged that the modem refuses them, and each later command
 still gets its own outcome. Once the line is clean, the session gets back in step by itself. If the
-modem is always slower than the probe interval, that takes about two round trips.
+modem is always slower than the probe interval, that takes about two round trips. But if it spends that
+long on each probe in turn, they pile up: 30 seconds each takes 13 minutes, and 2 minutes each takes
+nearly 4 hours. For such a modem, pass a `probe_interval` that's longer than it takes.
 
 There's no checksum, so there are limits. **On the way to the modem,** each command or probe has to
 arrive intact, be lost, or be refused once. Two kinds of noise break that, and can give a command a
@@ -94,14 +99,21 @@ wrong outcome:
   a send whose payload holds a CR, if `AT+SEND=size:` is damaged or the payload gains bytes.
 
 **On the way from the modem,** noise that leaves a line well formed, or changes a payload's byte, goes
-unnoticed. If it destroys a message's header, nothing says where the payload ends. No reply is
-believed then until a probe is answered, but notices and messages are still delivered, so that real
-mail isn't lost. **Such a payload could spell a notice, a message or a probe's answer,** and would be
-believed. Pick `first_probe` at random, to make that answer hard to guess.
+unnoticed. A payload is only kept apart if its header is read as it was sent:
+- **If the header is garbled,** even by a stray byte before it, or the session starts after it, nothing
+  says where the payload ends. No reply is believed then until a probe is answered, but notices and
+  messages are still delivered, so that real mail isn't lost. **Such a payload could spell a notice, a
+  message or a probe's answer,** and would be believed. A random `first_probe` makes that answer hard
+  to guess.
+- **If the damage leaves no trace, the payload could spell a reply too,** and a pending command would
+  take it. That can happen if a header is lost whole, if its size changes, or if a payload loses or
+  gains bytes, so that a count runs out at a CR LF inside that payload or a later one.
 
 If a payload loses bytes in either direction, what follows is taken as the rest of it, probes and
 their answers included, and the message may still look complete. The session recovers once the count
-runs out, which for the largest payload takes over two hours, so power-cycle the modem before then.
+runs out, which for the largest payload takes about two to three hours of probing at the default
+interval, so power-cycle the modem before then. An idle session doesn't probe: it stays ready, and
+takes later notices and messages, even `!BOOT`, for that payload.
 
 ## What's proved
 These are about `Session`'s own `submit`, `poll` and `reset`. [rules.stet](rules.stet) has the rules
@@ -141,7 +153,9 @@ of a line or a header, that's as the parser reads it. That it reads them rightly
 ## What's only tested
 - That bytes become the right lines and numbers. The scanner is compared with a plain parser, on
   generated and damaged input, and on each number at its limits.
-- The spelling of commands and probes, up to the largest send, and the simulator.
+- The spelling of commands and probes, up to the largest send.
+- The simulator, including that it carries out only what a damaged request spells, and that it keeps
+  up with megabytes of traffic.
 - When probes are written, which replies are reported as late, and the cause that an unknown outcome
   names. A session is compared with a plain model of those rules.
 - That the session gets back in step after probes that are lost, damaged or slow, and after lines and
@@ -153,5 +167,5 @@ of a line or a header, that's as the parser reads it. That it reads them rightly
 It's checked at run time that `probe_interval` is positive, and `Session.new` panics if it isn't.
 
 Speed was measured by hand, with [bench/main.stet](bench/main.stet). Depending on the machine, one core
-reads 270 to 470 MB/s of replies and notices, or 60 to 90 MB/s a byte at a time. A piece of a payload
+reads 270 to 720 MB/s of replies and notices, or 60 to 120 MB/s a byte at a time. A piece of a payload
 takes under 20 ns, whatever its size.
