@@ -38,7 +38,7 @@ pub type Event =
   | message_end
   | message_damaged   // This comes in place of `message_end`. Throw the pieces away.
   | garbled           // A line couldn't be read.
-  | unexpected_reply  // A reply fitted no command.
+  | unexpected_reply  // A reply fitted no command, or a probe's answer came when none was owed.
 
 // The bytes of one read from the serial line that `poll` hasn't used yet.
 pub type Input { pub readonly rest: [u8] }
@@ -235,10 +235,10 @@ fn Session.interpret(edit self, token: Token, now: MonotonicTime) -> Event? {
       :late => :late(reply)
       :unexpected => :unexpected_reply
     }
-    :line(:probe_answer(number)) => if @tracker.on_probe_answer(number, now) {
-      :ready
-    } else {
-      none
+    :line(:probe_answer(number)) => match @tracker.on_probe_answer(number, now) {
+      :back_in_step => :ready
+      :still_out_of_step => none
+      :stray => :unexpected_reply
     }
     :line(:notice(notice)) => :notice(notice)
     :line(:message_header(header)) => :message_start(header)

@@ -36,6 +36,9 @@ pub type Verdict =
   | unexpected
   | untrusted
 
+// What a probe's answer turned out to be.
+pub type ProbeVerdict = back_in_step | still_out_of_step | stray
+
 type Pending { wanted: AnswerKind?, deadline: MonotonicTime, answer: Answer? = none }
   claim if @answer is some(answer) { @wanted == commands.kind_of(answer) }
 
@@ -170,19 +173,25 @@ fn Pending.accept(edit self, reply: Reply) -> Verdict {
   }
 }
 
-// Returns whether that put the two ends back in step.
-pub fn Tracker.on_probe_answer(edit self, number: u32, now: MonotonicTime) -> Bool {
-  if edit @phase is :probe_sent(probing) {
-    if number == @probe_number -% 1 {
-      @phase = :ready
-      return true
+pub fn Tracker.on_probe_answer(edit self, number: u32, now: MonotonicTime) -> ProbeVerdict {
+  match edit @phase {
+    // No probe is owed an answer, so the one that put the two ends in step may have been an earlier
+    // run's, with more of that run's replies behind it.
+    :ready | :waiting(_) => {
+      @lose_step(:unexpected_reply)
+      :stray
     }
-
-    is_outstanding = number -% probing.oldest < @probe_number -% probing.oldest
-    if is_outstanding { probing.back_off(number, now) }
+    :probe_sent(_) if number == @probe_number -% 1 => {
+      @phase = :ready
+      :back_in_step
+    }
+    :probe_sent(probing) => {
+      is_outstanding = number -% probing.oldest < @probe_number -% probing.oldest
+      if is_outstanding { probing.back_off(number, now) }
+      :still_out_of_step
+    }
+    :giving_up(_) | :probe_due => :still_out_of_step
   }
-
-  false
 }
 
 // An earlier probe's answer shows that the modem is slower than the probes, and at that pace it

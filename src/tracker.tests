@@ -3,7 +3,7 @@ fn at(elapsed: Duration) -> MonotonicTime { MonotonicTime.distant_past() + elaps
 // Its command is due by 10s, and its next probe is number 8.
 fn waiting_for(wanted: AnswerKind?) -> Tracker {
   var tracker = Tracker.new(7, 2s)
-  expect tracker.collect_probe(at(0s)) == 7 and tracker.on_probe_answer(7, at(0s))
+  expect tracker.collect_probe(at(0s)) == 7 and tracker.on_probe_answer(7, at(0s)) == :back_in_step
   tracker.start(wanted, at(10s))
   tracker
 }
@@ -55,11 +55,12 @@ test "a command is given up once, for the first cause" (first: Cause, second: Ca
 
 test "only the new probe's number counts, and only once it has been sent" {
   var tracker = timed_out()
-  expect not tracker.on_probe_answer(8, at(10s))
+  expect tracker.on_probe_answer(8, at(10s)) == :still_out_of_step
   expect tracker.collect_probe(at(10s)) == 8
   expect tracker.on_reply(:ok) == :late
-  expect not tracker.on_probe_answer(each(7, 9), at(10s)) and not tracker.is_ready()
-  expect tracker.on_probe_answer(8, at(10s)) and tracker.is_ready()
+  expect tracker.on_probe_answer(each(7, 9), at(10s)) == :still_out_of_step
+    and not tracker.is_ready()
+  expect tracker.on_probe_answer(8, at(10s)) == :back_in_step and tracker.is_ready()
 }
 
 test "an unanswered probe is followed by one with the next number" {
@@ -79,29 +80,33 @@ fn probing_from(first: u32) -> Tracker {
 test "an earlier probe's answer puts the next probe off, and only the last one's counts" {
   first: u32 = each(7, 0xffff_fffe, 0xffff_ffff)
   var tracker = probing_from(first)
-  expect not tracker.on_probe_answer(first, at(5s)) and tracker.next_deadline() == at(9s)
-  expect not tracker.on_probe_answer(first +% 1, at(6s)) and tracker.next_deadline() == at(10s)
+  expect tracker.on_probe_answer(first, at(5s)) == :still_out_of_step
+    and tracker.next_deadline() == at(9s)
+  expect tracker.on_probe_answer(first +% 1, at(6s)) == :still_out_of_step
+    and tracker.next_deadline() == at(10s)
   expect tracker.collect_probe(at(10s - 1us)) is none
-  expect tracker.on_probe_answer(first +% 2, at(10s))
+  expect tracker.on_probe_answer(first +% 2, at(10s)) == :back_in_step
 }
 
 test "the wait doubles again only if another probe is written too soon" {
   var tracker = probing_from(7)
   _ = tracker.on_probe_answer(7, at(5s))
   expect tracker.collect_probe(at(9s)) == 10 and tracker.next_deadline() == at(13s)
-  expect not tracker.on_probe_answer(9, at(10s)) and tracker.next_deadline() == at(18s)
+  expect tracker.on_probe_answer(9, at(10s)) == :still_out_of_step
+    and tracker.next_deadline() == at(18s)
 }
 
 test "an answer to no outstanding probe doesn't put the next one off" {
   var tracker = probing_from(7)
   _ = tracker.on_probe_answer(7, at(5s))
-  expect not tracker.on_probe_answer(each(6, 7, 10), at(6s)) and tracker.next_deadline() == at(9s)
+  expect tracker.on_probe_answer(each(6, 7, 10), at(6s)) == :still_out_of_step
+    and tracker.next_deadline() == at(9s)
 }
 
 test "the wait is the interval again once the two ends are in step" {
   var tracker = probing_from(7)
   _ = tracker.on_probe_answer(7, at(5s))
-  expect tracker.on_probe_answer(9, at(5s))
+  expect tracker.on_probe_answer(9, at(5s)) == :back_in_step
   tracker.lose_step(:garbled)
   expect tracker.collect_probe(at(6s)) == 10 and tracker.next_deadline() == at(8s)
 }
@@ -123,7 +128,7 @@ test "after a garbled line, a reply isn't even reported as late" {
 test "probe numbers wrap around" {
   var tracker = Tracker.new(0xffff_ffff, 2s)
   expect tracker.collect_probe(at(0s)) == 0xffff_ffff
-    and tracker.on_probe_answer(0xffff_ffff, at(0s))
+    and tracker.on_probe_answer(0xffff_ffff, at(0s)) == :back_in_step
   expect tracker.on_reply(:ok) == :unexpected
   expect tracker.collect_probe(at(0s)) == 0
 }

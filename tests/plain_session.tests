@@ -1,18 +1,8 @@
 // Compares a Session with a plain version of the rules in NOTES.md, which takes whole lines and
 // keeps a list of its probes. They have to agree on every event, and on when to wake up next.
 import random
-import satmodem { Cause, Event, Input, Notice, Outcome, Reply, Session }
-import ./helpers { at }
-
-// An event that owns what it holds.
-type Seen =
-  | finished(Outcome)
-  | probe(Text)
-  | ready
-  | late(Reply)
-  | notice(Notice)
-  | garbled
-  | unexpected_reply
+import satmodem { Cause, Input, Outcome, Reply, Session }
+import ./helpers { Seen, at, seen }
 
 // The command is check_signal, or else set_radio.
 type Pending { wants_signal: Bool, deadline: MonotonicTime, has_answer: Bool = false }
@@ -51,11 +41,13 @@ fn Model.hear_reply(edit self, reply: Reply) {
     (some((true, true)), :ok) => @finish(:answered(:signal(3)))
     (some((false, _)), :ok) => @finish(:done)
     (some((_, false)), :error(code)) => @finish(:refused(code))
-    else => {
-      @seen.push(:unexpected_reply)
-      @give_up(:unexpected_reply)
-    }
+    else => @hear_unexpected()
   }
+}
+
+fn Model.hear_unexpected(edit self) {
+  @seen.push(:unexpected_reply)
+  @give_up(:unexpected_reply)
 }
 
 fn Model.finish(edit self, outcome: Outcome) {
@@ -64,6 +56,7 @@ fn Model.finish(edit self, outcome: Outcome) {
 }
 
 fn Model.hear_probe_answer(edit self, number: u32) {
+  if @is_in_step { return @hear_unexpected() }
   index = @outstanding.find(number) else return
   @outstanding.remove_range(0, index + 1)
   if @outstanding.is_empty() {
@@ -158,21 +151,6 @@ fn disrupt(edit session: Session, edit model: Model, choice: Int) -> Text {
       session.reset()
       model.give_up(:reset)
       ""
-    }
-  }
-}
-
-fn seen(event: Event) -> Seen {
-  match event {
-    :finished(outcome) => :finished(outcome)
-    :probe(request) => :probe(request.bytes().utf8_lossy())
-    :ready => :ready
-    :late(reply) => :late(reply)
-    :notice(notice) => :notice(notice)
-    :garbled => :garbled
-    :unexpected_reply => :unexpected_reply
-    :message_start(_) | :message_bytes(_) | :message_end | :message_damaged => {
-      panic("no message was sent")
     }
   }
 }

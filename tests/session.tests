@@ -57,9 +57,8 @@ test "a payload that spans a timeout can't answer the probe" {
   expect not session.is_ready()
 }
 
-test "a second answer to an old probe is ignored" {
+test "after a timeout, a second answer to an old probe is ignored" {
   var session = busy_session(:locate)
-  expect events(edit session, "+SYNC: 1\r\n") is [] and session.is_busy()
   _ = events(edit session, "", 10s)
   expect events(edit session, "+SYNC: 1\r\n", 10s) is [] and not session.is_ready()
 }
