@@ -170,10 +170,11 @@ pub fn Session.reset(edit self) {
   @tracker.lose_step(:reset)
 }
 
-// A token or a reset can lead to several events, and `poll` returns one at a time.
+// A token, a timeout or a reset can lead to several events, and `poll` returns one at a time.
 fn Session.collect_owed(edit self) -> Event? {
   if replace(edit @owes_damage_report, false) { return :message_damaged }
-  :finished(try @tracker.collect_given_up())
+  if @tracker.collect_given_up() is some(outcome) { return :finished(outcome) }
+  :late(:answer(try @tracker.collect_late_answer()))
 }
 
 fn Session.read_token(edit self, edit input: Input, now: MonotonicTime) -> Event? {

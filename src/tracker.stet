@@ -65,6 +65,9 @@ pub type Tracker {
   // After anything but a plain timeout, the scanner may be inside a payload whose header it missed.
   // What looks like a reply then isn't even reported as late.
   trusts_late_replies: Bool,
+
+  // An answer whose OK missed the deadline, until it's collected.
+  late_answer: Answer? = none,
 }
 
 // It starts out of step, since the modem may still be answering an earlier run of the program.
@@ -206,6 +209,12 @@ fn Probing.back_off(edit self, answered: u32, now: MonotonicTime) {
 // Gives up the pending command, if there is one, and takes no other until a probe is answered.
 pub fn Tracker.lose_step(edit self, cause: Cause) {
   @trusts_late_replies = cause is :timed_out
+  @late_answer = if cause is :timed_out and @phase is :waiting(pending) {
+    pending.answer
+  } else {
+    none
+  }
+
   match edit @phase {
     :ready => @phase = :probe_due
     :waiting(_) => @phase = :giving_up(cause)
@@ -226,6 +235,9 @@ pub fn Tracker.collect_given_up(edit self) -> Outcome? {
   @phase = :probe_due
   :unknown(cause)
 }
+
+// Returns the answer that a command had when it timed out, just once.
+pub fn Tracker.collect_late_answer(edit self) -> Answer? { @late_answer.take() }
 
 // Returns the number of a probe to write now.
 pub fn Tracker.collect_probe(edit self, now: MonotonicTime) -> u32? {

@@ -69,7 +69,11 @@ fn Model.hear_probe_answer(edit self, number: u32) {
 }
 
 fn Model.look_at_clock(edit self) {
-  if @pending is some(pending) and @now >= pending.deadline { @give_up(:timed_out) }
+  if @pending is some(pending) and @now >= pending.deadline {
+    @give_up(:timed_out)
+    if pending.has_answer { @seen.push(:late(:answer(:signal(3)))) }
+  }
+
   if @is_in_step { return }
   if @outstanding.is_empty() { @wait = @interval } else if @now < @silent_since + @wait { return }
 

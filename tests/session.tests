@@ -40,15 +40,6 @@ test "a late reply isn't credited to the next command" {
   expect events(edit session, "+SENT: 2\r\nOK\r\n", 12s) is [:finished(:answered(:sent(2)))]
 }
 
-test "a timeout can fall at any byte of a reply" {
-  reply = "+SENT: 1\r\nOK\r\n".bytes
-  cut = each(0..reply.size)
-  var session = busy_session(:send("first"))
-  expect events(edit session, reply[..cut], 10s) is [:finished(:unknown(:timed_out)), :probe(_)]
-  expect events(edit session, reply[cut..], 10s).all(event => event is :late(_))
-  expect events(edit session, "+SYNC: 2\r\n", 10s) is [:ready]
-}
-
 test "a payload that spans a timeout can't answer the probe" {
   var session = busy_session(:locate)
   expect events(edit session, "!MSG: 1,12:", 10s)

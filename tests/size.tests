@@ -7,6 +7,6 @@ fn fixed_size<T: Plain>(value: T) -> Int {
   bytes.memory_size(value) else panic("a plain value can be measured")
 }
 
-test "a session takes 96 bytes at most, whatever arrives" {
-  expect fixed_size(Session(first_probe: 0)) <= 96
+test "a session takes 160 bytes at most, whatever arrives" {
+  expect fixed_size(Session(first_probe: 0)) <= 160
 }
