@@ -37,6 +37,7 @@ pub type Event =
   | message_bytes([u8])  // The next piece of the payload, as a slice of the input.
   | message_end
   | message_damaged   // This comes in place of `message_end`. Throw the pieces away.
+  | message_overdue   // A warning that the message is still open at its limit. It stays open.
   | garbled           // A line couldn't be read.
   | unexpected_reply  // A reply fitted no command, or a probe's answer came when none was owed.
 
@@ -62,6 +63,10 @@ pub type Session {
   internal readonly scanner: Scanner,
   internal readonly tracker: Tracker,
   owes_damage_report: Bool = false,  // A reset cut a message short, and `poll` hasn't said so yet.
+  internal readonly message_limit: Duration,
+
+  // When the open message started, unless `poll` has already warned that it's overdue.
+  internal readonly unwarned_since: MonotonicTime? = none,
 }
   claim if @owes_damage_report { @tracker.is_disrupted() and not @scanner.is_in_message() }
   claim @tracker.waits_between_probes()
@@ -69,13 +74,24 @@ pub type Session {
 // The session begins by probing. It writes a new probe at this interval until the last one is
 // answered, and waits longer if the modem turns out to be slow. Pick `first_probe` at random, so
 // that an answer to an earlier run's probe can't pass for this one's.
-pub fn Session.new(first_probe: u32, probe_interval: Duration = 2s) -> Session {
+//
+// A message that's still open `message_limit` after it started gets one `message_overdue`.
+pub fn Session.new(
+  first_probe: u32,
+  probe_interval: Duration = 2s,
+  message_limit: Duration = 2m,
+) -> Session {
   require probe_interval > 0s
+  require message_limit > 0s
 
   claim result.is_out_of_step() and result.is_disrupted() and not result.owes_message_end()
   claim result.tracker.awaited_probe() is none and result.tracker.probe_number == first_probe
 
-  Session { scanner: Scanner.new(), tracker: Tracker.new(first_probe, probe_interval) }
+  Session {
+    scanner: Scanner.new(),
+    tracker: Tracker.new(first_probe, probe_interval),
+    message_limit,
+  }
 }
 
 // Whether the session can take a command. The modem works on one at a time.
@@ -147,9 +163,12 @@ pub fn Session.poll(edit self, edit input: Input, now: MonotonicTime) -> Event? 
 
 // When to call `poll` even if nothing arrives. It may be in the past.
 pub fn Session.next_deadline(self) -> MonotonicTime? {
-  claim (result is none) == @is_ready()
+  claim (result is none) == (@is_ready() and @unwarned_since is none)
 
-  if @owes_damage_report { MonotonicTime.distant_past() } else { @tracker.next_deadline() }
+  if @owes_damage_report { return MonotonicTime.distant_past() }
+  started = @unwarned_since else return @tracker.next_deadline()
+  overdue_at = started + @message_limit
+  if @tracker.next_deadline() is some(deadline) { min(deadline, overdue_at) } else { overdue_at }
 }
 
 // Forgets a half-read line or message. The next polls end that message and any pending command.
@@ -167,6 +186,7 @@ pub fn Session.reset(edit self) {
 
   if @scanner.is_in_message() { @owes_damage_report = true }
   @scanner = Scanner.new()
+  @unwarned_since = none
   @tracker.lose_step(:reset)
 }
 
@@ -210,6 +230,11 @@ fn Session.check_time(edit self, now: MonotonicTime) -> Event? {
 
   @tracker.check_deadline(now)
   if @collect_owed() is some(event) { return event }
+  if @unwarned_since is some(started) and now - started >= @message_limit {
+    @unwarned_since = none
+    return :message_overdue
+  }
+
   :probe(commands.probe(try @tracker.collect_probe(now)))
 }
 
@@ -227,6 +252,10 @@ fn Session.interpret(edit self, token: Token, now: MonotonicTime) -> Event? {
     == (token is :line(:probe_answer(number)) and (old @tracker).awaited_probe() == number)
 
   if disruption(token) is some(cause) { @tracker.lose_step(cause) }
+
+  // A payload's bytes don't start the limit again, since they may be notices that it swallowed.
+  if token is :line(:message_header(_)) { @unwarned_since = now }
+  if token is :message_end | :message_damaged { @unwarned_since = none }
 
   match token {
     :incomplete | :line(:blank) => none

@@ -52,8 +52,16 @@ fn Vessel.handle(edit self, event: Event) {
     :message_bytes(piece) => @message.extend(piece)
     :message_end => @log("message: {printable(@message)}")
     :message_damaged => @log("a message was damaged")
+    :message_overdue => @restart_modem()
     :garbled | :unexpected_reply => @log("trouble on the line")
   }
+}
+
+// With a real port, also discard what it has received and you haven't read.
+fn Vessel.restart_modem(edit self) {
+  @log("a message has stalled, so the modem is being restarted")
+  @modem.power_cycle()
+  @session.reset()
 }
 
 fn Vessel.write(edit self, request: Request) {

@@ -40,6 +40,7 @@ pub type Seen =
   | message_bytes(Text)
   | message_end
   | message_damaged
+  | message_overdue
   | garbled
   | unexpected_reply
 
@@ -54,6 +55,7 @@ pub fn seen(event: Event) -> Seen {
     :message_bytes(piece) => :message_bytes(piece.utf8_lossy())
     :message_end => :message_end
     :message_damaged => :message_damaged
+    :message_overdue => :message_overdue
     :garbled => :garbled
     :unexpected_reply => :unexpected_reply
   }

@@ -110,7 +110,7 @@ test "polling ends even at the end of time" {
 test "a stalled payload is still a payload a day later" {
   var session = ready_session()
   expect events(edit session, "!MSG: 1,500:") is [:message_start(_)]
-  expect events(edit session, "", 24h) is []
+  expect events(edit session, "", 24h) is [:message_overdue]
   expect events(edit session, "\r\nOK\r\n", 24h) is [:message_bytes(_)]
 }
 
