@@ -1,19 +1,26 @@
 // Compares a Session with a plain version of the rules in NOTES.md, which takes whole lines and
 // keeps a list of its probes. They have to agree on every event, and on when to wake up next.
 import random
-import satmodem { Cause, Input, Outcome, Reply, Session }
+import satmodem { Cause, Input, MessageHeader, Outcome, Reply, Session }
 import ./helpers { Seen, at, seen }
 
 // The command is check_signal, or else set_radio.
 type Pending { wants_signal: Bool, deadline: MonotonicTime, has_answer: Bool = false }
 
+// Every message has this payload.
+const payload = "OK\r\n+SYNC: 7\r\n"
+
+type Message { overdue_at: MonotonicTime, has_payload: Bool = false, is_warned_of: Bool = false }
+
 type Model {
   interval: Duration,
+  message_limit: Duration,
   next_number: u32,
   now: MonotonicTime = at(0s),
   is_in_step: Bool = false,
   only_timed_out: Bool = false,
   pending: Pending? = none,
+  message: Message? = none,
   outstanding: List<u32> = [],
   silent_since: MonotonicTime = at(0s),
   wait: Duration = 0s,
@@ -68,10 +75,19 @@ fn Model.hear_probe_answer(edit self, number: u32) {
   }
 }
 
+fn Model.lose_message(edit self) {
+  if @message.take() is not none { @seen.push(:message_damaged) }
+}
+
 fn Model.look_at_clock(edit self) {
   if @pending is some(pending) and @now >= pending.deadline {
     @give_up(:timed_out)
     if pending.has_answer { @seen.push(:late(:answer(:signal(3)))) }
+  }
+
+  if edit @message is some(message) and @now >= message.overdue_at and not message.is_warned_of {
+    message.is_warned_of = true
+    @seen.push(:message_overdue)
   }
 
   if @is_in_step { return }
@@ -85,7 +101,11 @@ fn Model.look_at_clock(edit self) {
 }
 
 fn Model.next_deadline(self) -> MonotonicTime? {
-  if @is_in_step { @pending?.deadline } else { @silent_since + @wait }
+  var deadlines = List<MonotonicTime>()
+  if @pending is some(pending) { deadlines.push(pending.deadline) }
+  if not @is_in_step { deadlines.push(@silent_since + @wait) }
+  if @message is some(message) and not message.is_warned_of { deadlines.push(message.overdue_at) }
+  deadlines.min()
 }
 
 table Said | line: Str          | reply: Reply {
@@ -97,7 +117,7 @@ table Said | line: Str          | reply: Reply {
 
 // Does one thing at random to both, and returns the bytes that arrive.
 fn act(edit session: Session, edit model: Model, edit rng: random.Rng) -> Text {
-  match rng.below(20) {
+  match rng.below(21) {
     0..=4 => {
       pending = Pending { wants_signal: rng.chance(0.5), deadline: model.now + 1s * rng.below(9) }
       is_free = model.is_in_step and model.pending is none
@@ -109,6 +129,9 @@ fn act(edit session: Session, edit model: Model, edit rng: random.Rng) -> Text {
         )
         model.pending = pending
       }
+    }
+    5..=14 if model.message is not none => {
+      return continue_message(edit session, edit model, rng.below(10))
     }
     5..=8 => {
       // Left to chance, a command would seldom get both lines of its reply.
@@ -127,13 +150,39 @@ fn act(edit session: Session, edit model: Model, edit rng: random.Rng) -> Text {
       return "+SYNC: {number}\r\n"
     }
     13 => return disrupt(edit session, edit model, rng.below(3))
-    14..=16 => model.now += 500ms * rng.below(12)
+    14 => {
+      model.message = Message { overdue_at: model.now + model.message_limit }
+      model.seen.push(:message_start(MessageHeader { id: 1, size: u16(payload.size) }))
+      return "!MSG: 1,{payload.size}:"
+    }
+    15..=17 => model.now += 500ms * rng.below(12)
     else => if model.next_deadline() is some(due) {
       model.now = max(model.now, due - 1us * rng.below(2))
     }
   }
 
   ""
+}
+
+fn continue_message(edit session: Session, edit model: Model, choice: Int) -> Text {
+  if choice == 0 {
+    session.reset()
+    model.lose_message()
+    model.give_up(:reset)
+    ""
+  } else if edit model.message is some(message) and not message.has_payload {
+    message.has_payload = true
+    model.seen.push(:message_bytes(payload))
+    payload
+  } else if choice == 1 {
+    model.lose_message()
+    model.give_up(:garbled)
+    "?\n"
+  } else {
+    model.message = none
+    model.seen.push(:message_end)
+    "\r\n"
+  }
 }
 
 fn disrupt(edit session: Session, edit model: Model, choice: Int) -> Text {
@@ -161,8 +210,10 @@ fn disrupt(edit session: Session, edit model: Model, choice: Int) -> Text {
 
 // Returns all that was seen.
 fn expect_agreement(seed: u32, first_probe: u32, interval: Duration) -> List<Seen> {
-  var session = Session(first_probe, interval), model = Model { interval, next_number: first_probe }
   var rng = random.new(seed), bytes = "", all = List<Seen>()
+  message_limit = [1us, 2s, 5s, 2m][rng.below(4)]
+  var session = Session(first_probe, interval, message_limit)
+  var model = Model { interval, message_limit, next_number: first_probe }
   for _ in 0..1000 {
     model.look_at_clock()
     var input = Input(bytes), found = List<Seen>()
@@ -192,4 +243,5 @@ test "those runs meet every kind of outcome" {
 
   for cause in Cause.all { expect all.has(:finished(:unknown(cause))) }
   for said in Said.all { expect all.has(:late(said.reply)) }
+  for event in [Seen.message_end, :message_damaged, :message_overdue] { expect all.has(event) }
 }
