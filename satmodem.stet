@@ -192,7 +192,11 @@ pub fn Session.reset(edit self) {
 
 // A token, a timeout or a reset can lead to several events, and `poll` returns one at a time.
 fn Session.collect_owed(edit self) -> Event? {
-  if replace(edit @owes_damage_report, false) { return :message_damaged }
+  if @owes_damage_report {
+    @owes_damage_report = false
+    return :message_damaged
+  }
+
   if @tracker.collect_given_up() is some(outcome) { return :finished(outcome) }
   :late(:answer(try @tracker.collect_late_answer()))
 }
@@ -229,7 +233,7 @@ fn Session.check_time(edit self, now: MonotonicTime) -> Event? {
   claim start.to(self, [], result).keeps_the_rules()
 
   @tracker.check_deadline(now)
-  if @collect_owed() is some(event) { return event }
+  if @tracker.collect_given_up() is some(outcome) { return :finished(outcome) }
   if @unwarned_since is some(started) and now - started >= @message_limit {
     @unwarned_since = none
     return :message_overdue
