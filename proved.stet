@@ -79,12 +79,12 @@ pub fn keeps_messages_whole(first_probe: u32, calls: [Call]) -> Bool {
 pub fn poll_until_none(edit session: Session, bytes: [u8], now: MonotonicTime) -> Int {
   claim terminates
   claim never panics
-  claim result <= 2 * bytes.size + 3
+  claim result <= 2 * bytes.size + 4
   claim if session.is_busy() { session.next_deadline() is some(deadline) and now < deadline }
 
   var input = Input(bytes), events = 0
   loop {
-    invariant events + session.events_left(input.rest, now) <= 2 * bytes.size + 3
+    invariant events + session.events_left(input.rest, now) <= 2 * bytes.size + 4
     decreases session.events_left(input.rest, now)
 
     if session.poll(edit input, now) is none { return events }

@@ -67,7 +67,7 @@ spec fn Poll.keeps_payload_apart(self) -> Bool {
         and @after.payload_left() == left - piece.size
         and identical(@after.tracker, @before.tracker)
     }
-    none | some(:finished(:unknown(_)) | :probe(_)) => {
+    none | some(:finished(:unknown(_)) | :late(_) | :message_overdue | :probe(_)) => {
       if left > 0 { @rest == @bytes and @after.payload_left() == left }
     }
     else => left == 0
@@ -113,7 +113,7 @@ spec fn Poll.credits_what_was_said(self) -> Bool {
 }
 
 // The session only falls out of step if a deadline passes before the end of the reply is read, if a
-// reply fits no outcome, or if something disrupts it.
+// reply fits no outcome, if a probe's answer is read, or if something disrupts it.
 spec fn Poll.loses_step_for_a_reason(self) -> Bool {
   if @after.is_in_step() or not @before.is_in_step() { return true }
   match @event {
@@ -123,6 +123,7 @@ spec fn Poll.loses_step_for_a_reason(self) -> Bool {
         and @rest.is_empty()
         and @replies() is [] | [:answer(_)]
     }
+    some(:unexpected_reply) if @heard().any(is_probe_answer) => true
     some(:unexpected_reply) => {
       @replies() != [] and every outcome: Outcome {
         not (@before.tracker.can_end_with(outcome) and @replies().is_prefix_of(outcome.replies()))
@@ -204,9 +205,12 @@ pub spec fn Session.is_due(self, now: MonotonicTime) -> Bool {
 }
 
 // The most events that polling this input could still return. A byte can complete one, and call for
-// a probe too.
+// a probe or a warning too.
 pub spec fn Session.events_left(self, input: [u8], now: MonotonicTime) -> Int {
-  2 * input.size + Int(@owes_damage_report) + @tracker.events_left(now)
+  2 * input.size
+    + Int(@owes_damage_report)
+    + Int(@unwarned_since is not none)
+    + @tracker.events_left(now)
 }
 
 // The bytes of a read that polling has used so far.
@@ -234,6 +238,8 @@ internal spec fn news_in(event: Event?) -> [Item] {
       | none => []
   }
 }
+
+internal spec fn is_probe_answer(item: Item) -> Bool { item is :line(:probe_answer(_)) }
 
 internal spec fn replies_in(items: [Item]) -> [Reply] {
   items.filter_map(item => if item is :line(:reply(reply)) { some(reply) } else { none })

@@ -70,6 +70,8 @@ pub type Session {
 }
   claim if @owes_damage_report { @tracker.is_disrupted() and not @scanner.is_in_message() }
   claim @tracker.waits_between_probes()
+  claim if @unwarned_since is not none { @scanner.is_in_message() }
+  claim @tracker.owes_late_answer_only_after_timeout()
 
 // The session begins by probing. It writes a new probe at this interval until the last one is
 // answered, and waits longer if the modem turns out to be slow. Pick `first_probe` at random, so
@@ -212,6 +214,11 @@ fn Session.read_token(edit self, edit input: Input, now: MonotonicTime) -> Event
 
   (size, token) = @scanner.scan(input.rest)
   input.rest = input.rest[size..]
+
+  // A payload's bytes don't start the limit again, since they may be notices that it swallowed.
+  if token is :line(:message_header(_)) { @unwarned_since = now }
+  if token is :message_end | :message_damaged { @unwarned_since = none }
+
   prove start.session.heard(start.bytes, input.rest) == token.items()
   event = @interpret(token, now)
   spec call = start.to(self, input.rest, event)
@@ -256,10 +263,6 @@ fn Session.interpret(edit self, token: Token, now: MonotonicTime) -> Event? {
     == (token is :line(:probe_answer(number)) and (old @tracker).awaited_probe() == number)
 
   if disruption(token) is some(cause) { @tracker.lose_step(cause) }
-
-  // A payload's bytes don't start the limit again, since they may be notices that it swallowed.
-  if token is :line(:message_header(_)) { @unwarned_since = now }
-  if token is :message_end | :message_damaged { @unwarned_since = none }
 
   match token {
     :incomplete | :line(:blank) => none

@@ -3,7 +3,7 @@
 part of satmodem
 
 spec fn Session.owes_event(self) -> Bool {
-  @owes_damage_report or (@is_busy() and not @is_waiting())
+  @owes_damage_report or (@is_busy() and not @is_waiting()) or @tracker.owed_as_late() != []
 }
 
 // What holds partway through a call, while nothing that has been read is worth an event.

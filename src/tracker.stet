@@ -109,6 +109,11 @@ pub spec fn Tracker.held(self) -> [Reply] {
   }
 }
 
+// Those that a command had when it timed out, and that have yet to be reported as late.
+pub spec fn Tracker.owed_as_late(self) -> [Reply] {
+  if @late_answer is some(answer) { [:answer(answer)] } else { [] }
+}
+
 // Whether the modem can end the pending command with this outcome.
 pub spec fn Tracker.can_end_with(self, outcome: Outcome) -> Bool {
   match outcome {
@@ -133,12 +138,19 @@ pub spec fn Tracker.waits_between_probes(self) -> Bool {
   @probe_interval > 0s and (if @phase is :probe_sent(probing) { probing.patience > 0s })
 }
 
-// How many outcomes and probes there could be to collect at this time, if nothing more arrives.
+// Between calls of a session, that's after the command's outcome and before the first probe.
+pub spec fn Tracker.owes_late_answer_only_after_timeout(self) -> Bool {
+  if @late_answer is not none { @phase is :probe_due and @trusts_late_replies }
+}
+
+// How many outcomes, late answers and probes there could be to collect at this time, if nothing
+// more arrives.
 pub spec fn Tracker.events_left(self, now: MonotonicTime) -> Int {
   match @phase {
     :ready => 0
-    :waiting(_) | :giving_up(_) => 2
-    :probe_due => 1
+    :waiting(_) => 3
+    :giving_up(_) => 2
+    :probe_due => 1 + @owed_as_late().size
     :probe_sent(probing) => Int(now - probing.quiet_since >= probing.patience)
   }
 }
