@@ -74,6 +74,50 @@ pub fn keeps_messages_whole(first_probe: u32, calls: [Call]) -> Bool {
   is_open == (session.poll(edit input, MonotonicTime.distant_past()) is some(:message_damaged))
 }
 
+// Once a stray probe answer has been read, no command is accepted or credited with a reply until a
+// probe has been written since, and its answer has been read after that.
+pub fn credits_nothing_after_stray_answer(edit session: Session, calls: [Call]) -> ProofOnly<Bool> {
+  claim result
+
+  spec var is_in_doubt = false
+  spec var new_probe: u32? = none
+  spec var is_right = true
+  for call in calls {
+    invariant is_right
+    invariant if is_in_doubt {
+      session.is_disrupted() and session.tracker.awaited_probe() == new_probe
+    }
+
+    match call {
+      :submit(command, deadline) => {
+        _ = session.submit(command, deadline) catch _ { continue }
+        spec is_right = is_right and not is_in_doubt
+      }
+      :poll(bytes, now) => {
+        spec before = session
+        var input = Input(bytes)
+        event = session.poll(edit input, now)
+        spec heard = before.heard(bytes, input.rest)
+        spec is_stray = before.is_in_step() and heard.any(satmodem.is_probe_answer)
+        spec is_answered = new_probe is some(number) and heard.has(:line(:probe_answer(number)))
+        spec is_in_doubt = is_stray or (is_in_doubt and not is_answered)
+        spec new_probe = if is_stray { none } else { new_probe }
+        if event is some(:probe(request)) {
+          spec new_probe = before.tracker.probe_number
+          spec is_right = is_right and request == commands.probe(before.tracker.probe_number)
+        }
+
+        if event is some(:finished(:answered(_) | :done | :refused(_))) {
+          spec is_right = is_right and not is_in_doubt
+        }
+      }
+      :reset => session.reset()
+    }
+  }
+
+  proof_only(is_right)
+}
+
 // Polling until none comes to an end, whatever the session's state and whatever arrives. By then
 // no command is pending past its deadline.
 pub fn poll_until_none(edit session: Session, bytes: [u8], now: MonotonicTime) -> Int {

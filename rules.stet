@@ -27,6 +27,7 @@ spec fn Poll.keeps_the_rules(self) -> Bool {
     and @ends_each_command_once()
     and @credits_what_was_said()
     and @loses_step_for_a_reason()
+    and @reports_stray_probe_answer()
     and @is_ready_only_after_probe()
     and @numbers_each_probe()
     and @trusts_nothing_after_disruption()
@@ -131,6 +132,11 @@ spec fn Poll.loses_step_for_a_reason(self) -> Bool {
     }
     else => @event is some(:notice(:booted) | :garbled | :message_damaged)
   }
+}
+
+// A session that's in step passes over no probe's answer, whatever its number.
+spec fn Poll.reports_stray_probe_answer(self) -> Bool {
+  if @before.is_in_step() and @heard().any(is_probe_answer) { @event is some(:unexpected_reply) }
 }
 
 // Giving a command up puts the session out of step. The answer to the last probe always brings it
