@@ -74,6 +74,52 @@ pub fn keeps_messages_whole(first_probe: u32, calls: [Call]) -> Bool {
   is_open == (session.poll(edit input, MonotonicTime.distant_past()) is some(:message_damaged))
 }
 
+// If a command times out and nothing else goes wrong, the replies that are read from its submission
+// until the session is ready again are just those that are reported as late, in the same order.
+// That's so however the bytes are split into reads, and wherever the deadline falls among them.
+pub fn reports_whole_reply_as_late(
+  edit session: Session,
+  command: Command,
+  deadline: MonotonicTime,
+  polls: [([u8], MonotonicTime)],
+) -> ProofOnly<Bool> {
+  claim result
+
+  _ = session.submit(command, deadline) catch _ { return proof_only(true) }
+  var has_timed_out = false
+  spec var said: [Reply] = []
+  spec var late: [Reply] = []
+  spec var is_right = true
+  for (bytes, now) in polls {
+    invariant is_right
+    invariant if has_timed_out {
+      session.has_only_timed_out() and late + session.tracker.owed_as_late() == said
+    } else {
+      session.is_waiting() and late == [] and session.tracker.held() == said
+    }
+
+    spec before = session
+    var input = Input(bytes)
+    event = session.poll(edit input, now)
+    spec said += satmodem.replies_in(before.heard(bytes, input.rest))
+    spec late += satmodem.late_in(event)
+    match event {
+      some(:finished(:unknown(:timed_out))) => has_timed_out = true
+      some(
+        :finished(_) | :ready | :notice(:booted) | :garbled | :message_damaged | :unexpected_reply
+      ) => {
+        return proof_only(is_right and late == if has_timed_out { said } else { [] })
+      }
+      none => {
+        spec is_right = is_right and late == if has_timed_out { said } else { [] }
+      }
+      else => {}
+    }
+  }
+
+  proof_only(is_right)
+}
+
 // Once a stray probe answer has been read, no command is accepted or credited with a reply until a
 // probe has been written since, and its answer has been read after that.
 pub fn credits_nothing_after_stray_answer(edit session: Session, calls: [Call]) -> ProofOnly<Bool> {

@@ -26,6 +26,7 @@ spec fn Poll.keeps_the_rules(self) -> Bool {
     and @ends_each_message_once()
     and @ends_each_command_once()
     and @credits_what_was_said()
+    and @reports_late_replies()
     and @loses_step_for_a_reason()
     and @reports_stray_probe_answer()
     and @is_ready_only_after_probe()
@@ -111,6 +112,24 @@ spec fn Poll.credits_what_was_said(self) -> Bool {
   } else if @before.is_in_step() and @after.is_in_step() {
     @after.tracker.held() == @replies() and @after.tracker.wanted() == @before.tracker.wanted()
   }
+}
+
+// An answer that a command had when it timed out is the very next event. After that, each reply
+// that's read is returned as late, until the session is ready or disrupted. Nothing else is late.
+spec fn Poll.reports_late_replies(self) -> Bool {
+  was_owed = @before.tracker.owed_as_late()
+  late: [Reply] = if @before.has_only_timed_out() { was_owed + replies_in(@heard()) } else { [] }
+  owed: [Reply] = if @event is some(:finished(:unknown(:timed_out))) { @replies() } else { [] }
+  late_in(@event) == late
+    and @after.tracker.owed_as_late() == owed
+    and (if was_owed != [] { @rest == @bytes })
+    and match @event {
+      some(:finished(:unknown(:timed_out))) => if @before.is_waiting() {
+        @after.has_only_timed_out()
+      }
+      some(:ready | :notice(:booted) | :garbled | :message_damaged) => true
+      else => if @before.has_only_timed_out() { @after.has_only_timed_out() }
+    }
 }
 
 // The session only falls out of step if a deadline passes before the end of the reply is read, if a
@@ -245,6 +264,10 @@ internal spec fn news_in(event: Event?) -> [Item] {
   }
 }
 
+internal spec fn late_in(event: Event?) -> [Reply] {
+  if event is some(:late(reply)) { [reply] } else { [] }
+}
+
 internal spec fn is_probe_answer(item: Item) -> Bool { item is :line(:probe_answer(_)) }
 
 internal spec fn replies_in(items: [Item]) -> [Reply] {
@@ -254,6 +277,10 @@ internal spec fn replies_in(items: [Item]) -> [Reply] {
 internal spec fn Session.is_waiting(self) -> Bool { @tracker.command_deadline() is not none }
 
 internal spec fn Session.is_in_step(self) -> Bool { @is_ready() or @is_waiting() }
+
+internal spec fn Session.has_only_timed_out(self) -> Bool {
+  @is_out_of_step() and not @is_disrupted()
+}
 
 // Those that have been read since the pending command was submitted.
 internal spec fn Session.replies_so_far(self, bytes: [u8], rest: [u8]) -> [Reply] {

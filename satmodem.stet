@@ -227,6 +227,7 @@ fn Session.read_token(edit self, edit input: Input, now: MonotonicTime) -> Event
   prove call.keeps_payload_apart()
   prove call.ends_each_message_once()
   prove call.credits_what_was_said()
+  prove call.reports_late_replies()
   prove call.is_ready_only_after_probe()
   prove call.loses_step_for_a_reason()
   event

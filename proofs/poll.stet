@@ -16,6 +16,7 @@ spec fn Poll.is_quiet(self) -> Bool {
     and @passes_on_news()
     and @ends_each_message_once()
     and @credits_what_was_said()
+    and @reports_late_replies()
     and @reports_stray_probe_answer()
     and @is_ready_only_after_probe()
     and @after.is_ready() == @before.is_ready()
@@ -49,6 +50,7 @@ proof fn parts_join(first: Poll, after: Session, rest: [u8], event: Event?) {
     prove whole.ends_each_message_once()
     prove whole.ends_each_command_once()
     prove whole.credits_what_was_said()
+    prove whole.reports_late_replies()
     prove whole.loses_step_for_a_reason()
     prove whole.reports_stray_probe_answer()
     prove whole.is_ready_only_after_probe()
