@@ -18,14 +18,15 @@ pub type Turn =
 pub fn gives_own_outcomes(
   first_probe: u32,
   interval: Duration,
+  message_limit: Duration,
   left_over: [Item],
   turns: [Turn],
 ) -> ProofOnly<Bool> {
-  require interval > 0s
+  require interval > 0s and message_limit > 0s
 
   claim result
 
-  var session = Session(first_probe, interval)
+  var session = Session(first_probe, interval, message_limit)
   var handling = Handling { truth: :done, loses_answer: false, loses_end: false }
   spec var due: [Item] = left_over  // What the modem has yet to be heard saying.
   spec var probes: Int = 0

@@ -36,10 +36,12 @@ pub fn commands_without_outcome(edit session: Session, calls: [Call]) -> Int {
 
 // Whatever is called and whatever arrives, a program sees each message start, then just as many
 // bytes as its header counts, and then one end. Only a damaged message can have fewer.
-pub fn keeps_messages_whole(first_probe: u32, calls: [Call]) -> Bool {
+pub fn keeps_messages_whole(first_probe: u32, limit: Duration, calls: [Call]) -> Bool {
+  require limit > 0s
+
   claim result
 
-  var session = Session(first_probe), is_open = false, bytes_owed = 0
+  var session = Session(first_probe, message_limit: limit), is_open = false, bytes_owed = 0
   for call in calls {
     invariant is_open == session.owes_message_end()
     invariant if session.message_left() > 0 { bytes_owed == max(session.message_left() - 2, 0) }
@@ -72,6 +74,52 @@ pub fn keeps_messages_whole(first_probe: u32, calls: [Call]) -> Bool {
   session.reset()
   var input = Input("")
   is_open == (session.poll(edit input, MonotonicTime.distant_past()) is some(:message_damaged))
+}
+
+// A program that times each message for itself, from the events alone, finds that a warning only
+// comes for a message that's open at its limit, and only once. Until it has come, `next_deadline`
+// is no later than the limit, and polling can't return none at or after the limit.
+pub fn warns_once_and_on_time(
+  first_probe: u32,
+  interval: Duration,
+  limit: Duration,
+  calls: [Call],
+) -> Bool {
+  require interval > 0s and limit > 0s
+
+  claim result
+
+  var session = Session(first_probe, interval, limit)
+  var timer: MonotonicTime? = none
+  for call in calls {
+    invariant session.unwarned_since == timer and session.message_limit == limit
+
+    match call {
+      :submit(command, deadline) => _ = session.submit(command, deadline) catch _ { none }
+      :poll(bytes, now) => {
+        var input = Input(bytes)
+        is_at_limit = timer is some(started) and now - started >= limit
+        match session.poll(edit input, now) {
+          some(:message_start(_)) => timer = now
+          some(:message_end | :message_damaged) => timer = none
+          some(:message_overdue) => if is_at_limit { timer = none } else { return false }
+          none => if is_at_limit { return false }
+          else => {}
+        }
+      }
+      :reset => {
+        session.reset()
+        timer = none
+      }
+    }
+
+    if timer is some(started) {
+      wakes_at = session.next_deadline() else return false
+      if wakes_at > started + limit { return false }
+    }
+  }
+
+  true
 }
 
 // If a command times out and nothing else goes wrong, the replies that are read from its submission
@@ -195,11 +243,13 @@ pub fn last_byte_written(request: Request) -> u8? {
 pub type Read { command: Command?, deadline: MonotonicTime, bytes: [u8], now: MonotonicTime }
 
 // The notices, messages and garbled lines that a program is given depend on the bytes alone, and
-// not on how they're split into reads, when they arrive, or what it submits meanwhile.
-pub fn news_ignores_reads(first_probe: u32, reads: [Read]) -> ProofOnly<Bool> {
+// not on how they're split into reads, when they arrive, what it submits or what it's warned of.
+pub fn news_ignores_reads(first_probe: u32, limit: Duration, reads: [Read]) -> ProofOnly<Bool> {
+  require limit > 0s
+
   claim result
 
-  var session = Session(first_probe)
+  var session = Session(first_probe, message_limit: limit)
   spec start = session.scanner
   spec var stream: [u8] = []
   spec var news: [Item] = []

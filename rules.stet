@@ -24,6 +24,7 @@ spec fn Poll.keeps_the_rules(self) -> Bool {
     and @passes_on_news()
     and @keeps_payload_apart()
     and @ends_each_message_once()
+    and @warns_of_overdue_message()
     and @ends_each_command_once()
     and @credits_what_was_said()
     and @reports_late_replies()
@@ -93,6 +94,27 @@ spec fn Poll.ends_each_message_once(self) -> Bool {
     and if was_open and is_open {
       left > 0 and left == @before.message_left() - (@bytes.size - @rest.size)
     }
+}
+
+// A message's limit runs from its start until its end or its warning. The warning comes after the
+// input, an outcome and a late answer, and before a probe. It leaves commands and probes alone.
+spec fn Poll.warns_of_overdue_message(self) -> Bool {
+  since = @after.unwarned_since
+  is_overdue = @before.unwarned_since is some(started) and @now - started >= @before.message_limit
+  @after.message_limit == @before.message_limit and match @event {
+    some(:message_start(_)) => since == @now
+    some(:message_end | :message_damaged) => since is none
+    some(:message_overdue) => {
+      is_overdue
+        and since is none
+        and @rest.is_empty()
+        and (if @before.tracker.command_deadline() is some(deadline) { @now < deadline })
+        and not @before.owes_event()
+        and identical(@after.tracker, @before.tracker)
+    }
+    none | some(:probe(_)) => since == @before.unwarned_since and not is_overdue
+    else => since == @before.unwarned_since
+  }
 }
 
 // A command stops being pending just when its outcome is returned, which is by its deadline.

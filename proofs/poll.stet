@@ -25,6 +25,9 @@ spec fn Poll.is_quiet(self) -> Bool {
     and @after.tracker.command_deadline() == @before.tracker.command_deadline()
     and @after.tracker.awaited_probe() == @before.tracker.awaited_probe()
     and @after.tracker.probe_number == @before.tracker.probe_number
+    and @after.message_limit == @before.message_limit
+    and @after.unwarned_since == @before.unwarned_since
+    and (if @before.owes_message_end() { identical(@after.tracker, @before.tracker) })
     and @after.events_left(@rest, @now) <= @before.events_left(@bytes, @now)
     and if @before.payload_left() > 0 or @bytes.is_empty() {
       @rest == @bytes and identical(@after, @before)
@@ -48,6 +51,7 @@ proof fn parts_join(first: Poll, after: Session, rest: [u8], event: Event?) {
     prove whole.passes_on_news()
     prove whole.keeps_payload_apart()
     prove whole.ends_each_message_once()
+    prove whole.warns_of_overdue_message()
     prove whole.ends_each_command_once()
     prove whole.credits_what_was_said()
     prove whole.reports_late_replies()
