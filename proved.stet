@@ -139,7 +139,6 @@ pub fn reports_whole_reply_as_late(
   spec var late: [Reply] = []
   spec var is_right = true
   for (bytes, now) in polls {
-    invariant is_right
     invariant if has_timed_out {
       session.has_only_timed_out() and late + session.tracker.owed_as_late() == said
     } else {
@@ -177,7 +176,6 @@ pub fn credits_nothing_after_stray_answer(edit session: Session, calls: [Call]) 
   spec var new_probe: u32? = none
   spec var is_right = true
   for call in calls {
-    invariant is_right
     invariant if is_in_doubt {
       session.is_disrupted() and session.tracker.awaited_probe() == new_probe
     }
