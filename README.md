@@ -5,7 +5,8 @@ timed out. The modem is invented, and a simulated one is included.
 
 A table of reply shapes is compiled into a prefix tree when the package is built. Numbers are read
 as they pass, and payloads are handed over as slices of your input, so nothing is buffered. A
-`Session` is 96 bytes, beside one constant tree of about 32 KB. It does no input or output of its own.
+`Session` is 160 bytes at most, beside one constant tree of about 32 KB. It does no input or output of
+its own.
 
 ## Using it
 Add it with `stet add PATH vessel/satmodem`, where PATH is this folder. This sends one message:
@@ -32,6 +33,10 @@ fn main() {
       match event {
         :probe(request) => modem.write(request.bytes(), now)
         :finished(outcome) => return Console.print("{outcome}")  // answered(sent(0))
+        :message_overdue => {
+          modem.power_cycle()  // With a real port, discard its unread input too.
+          session.reset()
+        }
         else => {}
       }
     }
@@ -44,23 +49,42 @@ fn main() {
 - Write each `Request` whole and in order. `request.write(piece => …)` needs no heap.
 - `submit` takes one command at a time. It fails with `busy`, `out_of_step` or `too_long`, and then
   there's no outcome to wait for.
-- If probes go unanswered or a message stays open for too long, power-cycle the modem, discard unread
-  input and call `reset()`. Time both yourself, since no event or deadline tells you.
+- If probes go unanswered for too long, power-cycle the modem, discard unread input and call `reset()`.
+  Time that yourself, since no event tells you.
 - Pick `first_probe` at random for each run. If an earlier run's probe had the same number, its answer
-  is believed, and a command can then get a reply that was owed to that run.
+  is believed, and a command can then get a reply that was owed to that run. A probe's answer that
+  comes while the session is ready or busy makes it probe again, but that can't catch a wrong outcome
+  that came before it.
 
 | Event | Meaning |
 |-|-|
 | `finished(outcome)` | The command is `answered(answer)`, `done`, `refused(code)` or `unknown(cause)`. **An unknown command may still have been carried out.** |
 | `probe(request)`, `ready` | Write this probe. Commands are accepted again once the last one written is answered. |
-| `late(reply)` | A reply came after a timeout, and was credited to nothing. An error may be the refusal of a damaged probe, so don't resend because of it. |
+| `late(reply)` | A reply came after a timeout, or an answer was in time and its `OK` wasn't. It was credited to nothing. An error may be the refusal of a damaged probe, so don't resend because of it. |
 | `notice(notice)` | `signal(bars)`, `ring(waiting)`, `link_up`, `link_down` or `booted`. |
 | `message_start(header)`, `message_bytes(piece)` | A message is arriving. |
 | `message_end`, `message_damaged` | It's complete, or its pieces should be thrown away. |
-| `garbled`, `unexpected_reply` | A line made no sense, so the session will probe. |
+| `message_overdue` | The message is still open at its limit. See [below](#a-message-that-stays-open). |
+| `garbled`, `unexpected_reply` | A line made no sense, or was a reply or a probe's answer that nobody was owed, so the session will probe. |
 
 [demo/main.stet](demo/main.stet) handles all of them, as a vessel meets a squall, and prints
 [this](demo/expected.txt). Run it with `stet build demo/main.stet -o tmp/demo && tmp/demo`.
+
+### A message that stays open
+If the modem reboots inside a payload, up to 64 KB of later notices and mail are taken for the rest of
+it. So a message that has had no end `message_limit` after its `message_start` gets one
+`message_overdue`. `next_deadline()` counts that limit, so **wake for it even if the session is ready.**
+
+It's only a warning. The message stays open, and commands and probes go on. Unless you have a reason to
+wait longer, power-cycle the modem, discard unread input and call `reset()`. That gives
+`message_damaged`, ends any pending command as unknown, and calls for a probe. Don't reset without
+cutting the power, or the rest of a payload that was only slow would be read as lines. If you do wait,
+there's no second warning.
+
+The limit is 2 minutes by default. It's for the whole message, and arriving bytes don't start it again.
+So allow for your largest message at the line's slowest rate, with room for pauses. At 10 bits a byte,
+65,535 bytes take 68 seconds at 9,600 baud, 137 at 4,800 and 273 at 2,400. For the last, you might use
+`Session(first_probe, message_limit: 10m)`.
 
 ## The protocol
 There is one fixed table of shapes, and a program can't pass in its own. A command ends in CR, and
@@ -84,9 +108,10 @@ bits, and sizes, codes and waiting counts have 16. [NOTES.md](NOTES.md) has the 
 ## Noise
 Any number of probes may be lost, or so damaged that the modem refuses them, and each later command
 still gets its own outcome. Once the line is clean, the session gets back in step by itself. If the
-modem is always slower than the probe interval, that takes about two round trips. But if it spends that
-long on each probe in turn, they pile up: 30 seconds each takes 13 minutes, and 2 minutes each takes
-nearly 4 hours. For such a modem, pass a `probe_interval` that's longer than it takes.
+modem is always slower than the probe interval, that takes about two round trips. Probes don't slow down
+in silence, so that a dead line is usable within seconds of coming back. So if the modem spends longer
+than the interval on each in turn, they pile up: 30 seconds each takes 13 minutes, and 2 minutes each
+takes nearly 4 hours. For such a modem, pass a `probe_interval` that's longer than it takes.
 
 There's no checksum, so there are limits. **On the way to the modem,** each command or probe has to
 arrive intact, be lost, or be refused once. Two kinds of noise break that, and can give a command a
@@ -112,8 +137,9 @@ unnoticed. A payload is only kept apart if its header is read as it was sent:
 If a payload loses bytes in either direction, what follows is taken as the rest of it, probes and
 their answers included, and the message may still look complete. The session recovers once the count
 runs out, which for the largest payload takes about two to three hours of probing at the default
-interval, so power-cycle the modem before then. An idle session doesn't probe: it stays ready, and
-takes later notices and messages, even `!BOOT`, for that payload.
+interval, so power-cycle the modem on `message_overdue`. An idle session doesn't probe: it stays ready,
+and takes later notices and messages, even `!BOOT`, for that payload. If those end the message before
+its limit, there's no warning.
 
 ## What's proved
 These are about `Session`'s own `submit`, `poll` and `reset`. [rules.stet](rules.stet) has the rules
@@ -129,24 +155,34 @@ of a line or a header, that's as the parser reads it. That it reads them rightly
   once at most, which [noise](#noise) can break. It covers all that the modem still owed an earlier
   run, as long as no probe's number is used twice, which allows 2^32 probes and any number of calls.
 - A command takes its own kind of answer and no other. It's only given up for a reset, a boot, a
-  garbled line, a damaged message, a reply that doesn't fit, or a deadline that passes before its
-  whole reply is read.
+  garbled line, a damaged message, a reply that doesn't fit, a stray probe answer, or a deadline that
+  passes before its whole reply is read.
 - Each of those leaves the session out of step, and all but the deadline do so with no command pending
   too. Then no command is accepted until the answer to the last probe is read, which always makes the
   session ready. After any but a timeout, no reply is even reported as late until then.
+- Any probe answer that's read while the session is ready or waiting for a reply gives
+  `unexpected_reply`. No command is then accepted or credited until a new probe has been answered.
+- If a command times out and nothing else goes wrong, each reply that's read between its submission and
+  `ready` is reported as late exactly once, in order. An answer that it had in time is the very next
+  event after its outcome, unless you call `reset`.
 
 **Messages and notices**
 - Once a message's header has been read, as many bytes as it counts are returned unchanged as the
   message's, unless you call `reset`. They have no effect on any command or probe.
 - Each `message_start` gets exactly one end, by the second byte after its payload or the first poll
   after a reset. Until one of those comes, it stays open. A `message_end` follows all of its bytes.
+- `message_overdue` only comes for a message that's open at its limit, and only once. Until it comes or
+  the message ends, `next_deadline()` is no later than the limit, and `poll` doesn't return none at or
+  after the limit.
+- The warning comes after the input is used up and after any outcome or late answer that's due, and
+  before a probe. It has no effect on any command or probe, or on how any byte is read.
 - How the bytes are split into reads doesn't change the lines that are read. Without a reset, the
   notices, messages and garbled lines that you're given depend on the bytes alone.
 
 **Polling**
 - `poll` and `submit` never panic or allocate, and each call of `poll` ends. `Request.write` doesn't
   allocate either.
-- Polling until none at one time ends, after at most two events for each byte and three more.
+- Polling until none at one time ends, after at most two events for each byte and four more.
 - With no input, `poll` has an event just when `next_deadline()` has come, and once it returns none,
   that's in the future, for any time before `distant_future()`. Only a ready session has no deadline.
 
@@ -156,15 +192,17 @@ of a line or a header, that's as the parser reads it. That it reads them rightly
 - The spelling of commands and probes, up to the largest send.
 - The simulator, including that it carries out only what a damaged request spells, and that it keeps
   up with megabytes of traffic.
-- When probes are written, which replies are reported as late, and the cause that an unknown outcome
-  names. A session is compared with a plain model of those rules.
+- When probes are written, and the cause that an unknown outcome names. A session is compared with a
+  plain model of its rules.
+- The defaults for `probe_interval` and `message_limit`.
 - That the session gets back in step after probes that are lost, damaged or slow, and after lines and
   payloads that are cut short.
 - That the parts work together and recover, on random voyages with slow replies, hostile payloads,
   noise and power cuts.
-- That a `Session` takes 96 bytes at most. The compiler checks that it owns no heap.
+- That a `Session` takes 160 bytes at most. The compiler checks that it owns no heap.
 
-It's checked at run time that `probe_interval` is positive, and `Session.new` panics if it isn't.
+It's checked at run time that `probe_interval` and `message_limit` are positive, and `Session.new`
+panics if either isn't.
 
 Speed was measured by hand, with [bench/main.stet](bench/main.stet). Depending on the machine, one core
 reads 270 to 720 MB/s of replies and notices, or 60 to 120 MB/s a byte at a time. A piece of a payload

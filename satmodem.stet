@@ -163,7 +163,8 @@ pub fn Session.poll(edit self, edit input: Input, now: MonotonicTime) -> Event? 
   event
 }
 
-// When to call `poll` even if nothing arrives. It may be in the past.
+// When to call `poll` even if nothing arrives. It may be in the past. A ready session has one
+// while a message is open and hasn't been warned of.
 pub fn Session.next_deadline(self) -> MonotonicTime? {
   claim (result is none) == (@is_ready() and @unwarned_since is none)
 
