@@ -1,7 +1,9 @@
 # Notes
 
 ## Open questions
-None.
+- Should an outbox ever send while an incoming message is overdue? No send may start while one is open,
+  and one that has lost bytes can stay open for good on a quiet line. For now the outbox waits, so
+  rule 16 needs the program to power-cycle and reset on `message_overdue`.
 
 ## Rules that must always hold
 1. A message's bytes are never mistaken for replies, whatever they spell.
@@ -20,8 +22,15 @@ None.
 12. If a command times out and nothing else goes wrong, each line of its reply that arrives is reported
     as late exactly once, in order, wherever the deadline falls among its bytes.
 13. After a stray probe answer, no reply is credited to a command until a new probe has been answered.
+14. An outbox never sends a message to shore twice. It writes one again only after a refusal that's
+    known to be that send's own.
+15. Each message that an outbox accepts gets exactly one report, in the order added, and it's true: a
+    delivered message has its own id, and a rejected one never reached shore.
+16. Once the line is clean and the link is up, a program that polls only after each read, after adding
+    and at the next deadline empties its outbox.
+17. An outbox uses the heap in proportion to its room. A program without one needs no heap.
 
-The protocol has no checksum, so noise that leaves no trace can break rules 1 and 4.
+The protocol has no checksum, so noise that leaves no trace can break rules 1, 4, 14 and 15.
 [README.md](README.md#noise) gives those limits.
 
 ## Other rules
@@ -50,6 +59,15 @@ The protocol has no checksum, so noise that leaves no trace can break rules 1 an
   and then the probe.
 - A garbled line is reported once, and skipped through its LF. A bare LF, an unknown notice and a
   number out of range all count as garbled. Blank lines, leading zeros and `-0` are allowed.
+- An outbox's message takes up room until `poll` returns its report, and its report comes before any
+  other event. The exception is a reset that cuts an incoming message short, where `message_damaged`
+  comes before the `in_doubt` that the reset causes.
+- While a report is waiting to be polled, as after a reset, the outbox's next deadline is in the past.
+- A `!LINK: UP` only ends a retry wait that has begun. After a late ERROR, the wait begins when the
+  first probe's answer is read, even if the session isn't ready yet.
+- That answer doesn't count if it comes after a later probe's, since the modem answers in order.
+- Each message has its own count of refusals, which includes a late one that counts. A reset or a boot
+  keeps it. The message after a rejected one doesn't wait.
 - The simulator refuses a malformed command with code 1. A send ends at the first CR after the bytes
   that it counts, and is malformed unless that CR comes straight after them.
 - The simulator's mailbox holds 65,535 messages, and posting another panics.
