@@ -14,11 +14,11 @@ pub fn is_probe(event: Event, number: u32) -> Bool {
   event is :probe(request) and request.bytes().utf8_lossy() == "AT+SYNC={number}\r"
 }
 
-// Its next probe is number 2.
-pub fn ready_session() -> Session {
-  var session = Session(first_probe: 1)
-  expect events(edit session, "") is [probe] and is_probe(probe, 1)
-  expect events(edit session, "+SYNC: 1\r\n") is [:ready]
+// Its first probe has been answered.
+pub fn ready_session(first_probe: u32 = 1) -> Session {
+  var session = Session(first_probe)
+  expect events(edit session, "") is [probe] and is_probe(probe, first_probe)
+  expect events(edit session, "+SYNC: {first_probe}\r\n") is [:ready]
   session
 }
 

@@ -1,0 +1,132 @@
+// Queues messages for the shore, and retries each one without ever sending it twice.
+//
+// An Outbox holds a Session, and is called in its place. Like a session, it does no input or output
+// and reads no clock. Unlike one, it uses the heap.
+
+pub module
+
+must only panic explicitly
+
+import ./satmodem { Command, Input, NotAccepted, Request, Session }
+import ./src/delivery { Delivery }
+
+// Each message that `add` accepts gets exactly one report, in the order added. A report begins with
+// the message's number.
+pub type OutboxEvent =
+  | session(satmodem.Event)  // Anything but the outcome of one of the outbox's own sends.
+  | write(List<u8>)          // Write these bytes to the modem. They're the request for a send.
+  | delivered(Int, u32)      // The network gave it this id.
+  | in_doubt(Int, List<u8>)  // It may have reached the shore.
+
+// Why `add` didn't take a message. Such a message gets no number and no report.
+pub type NotAdded = too_long | full
+
+NotAdded is Shown {
+  fn text(self) -> Text {
+    match self {
+      :too_long =>
+        "a message can't have more than 65,535 bytes, or more than the outbox's max_bytes"
+      :full => "the outbox has no room for the message until earlier ones are reported"
+    }
+  }
+}
+
+type Payload = List<u8> where it.size <= 65_535
+
+pub type Outbox {
+  internal readonly session: Session,
+  internal readonly max_messages: Int,
+  internal readonly max_bytes: Int,
+  internal readonly send_timeout: Duration,
+  internal readonly queue: Deque<Payload> = Deque(),  // Those that haven't been reported.
+  internal readonly queued_bytes: Int = 0,
+  internal readonly added: Int = 0,
+  internal readonly oldest: Delivery = Delivery.new(),
+}
+
+// The session may be in any state. From now on, call the outbox's methods in place of its own.
+pub fn Outbox.new(
+  take session: Session,
+  max_messages: Int = 1000,
+  max_bytes: Int = 1 << 20,
+  send_timeout: Duration = 30s,
+) -> Outbox {
+  require max_messages > 0 and max_bytes > 0
+  require send_timeout > 0s
+
+  Outbox { session, max_messages, max_bytes, send_timeout }
+}
+
+// Whether every message has had its report.
+pub fn Outbox.is_empty(self) -> Bool { @queue.is_empty() }
+
+// Whether `submit` can take a command.
+pub fn Outbox.is_ready(self) -> Bool { @session.is_ready() }
+
+// Keeps a copy of the message, and returns its number, counting from 1. Call `poll` afterward.
+pub fn Outbox.add(edit self, message: [u8]) -> Int fails NotAdded {
+  if message.size > min(65_535, @max_bytes) { fail :too_long }
+  if @queue.size >= @max_messages or message.size > @max_bytes - @queued_bytes { fail :full }
+  @queue.push_back(copy message)
+  @queued_bytes += message.size
+  @added += 1
+  @added
+}
+
+// Starts a command of the program's own, as `Session.submit` does. It fails with `busy` during one
+// of the outbox's sends too.
+pub fn Outbox.submit(edit self, command: Command, deadline: MonotonicTime) -> Request
+    fails NotAccepted {
+  @session.submit(command, deadline)
+}
+
+// Returns the next event. Call it until it returns none, after each read, after `add` and at
+// `next_deadline`. A send comes last, so a command that's submitted in response to an event goes
+// first.
+pub fn Outbox.poll(edit self, edit input: Input, now: MonotonicTime) -> OutboxEvent? {
+  loop {
+    if @collect_report() is some(report) { return report }
+    event = @session.poll(edit input, now) else return :write(try @start_send(now))
+    if event is :finished(outcome) and @oldest.stage is :sending {
+      @oldest.on_outcome(outcome)
+    } else {
+      return :session(event)
+    }
+  }
+}
+
+// When to call `poll` even if nothing arrives. It may be in the past.
+pub fn Outbox.next_deadline(self) -> MonotonicTime? {
+  if @oldest.stage is :settled(_) or @could_send() { return MonotonicTime.distant_past() }
+  @session.next_deadline()
+}
+
+// Resets the session, so read `Session.reset` first. A message whose send was under way is in
+// doubt, and the others are kept.
+pub fn Outbox.reset(edit self) { @session.reset() }
+
+fn Outbox.collect_report(edit self) -> OutboxEvent? {
+  :settled(fate) = @oldest.stage else return none
+  message = @queue.pop_front() else panic("only a queued message is settled")
+  @queued_bytes -= message.size
+  @oldest = Delivery.new()
+  number = @added - @queue.size
+  match fate {
+    :delivered(id) => :delivered(number, id)
+    :in_doubt => :in_doubt(number, message)
+  }
+}
+
+fn Outbox.could_send(self) -> Bool {
+  not @queue.is_empty() and @session.is_ready() and not @session.scanner.is_in_message()
+}
+
+fn Outbox.start_send(edit self, now: MonotonicTime) -> List<u8>? {
+  if not @could_send() { return none }
+  request = @session.submit(:send(@queue[0]), now + @send_timeout) catch _ {
+    panic("a ready session takes any message that `add` did")
+  }
+
+  @oldest.start()
+  request.bytes()
+}
