@@ -13,10 +13,11 @@ import ./src/delivery { Delivery }
 // Each message that `add` accepts gets exactly one report, in the order added. A report begins with
 // the message's number.
 pub type OutboxEvent =
-  | session(satmodem.Event)  // Anything but the outcome of one of the outbox's own sends.
-  | write(List<u8>)          // Write these bytes to the modem. They're the request for a send.
-  | delivered(Int, u32)      // The network gave it this id.
-  | in_doubt(Int, List<u8>)  // It may have reached the shore.
+  | session(satmodem.Event)       // Anything but the outcome of one of the outbox's own sends.
+  | write(List<u8>)               // Write these bytes to the modem. They're the request for a send.
+  | delivered(Int, u32)           // The network gave it this id.
+  | rejected(Int, u16, List<u8>)  // It never reached the shore. This is its last refusal's code.
+  | in_doubt(Int, List<u8>)       // It may have reached the shore.
 
 // Why `add` didn't take a message. Such a message gets no number and no report.
 pub type NotAdded = too_long | full
@@ -38,6 +39,7 @@ pub type Outbox {
   internal readonly max_messages: Int,
   internal readonly max_bytes: Int,
   internal readonly send_timeout: Duration,
+  internal readonly retry_wait: Duration,
   internal readonly queue: Deque<Payload> = Deque(),  // Those that haven't been reported.
   internal readonly queued_bytes: Int = 0,
   internal readonly added: Int = 0,
@@ -50,11 +52,12 @@ pub fn Outbox.new(
   max_messages: Int = 1000,
   max_bytes: Int = 1 << 20,
   send_timeout: Duration = 30s,
+  retry_wait: Duration = 10s,
 ) -> Outbox {
   require max_messages > 0 and max_bytes > 0
-  require send_timeout > 0s
+  require send_timeout > 0s and retry_wait > 0s
 
-  Outbox { session, max_messages, max_bytes, send_timeout }
+  Outbox { session, max_messages, max_bytes, send_timeout, retry_wait }
 }
 
 // Whether every message has had its report.
@@ -88,21 +91,25 @@ pub fn Outbox.poll(edit self, edit input: Input, now: MonotonicTime) -> OutboxEv
     if @collect_report() is some(report) { return report }
     event = @session.poll(edit input, now) else return :write(try @start_send(now))
     if event is :finished(outcome) and @oldest.stage is :sending {
-      @oldest.on_outcome(outcome)
+      @oldest.on_outcome(outcome, now)
     } else {
+      if event is :notice(:link_up) { @oldest.on_link_up() }
       return :session(event)
     }
   }
 }
 
-// When to call `poll` even if nothing arrives. It may be in the past.
+// When to call `poll` even if nothing arrives. It may be in the past. A retry only counts if its
+// send could start.
 pub fn Outbox.next_deadline(self) -> MonotonicTime? {
-  if @oldest.stage is :settled(_) or @could_send() { return MonotonicTime.distant_past() }
-  @session.next_deadline()
+  if @oldest.stage is :settled(_) { return MonotonicTime.distant_past() }
+
+  // Whenever a send could start, the session has no deadline of its own.
+  @next_send() else @session.next_deadline()
 }
 
 // Resets the session, so read `Session.reset` first. A message whose send was under way is in
-// doubt, and the others are kept.
+// doubt, and the others are kept, as is a retry wait.
 pub fn Outbox.reset(edit self) { @session.reset() }
 
 fn Outbox.collect_report(edit self) -> OutboxEvent? {
@@ -113,16 +120,26 @@ fn Outbox.collect_report(edit self) -> OutboxEvent? {
   number = @added - @queue.size
   match fate {
     :delivered(id) => :delivered(number, id)
+    :rejected(code) => :rejected(number, code, message)
     :in_doubt => :in_doubt(number, message)
   }
 }
 
-fn Outbox.could_send(self) -> Bool {
-  not @queue.is_empty() and @session.is_ready() and not @session.scanner.is_in_message()
+// When the oldest message is due to be written, unless something other than time holds it up.
+fn Outbox.next_send(self) -> MonotonicTime? {
+  if @queue.is_empty() or not @session.is_ready() or @session.scanner.is_in_message() {
+    return none
+  }
+
+  match @oldest.stage {
+    :unsent => MonotonicTime.distant_past()
+    :refused(since) => since + @retry_wait
+    :sending | :settled(_) => none
+  }
 }
 
 fn Outbox.start_send(edit self, now: MonotonicTime) -> List<u8>? {
-  if not @could_send() { return none }
+  if now < try @next_send() { return none }
   request = @session.submit(:send(@queue[0]), now + @send_timeout) catch _ {
     panic("a ready session takes any message that `add` did")
   }

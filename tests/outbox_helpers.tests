@@ -3,13 +3,19 @@ import satmodem/outbox { Outbox, OutboxEvent }
 import ./helpers { Seen, at, ready_session, seen }
 
 // An outbox's event that owns what it holds.
-pub type Told = session(Seen) | write(Text) | delivered(Int, u32) | in_doubt(Int, Text)
+pub type Told =
+  | session(Seen)
+  | write(Text)
+  | delivered(Int, u32)
+  | rejected(Int, u16, Text)
+  | in_doubt(Int, Text)
 
 pub fn told(event: OutboxEvent) -> Told {
   match event {
     :session(inner) => :session(seen(inner))
     :write(bytes) => :write(bytes.utf8_lossy())
     :delivered(number, id) => :delivered(number, id)
+    :rejected(number, code, bytes) => :rejected(number, code, bytes.utf8_lossy())
     :in_doubt(number, bytes) => :in_doubt(number, bytes.utf8_lossy())
   }
 }
