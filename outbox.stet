@@ -7,13 +7,13 @@ pub module
 
 must only panic explicitly
 
-import ./satmodem { Command, Input, NotAccepted, Request, Session }
+import ./satmodem { Command, Event, Input, NotAccepted, Request, Session }
 import ./src/delivery { Delivery }
 
 // Each message that `add` accepts gets exactly one report, in the order added. A report begins with
 // the message's number.
 pub type OutboxEvent =
-  | session(satmodem.Event)       // Anything but the outcome of one of the outbox's own sends.
+  | session(Event)                // Anything but the outcome of one of the outbox's own sends.
   | write(List<u8>)               // Write these bytes to the modem. They're the request for a send.
   | delivered(Int, u32)           // The network gave it this id.
   | rejected(Int, u16, List<u8>)  // It never reached the shore. This is its last refusal's code.
@@ -93,7 +93,7 @@ pub fn Outbox.poll(edit self, edit input: Input, now: MonotonicTime) -> OutboxEv
     if event is :finished(outcome) and @oldest.stage is :sending {
       @oldest.on_outcome(outcome, now)
     } else {
-      if event is :notice(:link_up) { @oldest.on_link_up() }
+      @observe(event)
       return :session(event)
     }
   }
@@ -110,7 +110,21 @@ pub fn Outbox.next_deadline(self) -> MonotonicTime? {
 
 // Resets the session, so read `Session.reset` first. A message whose send was under way is in
 // doubt, and the others are kept, as is a retry wait.
-pub fn Outbox.reset(edit self) { @session.reset() }
+pub fn Outbox.reset(edit self) {
+  @session.reset()
+
+  // If that cut a message short, the `message_damaged` comes first, and has the same effect.
+  if not @session.owes_damage_report { @oldest.on_late_replies_over() }
+}
+
+fn Outbox.observe(edit self, event: Event) {
+  match event {
+    :late(reply) => @oldest.on_late_reply(reply)
+    :ready | :notice(:booted) | :garbled | :message_damaged => @oldest.on_late_replies_over()
+    :notice(:link_up) => @oldest.on_link_up()
+    else => {}
+  }
+}
 
 fn Outbox.collect_report(edit self) -> OutboxEvent? {
   :settled(fate) = @oldest.stage else return none
@@ -134,7 +148,7 @@ fn Outbox.next_send(self) -> MonotonicTime? {
   match @oldest.stage {
     :unsent => MonotonicTime.distant_past()
     :refused(since) => since + @retry_wait
-    :sending | :settled(_) => none
+    :sending | :timed_out | :settled(_) => none
   }
 }
 

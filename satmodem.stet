@@ -62,7 +62,9 @@ NotAccepted is Shown {
 pub type Session {
   internal readonly scanner: Scanner,
   internal readonly tracker: Tracker,
-  owes_damage_report: Bool = false,  // A reset cut a message short, and `poll` hasn't said so yet.
+
+  // A reset cut a message short, and `poll` hasn't said so yet.
+  internal readonly owes_damage_report: Bool = false,
   internal readonly message_limit: Duration,
 
   // When the open message started, unless `poll` has already warned that it's overdue.
