@@ -88,13 +88,10 @@ pub fn Outbox.submit(edit self, command: Command, deadline: MonotonicTime) -> Re
 // first.
 pub fn Outbox.poll(edit self, edit input: Input, now: MonotonicTime) -> OutboxEvent? {
   loop {
-    if @collect_report() is some(report) { return report }
-    event = @session.poll(edit input, now) else return :write(try @start_send(now))
-    if event is :finished(outcome) and @oldest.stage is :sending {
-      @oldest.on_outcome(outcome, now)
-    } else {
-      @observe(event)
-      return :session(event)
+    match @step(edit input, now) {
+      :event(event) => return event
+      :quiet => {}
+      :idle => return none
     }
   }
 }
@@ -115,6 +112,34 @@ pub fn Outbox.reset(edit self) {
 
   // If that cut a message short, the `message_damaged` comes first, and has the same effect.
   if not @session.owes_damage_report { @oldest.on_late_replies_over() }
+}
+
+// What one step of polling came to. After a quiet one, there may be more to do.
+internal type Step = event(OutboxEvent) | quiet | idle
+
+internal fn Outbox.step(edit self, edit input: Input, now: MonotonicTime) -> Step {
+  if @collect_report() is some(report) { return :event(report) }
+
+  had_input = input.rest.size > 0
+  oldest_probe = @session.tracker.oldest_open_probe()
+  event = @session.poll_token(edit input, now)
+  probes_closed = @session.tracker.oldest_open_probe() -% oldest_probe
+  if probes_closed > 0 {
+    @oldest.on_probe_answer(skipped_probes: probes_closed - 1, now)
+  }
+
+  match event {
+    some(:finished(outcome)) if @oldest.stage is :sending => {
+      @oldest.on_outcome(outcome, now)
+      :quiet
+    }
+    some(other) => {
+      @observe(other)
+      :event(:session(other))
+    }
+    none if had_input => :quiet
+    none => if @start_send(now) is some(request) { :event(:write(request)) } else { :idle }
+  }
 }
 
 fn Outbox.observe(edit self, event: Event) {
@@ -148,7 +173,7 @@ fn Outbox.next_send(self) -> MonotonicTime? {
   match @oldest.stage {
     :unsent => MonotonicTime.distant_past()
     :refused(since) => since + @retry_wait
-    :sending | :timed_out | :settled(_) => none
+    :sending | :timed_out(_) | :settled(_) => none
   }
 }
 

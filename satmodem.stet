@@ -165,6 +165,13 @@ pub fn Session.poll(edit self, edit input: Input, now: MonotonicTime) -> Event? 
   event
 }
 
+// Like `poll`, but it reads one token at most, and returns none if that's worth no event. So a
+// caller can act on an earlier probe's answer, which gives none, before what follows it is read.
+internal fn Session.poll_token(edit self, edit input: Input, now: MonotonicTime) -> Event? {
+  if @collect_owed() is some(event) { return event }
+  if input.rest.size > 0 { @read_token(edit input, now) } else { @check_time(now) }
+}
+
 // When to call `poll` even if nothing arrives. It may be in the past. A ready session has one
 // while a message is open and hasn't been warned of.
 pub fn Session.next_deadline(self) -> MonotonicTime? {

@@ -7,11 +7,17 @@ const max_refusals = 3
 
 pub type Fate = delivered(u32) | rejected(u16) | in_doubt
 
+// What has been heard since a send timed out.
+pub type Evidence =
+  | nothing
+  | one_error(u16)  // It's the send's refusal, or a damaged probe's.
+  | inconclusive    // No ERROR can count any more, though a +SENT would.
+
 pub type Stage =
   | unsent                  // It goes as soon as a send can start.
   | sending                 // The session's pending command is its send.
   | refused(MonotonicTime)  // The retry wait began at this time.
-  | timed_out               // A late reply may yet say what became of its send.
+  | timed_out(Evidence)
   | settled(Fate)
 
 pub type Delivery {
@@ -28,7 +34,7 @@ pub fn Delivery.on_outcome(edit self, outcome: Outcome, now: MonotonicTime) {
   match outcome {
     :answered(:sent(id)) => @stage = :settled(:delivered(id))
     :refused(code) => @refuse(code, now)
-    :unknown(:timed_out) => @stage = :timed_out
+    :unknown(:timed_out) => @stage = :timed_out(:nothing)
     :unknown(_) => @stage = :settled(:in_doubt)
     :answered(_) | :done => panic("a session only gives a send its own kind of answer")
   }
@@ -36,12 +42,27 @@ pub fn Delivery.on_outcome(edit self, outcome: Outcome, now: MonotonicTime) {
 
 // Only probes have been written since the send, so a late +SENT can only be its own.
 pub fn Delivery.on_late_reply(edit self, reply: Reply) {
-  if @stage is :timed_out and reply is :answer(:sent(id)) { @stage = :settled(:delivered(id)) }
+  :timed_out(evidence) = @stage else return
+  @stage = match (evidence, reply) {
+    (_, :answer(:sent(id))) => :settled(:delivered(id))
+    (:nothing, :error(code)) => :timed_out(:one_error(code))
+    else => :timed_out(:inconclusive)
+  }
+}
+
+// The modem answers in order, so all that it says before the first probe's answer is about the
+// send. If that answer was skipped, an ERROR may have come in its place.
+pub fn Delivery.on_probe_answer(edit self, skipped_probes: u32, now: MonotonicTime) {
+  match @stage {
+    :timed_out(:one_error(code)) if skipped_probes == 0 => @refuse(code, now)
+    :timed_out(_) => @stage = :timed_out(:inconclusive)
+    else => {}
+  }
 }
 
 // No late reply can come any more, or none could be trusted.
 pub fn Delivery.on_late_replies_over(edit self) {
-  if @stage is :timed_out { @stage = :settled(:in_doubt) }
+  if @stage is :timed_out(_) { @stage = :settled(:in_doubt) }
 }
 
 pub fn Delivery.on_link_up(edit self) {

@@ -84,6 +84,12 @@ pub fn Tracker.is_ready(self) -> Bool { @phase is :ready }
 
 pub fn Tracker.owes_outcome(self) -> Bool { @phase is :waiting(_) | :giving_up(_) }
 
+// The first probe that could still be answered, whether or not it has been written. When one is
+// answered, this moves just past it, and nothing else changes it.
+pub fn Tracker.oldest_open_probe(self) -> u32 {
+  if @phase is :probe_sent(probing) { probing.oldest } else { @probe_number }
+}
+
 pub spec fn Tracker.command_deadline(self) -> MonotonicTime? {
   if @phase is :waiting(pending) { pending.deadline } else { none }
 }
