@@ -5,9 +5,12 @@
 
 pub module
 
+part outbox_rules
+
 must only panic explicitly
 
 import ./satmodem { Command, Event, Input, NotAccepted, Request, Session }
+import ./src/commands
 import ./src/delivery { Delivery }
 
 // Each message that `add` accepts gets exactly one report, in the order added. A report begins with
@@ -45,6 +48,11 @@ pub type Outbox {
   internal readonly added: Int = 0,
   internal readonly oldest: Delivery = Delivery.new(),
 }
+  claim @queued_bytes == @queue.items().sum(message => message.size)
+  claim @queue.size <= @max_messages and 0 <= @queued_bytes <= @max_bytes
+  claim @queue.size <= @added
+  claim if @queue.is_empty() { @oldest.stage is :unsent }
+  claim @stage_fits_session()
 
 // The session may be in any state. From now on, call the outbox's methods in place of its own.
 pub fn Outbox.new(
@@ -68,6 +76,18 @@ pub fn Outbox.is_ready(self) -> Bool { @session.is_ready() }
 
 // Keeps a copy of the message, and returns its number, counting from 1. Call `poll` afterward.
 pub fn Outbox.add(edit self, message: [u8]) -> Int fails NotAdded {
+  spec before = old self
+  spec is_too_long = message.size > 65_535 or message.size > before.max_bytes
+  spec fits = before.queue.size < before.max_messages
+    and before.queued_bytes + message.size <= before.max_bytes
+
+  claim if is_too_long { fails :too_long } else if fits { succeeds } else { fails :full }
+  claim if succeeds {
+    result == before.added + 1 and @added == result and @messages() == before.messages() + [message]
+  } else {
+    identical(self, before)
+  }
+
   if message.size > min(65_535, @max_bytes) { fail :too_long }
   if @queue.size >= @max_messages or message.size > @max_bytes - @queued_bytes { fail :full }
   @queue.push_back(copy message)
@@ -87,7 +107,12 @@ pub fn Outbox.submit(edit self, command: Command, deadline: MonotonicTime) -> Re
 // `next_deadline`. A send comes last, so a command that's submitted in response to an event goes
 // first.
 pub fn Outbox.poll(edit self, edit input: Input, now: MonotonicTime) -> OutboxEvent? {
+  // The rules are in outbox_rules.stet.
+  claim @follows(old self, result)
+
   loop {
+    invariant @follows(old self, none)
+
     match @step(edit input, now) {
       :event(event) => return event
       :quiet => {}
@@ -118,6 +143,8 @@ pub fn Outbox.reset(edit self) {
 internal type Step = event(OutboxEvent) | quiet | idle
 
 internal fn Outbox.step(edit self, edit input: Input, now: MonotonicTime) -> Step {
+  claim @follows(old self, result.as_event())
+
   if @collect_report() is some(report) { return :event(report) }
 
   had_input = input.rest.size > 0
@@ -134,7 +161,7 @@ internal fn Outbox.step(edit self, edit input: Input, now: MonotonicTime) -> Ste
       :quiet
     }
     some(other) => {
-      @observe(other)
+      observe(edit @oldest, other)
       :event(:session(other))
     }
     none if had_input => :quiet
@@ -142,11 +169,11 @@ internal fn Outbox.step(edit self, edit input: Input, now: MonotonicTime) -> Ste
   }
 }
 
-fn Outbox.observe(edit self, event: Event) {
+fn observe(edit oldest: Delivery, event: Event) {
   match event {
-    :late(reply) => @oldest.on_late_reply(reply)
-    :ready | :notice(:booted) | :garbled | :message_damaged => @oldest.on_late_replies_over()
-    :notice(:link_up) => @oldest.on_link_up()
+    :late(reply) => oldest.on_late_reply(reply)
+    :ready | :notice(:booted) | :garbled | :message_damaged => oldest.on_late_replies_over()
+    :notice(:link_up) => oldest.on_link_up()
     else => {}
   }
 }

@@ -1,6 +1,7 @@
 // Laws about whole runs of calls. This file is only here for its proofs, and can't be imported.
-part own_outcomes
+part own_outcomes, outbox_laws
 
+import ./outbox { Outbox }
 import ./satmodem { Command, Input, Request, Session }
 import ./src/commands { AnswerKind }
 import ./src/scanner { Item, Scanner }

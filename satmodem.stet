@@ -168,6 +168,14 @@ pub fn Session.poll(edit self, edit input: Input, now: MonotonicTime) -> Event? 
 // Like `poll`, but it reads one token at most, and returns none if that's worth no event. So a
 // caller can act on an earlier probe's answer, which gives none, before what follows it is read.
 internal fn Session.poll_token(edit self, edit input: Input, now: MonotonicTime) -> Event? {
+  spec start = Start { session: old self, bytes: old input.rest, now }
+
+  claim if result is none and start.bytes.size > 0 {
+    start.to(self, input.rest, none).is_quiet() and input.rest.size < start.bytes.size
+  } else {
+    start.to(self, input.rest, result).keeps_the_rules()
+  }
+
   if @collect_owed() is some(event) { return event }
   if input.rest.size > 0 { @read_token(edit input, now) } else { @check_time(now) }
 }

@@ -1,0 +1,48 @@
+// Laws about whole runs of calls on a real Outbox.
+part of proved
+
+pub type OutboxCall = add([u8]) | other(Call)
+
+// Whatever is called and whatever arrives, messages are numbered from 1 and reported in that order,
+// once each. A report hands back the bytes that were added, and the outbox is empty just when every
+// message has had one.
+pub fn reports_each_message_once(edit box: Outbox, calls: [OutboxCall]) -> ProofOnly<Bool> {
+  require box.added == 0
+
+  claim result
+
+  spec var accepted: [[u8]] = []
+  spec var reports: Int = 0
+  spec var is_right = true
+  for call in calls {
+    invariant 0 <= reports <= accepted.size and box.added == accepted.size
+    invariant box.messages() == accepted[reports..]
+
+    match call {
+      :add(message) => {
+        number = box.add(message) catch _ { continue }
+        spec accepted += [message]
+        spec is_right = is_right and number == accepted.size
+      }
+      :other(:submit(command, deadline)) => _ = box.submit(command, deadline) catch _ { continue }
+      :other(:poll(bytes, now)) => {
+        var input = Input(bytes)
+        match box.poll(edit input, now) {
+          some(:delivered(number, _)) => {
+            spec reports += 1
+            spec is_right = is_right and number == reports and number <= accepted.size
+          }
+          some(:rejected(number, _, message) | :in_doubt(number, message)) => {
+            spec reports += 1
+            spec is_right =
+              is_right and number == reports and accepted.get(number - 1) == message[..]
+          }
+          some(:session(_) | :write(_)) | none => {}
+        }
+      }
+      :other(:reset) => box.reset()
+    }
+  }
+
+  proof_only(is_right and box.is_empty() == (reports == accepted.size))
+}
