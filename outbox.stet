@@ -107,11 +107,23 @@ pub fn Outbox.submit(edit self, command: Command, deadline: MonotonicTime) -> Re
 // `next_deadline`. A send comes last, so a command that's submitted in response to an event goes
 // first.
 pub fn Outbox.poll(edit self, edit input: Input, now: MonotonicTime) -> OutboxEvent? {
+  spec before = old self
+  spec bytes = old input.rest
+  spec work = before.steps_left(bytes, now)
+
+  claim terminates
+
   // The rules are in outbox_rules.stet.
-  claim @follows(old self, result)
+  claim @follows(before, result)
+  claim @keeps_to_next_deadline(before, bytes, now, result)
+  claim if result is some(:write(_)) { @has_just_sent(now) }
+  claim if result is none | some(:write(_)) { input.rest.is_empty() }
+  claim if result is not none { @steps_left(input.rest, now) < work }
 
   loop {
-    invariant @follows(old self, none)
+    invariant @follows(before, none) and @steps_left(input.rest, now) <= work
+    invariant if bytes.is_empty() { input.rest.is_empty() and @is_due(now) == before.is_due(now) }
+    decreases @steps_left(input.rest, now)
 
     match @step(edit input, now) {
       :event(event) => return event
@@ -124,6 +136,13 @@ pub fn Outbox.poll(edit self, edit input: Input, now: MonotonicTime) -> OutboxEv
 // When to call `poll` even if nothing arrives. It may be in the past. A retry only counts if its
 // send could start.
 pub fn Outbox.next_deadline(self) -> MonotonicTime? {
+  // Nothing but an incoming message that has been warned of leaves a queued one with no deadline.
+  claim if result is none and not @is_empty() {
+    @session.owes_message_end() and @session.unwarned_since is none
+  }
+
+  claim if @session.next_deadline() is some(due) { result is some(wakes_at) and wakes_at <= due }
+
   if @oldest.stage is :settled(_) { return MonotonicTime.distant_past() }
 
   // Whenever a send could start, the session has no deadline of its own.
@@ -143,7 +162,21 @@ pub fn Outbox.reset(edit self) {
 internal type Step = event(OutboxEvent) | quiet | idle
 
 internal fn Outbox.step(edit self, edit input: Input, now: MonotonicTime) -> Step {
-  claim @follows(old self, result.as_event())
+  spec before = old self
+  spec bytes = old input.rest
+
+  claim @follows(before, result.as_event())
+  claim if result is :quiet {
+    if bytes.is_empty() {
+      input.rest.is_empty() and before.is_due(now) and @is_due(now)
+    }
+  } else {
+    @keeps_to_next_deadline(before, bytes, now, result.as_event())
+  }
+
+  claim if result is :event(:write(_)) { @has_just_sent(now) }
+  claim if result is :idle | :event(:write(_)) { input.rest.is_empty() }
+  claim if result is not :idle { @steps_left(input.rest, now) < before.steps_left(bytes, now) }
 
   if @collect_report() is some(report) { return :event(report) }
 

@@ -46,3 +46,15 @@ pub fn reports_each_message_once(edit box: Outbox, calls: [OutboxCall]) -> Proof
 
   proof_only(is_right and box.is_empty() == (reports == accepted.size))
 }
+
+// Polling an outbox until none comes to an end, whatever its state and whatever arrives.
+pub fn poll_outbox_until_none(edit box: Outbox, bytes: [u8], now: MonotonicTime) {
+  claim terminates
+
+  var input = Input(bytes)
+  loop {
+    decreases box.steps_left(input.rest, now)
+
+    if box.poll(edit input, now) is none { return }
+  }
+}

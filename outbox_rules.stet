@@ -41,3 +41,33 @@ spec fn Outbox.follows(self, before: Outbox, event: OutboxEvent?) -> Bool {
     some(:session(_)) | none => is_kept
   }
 }
+
+spec fn Outbox.has_just_sent(self, now: MonotonicTime) -> Bool {
+  @session.tracker.command_deadline() == now + @send_timeout and not @session.owes_message_end()
+}
+
+// A program that sleeps until `next_deadline` misses nothing, and doesn't wake for nothing.
+spec fn Outbox.keeps_to_next_deadline(
+  self,
+  before: Outbox,
+  bytes: [u8],
+  now: MonotonicTime,
+  event: OutboxEvent?,
+) -> Bool {
+  if now < MonotonicTime.distant_future() {
+    (if event is none { not @is_due(now) })
+      and (if bytes.is_empty() { (event is not none) == before.is_due(now) })
+  }
+}
+
+spec fn Outbox.is_due(self, now: MonotonicTime) -> Bool {
+  @next_deadline() is some(deadline) and deadline <= now
+}
+
+// The most steps that polling this input could still take. A send gives the session up to three
+// more events, and each report or refusal can lead to another send.
+internal spec fn Outbox.steps_left(self, input: [u8], now: MonotonicTime) -> Int {
+  @session.events_left(input, now)
+    + 5 * (input.size + @queue.size)
+    + 4 * Int(@oldest.stage is :unsent | :refused(_))
+}
