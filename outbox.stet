@@ -9,9 +9,10 @@ part outbox_rules
 
 must only panic explicitly
 
-import ./satmodem { Command, Event, Input, NotAccepted, Request, Session }
+import ./satmodem { Command, Event, Input, NotAccepted, Outcome, Poll, Request, Session }
 import ./src/commands
 import ./src/delivery { Delivery }
+import ./src/scanner { Item }
 
 // Each message that `add` accepts gets exactly one report, in the order added. A report begins with
 // the message's number.
@@ -64,6 +65,8 @@ pub fn Outbox.new(
 ) -> Outbox {
   require max_messages > 0 and max_bytes > 0
   require send_timeout > 0s and retry_wait > 0s
+
+  claim result.is_empty() and result.added == 0 and identical(result.session, old session)
 
   Outbox { session, max_messages, max_bytes, send_timeout, retry_wait }
 }
@@ -127,7 +130,7 @@ pub fn Outbox.poll(edit self, edit input: Input, now: MonotonicTime) -> OutboxEv
 
     match @step(edit input, now) {
       :event(event) => return event
-      :quiet => {}
+      :send_ended(_) | :quiet => {}
       :idle => return none
     }
   }
@@ -158,15 +161,23 @@ pub fn Outbox.reset(edit self) {
   if not @session.owes_damage_report { @oldest.on_late_replies_over() }
 }
 
-// What one step of polling came to. After a quiet one, there may be more to do.
-internal type Step = event(OutboxEvent) | quiet | idle
+// What one step of polling came to.
+internal type Step =
+  | event(OutboxEvent)
+  | send_ended(Outcome)  // The program isn't told, but a report may follow.
+  | quiet                // Bytes were read, and they're worth no event.
+  | idle
 
 internal fn Outbox.step(edit self, edit input: Input, now: MonotonicTime) -> Step {
   spec before = old self
   spec bytes = old input.rest
 
   claim @follows(before, result.as_event())
-  claim if result is :quiet {
+  claim result.uses_session_rightly(
+    result.as_poll(before.session, @session, bytes, input.rest, now)
+  )
+  claim @goes_by_what_it_heard(before, before.session.heard(bytes, input.rest), result)
+  claim if result is :send_ended(_) | :quiet {
     if bytes.is_empty() {
       input.rest.is_empty() and before.is_due(now) and @is_due(now)
     }
@@ -191,7 +202,7 @@ internal fn Outbox.step(edit self, edit input: Input, now: MonotonicTime) -> Ste
   match event {
     some(:finished(outcome)) if @oldest.stage is :sending => {
       @oldest.on_outcome(outcome, now)
-      :quiet
+      :send_ended(outcome)
     }
     some(other) => {
       observe(edit @oldest, other)

@@ -71,3 +71,90 @@ internal spec fn Outbox.steps_left(self, input: [u8], now: MonotonicTime) -> Int
     + 5 * (input.size + @queue.size)
     + 4 * Int(@oldest.stage is :unsent | :refused(_))
 }
+
+internal spec fn Step.as_poll(
+  self,
+  before: Session,
+  after: Session,
+  bytes: [u8],
+  rest: [u8],
+  now: MonotonicTime,
+) -> Poll {
+  event: Event? = match self {
+    :event(:session(inner)) => inner
+    :send_ended(outcome) => :finished(outcome)
+    else => none
+  }
+
+  Poll { before, after, bytes, rest, now, event }
+}
+
+// A step polls the session by its own rules, or submits a send, or leaves it alone for a report.
+internal spec fn Step.uses_session_rightly(self, call: Poll) -> Bool {
+  match self {
+    :event(:session(_)) | :send_ended(_) | :idle => call.keeps_the_rules()
+    :quiet => call.is_quiet()
+    :event(:write(_)) => {
+      call.before.is_ready()
+        and call.bytes.is_empty()
+        and call.after.tracker.wanted() == :sent
+        and call.after.tracker.held() == []
+        and call.after.tracker.probe_number == call.before.tracker.probe_number
+    }
+    :event(_) => identical(call.after, call.before) and call.rest == call.bytes
+  }
+}
+
+// What a step may conclude about the oldest message, and on what evidence.
+internal spec fn Outbox.goes_by_what_it_heard(
+  self,
+  before: Outbox,
+  heard: [Item],
+  step: Step,
+) -> Bool {
+  earlier = before.session.tracker
+  tracker = @session.tracker
+  replies = earlier.held() + satmodem.replies_in(heard)
+  late = earlier.owed_as_late() + satmodem.replies_in(heard)
+  first_probe = earlier.oldest_open_probe()
+  is_confirmed =
+    earlier.awaited_probe() is not none and heard == [:line(:probe_answer(first_probe))]
+  is_write = step is :event(:write(_))
+  is_report = step is :event(:delivered(_, _) | :rejected(_, _, _) | :in_doubt(_, _))
+  is_report == (before.oldest.stage is :settled(_)) and match (before.oldest.stage, @oldest.stage) {
+    (:settled(:delivered(id)), :unsent) => step is :event(:delivered(_, given)) and given == id
+    (:settled(:rejected(code)), :unsent) => step is :event(:rejected(_, given, _)) and given == code
+    (:settled(:in_doubt), :unsent) => step is :event(:in_doubt(_, _))
+    (:unsent | :refused(_), :sending) => is_write
+    _ if is_write => false
+    (:unsent | :refused(_), :unsent | :refused(_)) => true
+    (:sending, :sending) | (:sending | :timed_out(_), :settled(:in_doubt)) => true
+    (:sending, :settled(:delivered(id))) =>
+      before.session.is_waiting() and replies == [:answer(:sent(id)), :ok]
+    (:sending, :settled(:rejected(code))) =>
+      before.session.is_waiting() and replies == [:error(code)]
+    (:sending, :refused(_)) => before.session.is_waiting() and replies is [:error(_)]
+    (:sending, :timed_out(:nothing)) => {
+      before.session.is_waiting()
+        and tracker.owed_as_late() == replies
+        and tracker.awaited_probe() is none
+        and step is :send_ended(_)
+    }
+    (:timed_out(_), :settled(:delivered(id))) => late == [:answer(:sent(id))]
+    (:timed_out(:one_error(code)), :settled(:rejected(given))) => is_confirmed and given == code
+    (:timed_out(:one_error(_)), :refused(_)) => is_confirmed
+    (:timed_out(evidence), :timed_out(next)) => {
+      tracker.owed_as_late() == []
+        and if next is not :inconclusive {
+          tracker.oldest_open_probe() == first_probe
+            and (step is :event(:session(:probe(_)))
+              or tracker.awaited_probe() == earlier.awaited_probe())
+            and (next == evidence
+              or (next is :one_error(code)
+                and evidence is :nothing
+                and satmodem.replies_in(heard) == [:error(code)]))
+        }
+    }
+    else => false
+  }
+}

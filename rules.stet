@@ -3,7 +3,7 @@
 part of satmodem
 
 // One call. It was given `bytes`, and left `rest` of them.
-spec data Poll {
+internal spec data Poll {
   before: Session,
   after: Session,
   bytes: [u8],
@@ -18,7 +18,7 @@ spec fn Start.to(self, after: Session, rest: [u8], event: Event?) -> Poll {
   Poll { before: @session, after, bytes: @bytes, rest, now: @now, event }
 }
 
-spec fn Poll.keeps_the_rules(self) -> Bool {
+internal spec fn Poll.keeps_the_rules(self) -> Bool {
   opaque
   @reads_on()
     and @passes_on_news()
@@ -37,7 +37,7 @@ spec fn Poll.keeps_the_rules(self) -> Bool {
     and @keeps_to_next_deadline()
 }
 
-spec fn Poll.heard(self) -> [Item] { @before.heard(@bytes, @rest) }
+internal spec fn Poll.heard(self) -> [Item] { @before.heard(@bytes, @rest) }
 
 spec fn Poll.replies(self) -> [Reply] { @before.replies_so_far(@bytes, @rest) }
 
@@ -204,6 +204,17 @@ spec fn Poll.numbers_each_probe(self) -> Bool {
   } else {
     @after.tracker.probe_number == number
       and (@event is some(:ready) or awaited == @before.tracker.awaited_probe())
+  }
+}
+
+// This is for a call that reads one token at most. Only reading a probe's answer closes it, along
+// with any before it.
+spec fn Poll.closes_probes_by_their_answers(self) -> Bool {
+  oldest = @after.tracker.oldest_open_probe()
+  if oldest != @before.tracker.oldest_open_probe() {
+    @before.tracker.awaited_probe() is not none
+      and @heard() == [:line(:probe_answer(oldest -% 1))]
+      and @event is none | some(:ready)
   }
 }
 

@@ -74,6 +74,7 @@ pub type Session {
   claim @tracker.waits_between_probes()
   claim if @unwarned_since is not none { @scanner.is_in_message() }
   claim @tracker.owes_late_answer_only_after_timeout()
+  claim not @tracker.owes_timeout()
 
 // The session begins by probing. It writes a new probe at this interval until the last one is
 // answered, and waits longer if the modem turns out to be slow. Pick `first_probe` at random, so
@@ -176,6 +177,8 @@ internal fn Session.poll_token(edit self, edit input: Input, now: MonotonicTime)
     start.to(self, input.rest, result).keeps_the_rules()
   }
 
+  claim start.to(self, input.rest, result).closes_probes_by_their_answers()
+
   if @collect_owed() is some(event) { return event }
   if input.rest.size > 0 { @read_token(edit input, now) } else { @check_time(now) }
 }
@@ -229,6 +232,7 @@ fn Session.read_token(edit self, edit input: Input, now: MonotonicTime) -> Event
   claim input.rest.size < start.bytes.size
   claim if result is none { start.to(self, input.rest, none).is_quiet() }
   claim if result is not none { start.to(self, input.rest, result).keeps_the_rules() }
+  claim start.to(self, input.rest, result).closes_probes_by_their_answers()
 
   (size, token) = @scanner.scan(input.rest)
   input.rest = input.rest[size..]

@@ -7,7 +7,7 @@ spec fn Session.owes_event(self) -> Bool {
 }
 
 // What holds partway through a call, while nothing that has been read is worth an event.
-spec fn Poll.is_quiet(self) -> Bool {
+internal spec fn Poll.is_quiet(self) -> Bool {
   opaque
   @event is none
     and not @before.owes_event()

@@ -149,6 +149,9 @@ pub spec fn Tracker.owes_late_answer_only_after_timeout(self) -> Bool {
   if @late_answer is not none { @phase is :probe_due and @trusts_late_replies }
 }
 
+// This is never so between calls of a session, since the call that finds a timeout returns it.
+pub spec fn Tracker.owes_timeout(self) -> Bool { @phase is :giving_up(:timed_out) }
+
 // How many outcomes, late answers and probes there could be to collect at this time, if nothing
 // more arrives.
 pub spec fn Tracker.events_left(self, now: MonotonicTime) -> Int {
