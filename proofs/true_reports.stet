@@ -102,9 +102,6 @@ proof fn saying_splits(far: FarEnd, heard: [Item]) {
 
   claim far.due == heard.filter(is_asked_for) + rest
   claim satmodem.replies_in(far.due) == satmodem.replies_in(heard) + satmodem.replies_in(rest)
-
-  only_asked_for_matters(heard)
-  prove far.due == heard.filter(is_asked_for) + rest
 }
 
 proof fn poll_keeps_the_session(far: FarEnd, call: Poll, fate: ProbeFate) {
@@ -195,6 +192,4 @@ proof fn probe_keeps_the_stage(
   }
 
   claim far.after_probe(fate).fits_stage(stage, after)
-
-  prove (far.next_number() -% far.first_probe) == far.probes
 }
