@@ -114,6 +114,7 @@ pub fn Outbox.poll(edit self, edit input: Input, now: MonotonicTime) -> OutboxEv
   spec bytes = old input.rest
   spec work = before.steps_left(bytes, now)
 
+  claim never panics
   claim terminates
 
   // The rules are in outbox_rules.stet.

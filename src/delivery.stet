@@ -3,7 +3,7 @@ import ./shapes { Reply }
 import ./tracker { Outcome }
 
 const no_link: u16 = 2
-const max_refusals = 3
+const max_retries = 2  // So the third refusal rejects a message.
 
 pub type Fate = delivered(u32) | rejected(u16) | in_doubt
 
@@ -22,7 +22,7 @@ pub type Stage =
 
 pub type Delivery {
   pub readonly stage: Stage = :unsent,
-  refusals: Int = 0,  // Those for having no link aren't counted.
+  retries: Int = 0,  // Those for having no link aren't counted.
 }
 
 pub fn Delivery.new() -> Delivery { Delivery {} }
@@ -70,6 +70,12 @@ pub fn Delivery.on_link_up(edit self) {
 }
 
 fn Delivery.refuse(edit self, code: u16, now: MonotonicTime) {
-  if code != no_link { @refusals += 1 }
-  @stage = if @refusals < max_refusals { :refused(now) } else { :settled(:rejected(code)) }
+  if code == no_link {
+    @stage = :refused(now)
+  } else if @retries < max_retries {
+    @retries += 1
+    @stage = :refused(now)
+  } else {
+    @stage = :settled(:rejected(code))
+  }
 }

@@ -1,5 +1,7 @@
 // Adding messages to an outbox, and when it sends them.
 import satmodem { MessageHeader, Position, Session }
+import sim
+import tasks
 import satmodem/outbox { Outbox }
 import ./helpers { Seen, at, busy_session, ready_session }
 import ./outbox_helpers { each_line, each_ready_line, each_sending_a, poll_one, probe, write }
@@ -46,6 +48,16 @@ test "by default there's room for 1 MiB, and a message may have 65,535 bytes" {
   expect box.add("x".repeat(16)) == 17
   expect box.add("x") fails :full
   expect box.add("x".repeat(65_536)) fails :too_long
+}
+
+test "each setting has to be positive" {
+  settings = each((0, 1, 1us, 1us), (1, 0, 1us, 1us), (1, 1, 0s, 1us), (1, 1, 1us, 0s))
+  sim.allow_panics(1)
+  expect tasks.isolated(() => {
+    Outbox(Session(first_probe: 5), settings.0, settings.1, settings.2, settings.3).is_empty()
+  }) fails tasks.StopReport { .. }
+
+  expect Outbox(Session(first_probe: 5), 1, 1, 1us, 1us).is_empty()
 }
 
 test "a message that's added before the session is ready waits for it" {
