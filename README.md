@@ -6,7 +6,7 @@ timed out. The modem is invented, and a simulated one is included.
 A table of reply shapes is compiled into a prefix tree when the package is built. Numbers are read
 as they pass, and payloads are handed over as slices of your input, so nothing is buffered. A
 `Session` is 160 bytes at most, beside one constant tree of about 32 KB. It does no input or output of
-its own.
+its own. An optional [outbox](#the-outbox) queues messages, and retries them without sending one twice.
 
 ## Using it
 Add it with `stet add PATH vessel/satmodem`, where PATH is this folder. This sends one message:
@@ -86,6 +86,115 @@ So allow for your largest message at the line's slowest rate, with room for paus
 65,535 bytes take 68 seconds at 9,600 baud, 137 at 4,800 and 273 at 2,400. For the last, you might use
 `Session(first_probe, message_limit: 10m)`.
 
+## The outbox
+An `Outbox` takes over a session, in any state. Add messages to it, and call its `poll`, `submit`,
+`next_deadline` and `reset` in place of the session's. Here it sends three readings on a bad day:
+
+```stet
+import vessel/satmodem { Input, Session }
+import vessel/satmodem/outbox { Outbox }
+import vessel/satmodem/simulator { Modem }
+
+fn main() {
+  var modem = Modem.new()
+  var box = Outbox(Session(first_probe: u32(Random.below(1 << 32))))
+  for reading in ["4.2 C", "3.9 C", "3.1 C"] { _ = box.add(reading) }
+
+  // This keeps its own time, so that it needn't wait. A real program uses Clock.monotonic(), and
+  // waits for bytes until box.next_deadline() at the latest.
+  for second in 0..=90 {
+    now = MonotonicTime.distant_past() + 1s * second
+    match second {
+      0 => modem.change_signal(0)  // There's no link at first.
+      14 => modem.latency = 40s    // Then a reply takes longer than the send timeout.
+      15 => modem.change_signal(4)
+      16 => modem.latency = 100ms
+      57 => modem.power_cycle()  // And the modem reboots during a send.
+      else => {}
+    }
+
+    bytes = modem.read(now, max_bytes: 256)
+    var input = Input(bytes)
+    while box.poll(edit input, now) is some(event) {
+      match event {
+        :write(request) => {
+          Console.print("{second}s  {request.utf8_lossy().trim()}")
+          modem.write(request, now)
+        }
+        :delivered(number, id) => Console.print("{second}s  {number} delivered as {id}")
+        :rejected(number, code, _) => Console.print("{second}s  {number} rejected with {code}")
+        :in_doubt(number, _) => Console.print("{second}s  {number} in doubt")
+        :session(:probe(request)) => modem.write(request.bytes(), now)
+        :session(:message_overdue) => {
+          modem.power_cycle()  // With a real port, discard its unread input too.
+          box.reset()
+        }
+        :session(_) => {}
+      }
+    }
+  }
+
+  Console.print("ashore: {modem.sent.map(message => message.utf8_lossy()).join(", ")}")
+}
+```
+
+```
+1s  AT+SEND=5:4.2 C
+12s  AT+SEND=5:4.2 C
+15s  AT+SEND=5:4.2 C
+55s  1 delivered as 0
+56s  AT+SEND=5:3.9 C
+57s  2 in doubt
+58s  AT+SEND=5:3.1 C
+59s  3 delivered as 2
+ashore: 4.2 C, 3.9 C, 3.1 C
+```
+
+- Poll until none after each read, **after `add`,** and at `next_deadline()`.
+- `add` copies a message, and returns its number, counting from 1. It fails with `too_long` for more
+  than 65,535 bytes or `max_bytes`, and otherwise with `full` if it doesn't fit. A message takes up
+  room until its report.
+- Only the oldest message is tried. Its send starts when the session is ready, no incoming message is
+  open, and polling has nothing else to return. So a command that you submit in response to an event
+  goes first, and one that you submit during a send fails with `busy`.
+- **Act on `message_overdue`,** [as above](#a-message-that-stays-open). Nothing is sent while that message
+  stays open, which on a quiet line can be for good.
+- **The queue is only in memory, and doesn't outlive the program.** If readings have to, save each
+  yourself until its report. After a restart, treat the oldest that had no report as in doubt.
+- **The [limits on noise](#noise) apply to these rules too.** Noise that leaves no trace can make a report
+  false, or get a message sent twice.
+
+| Event | Meaning |
+|-|-|
+| `session(event)` | Any event of the session, late replies included, except the outcomes of the outbox's sends. |
+| `write(bytes)` | Write this request for a send, whole and in order, as you would a probe. |
+| `delivered(number, id)` | The message reached the shore. |
+| `rejected(number, code, bytes)` | It never did. It was refused three times for something other than the link, and this is the last code. |
+| `in_doubt(number, bytes)` | It may have. See [below](#a-message-in-doubt). |
+
+| Setting | Default | Meaning |
+|-|-|-|
+| `max_messages`, `max_bytes` | 1,000 and 1 MiB | The room. The outbox uses the heap in proportion to it. |
+| `send_timeout` | 30 seconds | How long a send has for its reply. Allow for writing your largest message too. |
+| `retry_wait` | 10 seconds | The wait after a refusal, unless `!LINK: UP` ends it. Code 2, no link, is retried without limit. |
+
+After a timeout, a message waits for the first of these:
+- A late `+SENT` delivers it, even without its `OK`.
+- The first probe since the timeout is answered, and the only late reply so far is one `ERROR`. That
+  can't have been a damaged probe's, so it counts as the send's refusal. No other late `ERROR` does.
+- The session becomes ready, or there's a boot, a reset, a garbled line or a damaged message. The
+  message is then in doubt, as it is if its send is given up for any cause but a timeout.
+
+### A message in doubt
+The modem can't be asked whether it went, so the outbox hands back its bytes and goes on to the next.
+Choose by which would cost more:
+- If losing it is worse, `add` it again. It gets a new number and goes last, and the shore may get two
+  copies. So put a serial number or a time in each reading, and have the shore drop repeats.
+- If a second copy is worse, log it, and only add it again once the shore says that it's missing.
+
+Its report frees its room, so it always fits if you add it again at once. Above, reading 2 is in
+doubt, and did arrive.
+
 ## The protocol
 There is one fixed table of shapes, and a program can't pass in its own. A command ends in CR, and
 all that the modem says ends in CR LF. Numbers are decimal. The modem answers in order, and each
@@ -118,7 +227,8 @@ arrive intact, be lost, or be refused once. Two kinds of noise break that, and c
 wrong outcome:
 - **Noise that turns one valid command into another.** The modem carries out the other, and its reply
   is believed. That includes a change to a send's payload or size, and a probe whose number turns
-  into a later probe's.
+  into a later probe's. For an outbox, so does one whose number turns into an earlier probe's, since
+  a damaged probe's `ERROR` could then pass for a send's.
 - **Noise that splits one in two.** The modem replies twice, and the second reply can be credited to
   the next command. That happens if a CR appears in a command or between two. It can also happen to
   a send whose payload holds a CR, if `AT+SEND=size:` is damaged or the payload gains bytes.
@@ -142,9 +252,10 @@ and takes later notices and messages, even `!BOOT`, for that payload. If those e
 its limit, there's no warning.
 
 ## What's proved
-These are about `Session`'s own `submit`, `poll` and `reset`. [rules.stet](rules.stet) has the rules
-for one call of `poll`, and [proved.stet](proved.stet) has the laws about whole runs. Where they speak
-of a line or a header, that's as the parser reads it. That it reads them rightly is only tested.
+Apart from the last group, these are about `Session`'s own `submit`, `poll` and `reset`.
+[rules.stet](rules.stet) has the rules for one call of `poll`, and [proved.stet](proved.stet) has the
+laws about whole runs. Where they speak of a line or a header, that's as the parser reads it. That it
+reads them rightly is only tested.
 
 **Commands**
 - Each accepted command gets exactly one outcome, apart from the one that's pending. Polling until
@@ -186,6 +297,22 @@ of a line or a header, that's as the parser reads it. That it reads them rightly
 - With no input, `poll` has an event just when `next_deadline()` has come, and once it returns none,
   that's in the future, for any time before `distant_future()`. Only a ready session has no deadline.
 
+**The outbox** ([outbox_rules.stet](outbox_rules.stet), [outbox_laws.stet](outbox_laws.stet))
+- `add` fails just as described above, and then changes nothing. The queue never exceeds its room.
+- Messages are numbered from 1, and reported in that order, once at most. One only leaves the queue
+  with its report, and `rejected` and `in_doubt` hand back the bytes that were added.
+- Only the oldest message is written, and only when the input is used up and no incoming message is
+  open. Its deadline is `send_timeout` later.
+- A message is only written again if the modem refused its last send. `delivered` has that send's own
+  id, `rejected` has its own refusal, and your own commands still get their own outcomes
+  ([true_reports.stet](true_reports.stet)). That's on the same assumptions as for a command's outcome,
+  and for an outbox that's given a new session. It's proved for any run of the one step that `poll`
+  repeats.
+- `poll` never panics, and polling until none at one time ends.
+- With no input, `poll` has an event just when `next_deadline()` has come, and once it returns none,
+  that's in the future, for any time before `distant_future()`. While a message is queued there's always
+  a deadline, unless an overdue incoming message is open.
+
 ## What's only tested
 - That bytes become the right lines and numbers. The scanner is compared with a plain parser, on
   generated and damaged input, and on each number at its limits.
@@ -199,10 +326,14 @@ of a line or a header, that's as the parser reads it. That it reads them rightly
   payloads that are cut short.
 - That the parts work together and recover, on random voyages with slow replies, hostile payloads,
   noise and power cuts.
+- When an outbox retries, rejects or doubts a message, where each report comes among the events, that it
+  passes on the session's other events, and its defaults. It's compared with a plain model of its rules.
+- That an outbox empties once the line is clean and the link is up, on random cruises of up to 10,000
+  readings, with lost and damaged lines, slow replies and power cuts.
 - That a `Session` takes 160 bytes at most. The compiler checks that it owns no heap.
 
 It's checked at run time that `probe_interval` and `message_limit` are positive, and `Session.new`
-panics if either isn't.
+panics if either isn't. So does `Outbox.new`, for its four settings.
 
 Speed was measured by hand, with [bench/main.stet](bench/main.stet). Depending on the machine, one core
 reads 270 to 720 MB/s of replies and notices, or 60 to 120 MB/s a byte at a time. A piece of a payload
