@@ -1,9 +1,13 @@
 # Notes
 
 ## Open questions
-- Should an outbox ever send while an incoming message is overdue? No send may start while one is open,
-  and one that has lost bytes can stay open for good on a quiet line. For now the outbox waits, so
-  rule 16 needs the program to power-cycle and reset on `message_overdue`.
+The ticket on expiry asks for `expired` as soon as the expiry has come. In two cases that would break
+rule 15, so the report waits.
+- Should a message be given up while its send is pending or has timed out? It may have reached shore,
+  so `expired` could be false. For now it waits for that send's result, even on a dead line, and only
+  expires if that's a refusal. It could be put in doubt at its expiry instead.
+- May `expired` overtake an older message's report? For now reports stay in the order added. So a
+  message that's past its expiry keeps its room until those before it are reported, and is never sent.
 
 ## Rules that must always hold
 1. A message's bytes are never mistaken for replies, whatever they spell.
@@ -25,10 +29,13 @@
 14. An outbox never sends a message to shore twice. It writes one again only after a refusal that's
     known to be that send's own.
 15. Each message that an outbox accepts gets exactly one report, in the order added, and it's true: a
-    delivered message has its own id, and a rejected one never reached shore.
+    delivered message has its own id, and a rejected or expired one never reached shore.
 16. Once the line is clean and the link is up, a program that polls only after each read, after adding
-    and at the next deadline empties its outbox.
+    and at the next deadline empties its outbox, if it power-cycles and resets on `message_overdue`.
 17. An outbox uses the heap in proportion to its room. A program without one needs no heap.
+18. No send of a message starts at or after its expiry.
+19. No message expires early, and one with no expiry never does.
+20. An outbox never sends while an incoming message is open, even an overdue one.
 
 The protocol has no checksum, so noise that leaves no trace can break rules 1, 4, 14 and 15.
 [README.md](README.md#noise) gives those limits.
@@ -62,12 +69,16 @@ The protocol has no checksum, so noise that leaves no trace can break rules 1, 4
 - An outbox's message takes up room until `poll` returns its report, and its report comes before any
   other event. The exception is a reset that cuts an incoming message short, where `message_damaged`
   comes before the `in_doubt` that the reset causes.
+- `expired` comes first too, even if that puts it between a command's timeout and its late answer.
+- The next deadline only counts the oldest message's expiry, and not while its send is pending or has
+  timed out, since there would be nothing to report.
+- A third refusal rejects a message even if its expiry came during that send.
 - While a report is waiting to be polled, as after a reset, the outbox's next deadline is in the past.
 - A `!LINK: UP` only ends a retry wait that has begun. After a late ERROR, the wait begins when the
   first probe's answer is read, even if the session isn't ready yet.
 - That answer doesn't count if it comes after a later probe's, since the modem answers in order.
 - Each message has its own count of refusals, which includes a late one that counts. A reset or a boot
-  keeps it. The message after a rejected one doesn't wait.
+  keeps it. The message after a rejected or expired one doesn't wait.
 - The simulator refuses a malformed command with code 1. A send ends at the first CR after the bytes
   that it counts, and is malformed unless that CR comes straight after them.
 - The simulator's mailbox holds 65,535 messages, and posting another panics.
