@@ -22,6 +22,7 @@ pub type OutboxEvent =
   | delivered(Int, u32)           // The network gave it this id.
   | rejected(Int, u16, List<u8>)  // It never reached the shore. This is its last refusal's code.
   | in_doubt(Int, List<u8>)       // It may have reached the shore.
+  | expired(Int, List<u8>)        // It never reached the shore, and its expiry has come.
 
 // Why `add` didn't take a message. Such a message gets no number and no report.
 pub type NotAdded = too_long | full
@@ -38,18 +39,20 @@ NotAdded is Shown {
 
 type Payload = List<u8> where it.size <= 65_535
 
+internal data Message { bytes: Payload, expiry: MonotonicTime? }
+
 pub type Outbox {
   internal readonly session: Session,
   internal readonly max_messages: Int,
   internal readonly max_bytes: Int,
   internal readonly send_timeout: Duration,
   internal readonly retry_wait: Duration,
-  internal readonly queue: Deque<Payload> = Deque(),  // Those that haven't been reported.
+  internal readonly queue: Deque<Message> = Deque(),  // Those that haven't been reported.
   internal readonly queued_bytes: Int = 0,
   internal readonly added: Int = 0,
   internal readonly oldest: Delivery = Delivery.new(),
 }
-  claim @queued_bytes == @queue.items().sum(message => message.size)
+  claim @queued_bytes == @queue.items().sum(message => message.bytes.size)
   claim @queue.size <= @max_messages and 0 <= @queued_bytes <= @max_bytes
   claim @queue.size <= @added
   claim if @queue.is_empty() { @oldest.stage is :unsent }
@@ -78,7 +81,10 @@ pub fn Outbox.is_empty(self) -> Bool { @queue.is_empty() }
 pub fn Outbox.is_ready(self) -> Bool { @session.is_ready() }
 
 // Keeps a copy of the message, and returns its number, counting from 1. Call `poll` afterward.
-pub fn Outbox.add(edit self, message: [u8]) -> Int fails NotAdded {
+//
+// No send of it starts at or after its `expiry`. It's reported as expired then, or as soon as older
+// messages have had their reports and any send of its own has been refused.
+pub fn Outbox.add(edit self, message: [u8], expiry: MonotonicTime? = none) -> Int fails NotAdded {
   spec before = old self
   spec is_too_long = message.size > 65_535 or message.size > before.max_bytes
   spec fits = before.queue.size < before.max_messages
@@ -93,7 +99,7 @@ pub fn Outbox.add(edit self, message: [u8]) -> Int fails NotAdded {
 
   if message.size > min(65_535, @max_bytes) { fail :too_long }
   if @queue.size >= @max_messages or message.size > @max_bytes - @queued_bytes { fail :full }
-  @queue.push_back(copy message)
+  @queue.push_back(Message { bytes: copy message, expiry })
   @queued_bytes += message.size
   @added += 1
   @added
@@ -138,7 +144,7 @@ pub fn Outbox.poll(edit self, edit input: Input, now: MonotonicTime) -> OutboxEv
 }
 
 // When to call `poll` even if nothing arrives. It may be in the past. A retry only counts if its
-// send could start.
+// send could start, and an expiry if it could be reported.
 pub fn Outbox.next_deadline(self) -> MonotonicTime? {
   // Nothing but an incoming message that has been warned of leaves a queued one with no deadline.
   claim if result is none and not @is_empty() {
@@ -150,7 +156,9 @@ pub fn Outbox.next_deadline(self) -> MonotonicTime? {
   if @oldest.stage is :settled(_) { return MonotonicTime.distant_past() }
 
   // Whenever a send could start, the session has no deadline of its own.
-  @next_send() else @session.next_deadline()
+  other_work = @next_send() else @session.next_deadline()
+  expiry = @next_expiry() else return other_work
+  if other_work is some(due) { min(due, expiry) } else { expiry }
 }
 
 // Resets the session, so read `Session.reset` first. A message whose send was under way is in
@@ -190,7 +198,7 @@ internal fn Outbox.step(edit self, edit input: Input, now: MonotonicTime) -> Ste
   claim if result is :idle | :event(:write(_)) { input.rest.is_empty() }
   claim if result is not :idle { @steps_left(input.rest, now) < before.steps_left(bytes, now) }
 
-  if @collect_report() is some(report) { return :event(report) }
+  if @collect_report(now) is some(report) { return :event(report) }
 
   had_input = input.rest.size > 0
   oldest_probe = @session.tracker.oldest_open_probe()
@@ -223,16 +231,35 @@ fn observe(edit oldest: Delivery, event: Event) {
   }
 }
 
-fn Outbox.collect_report(edit self) -> OutboxEvent? {
+fn Outbox.collect_report(edit self, now: MonotonicTime) -> OutboxEvent? {
+  if @next_expiry() is some(expiry) and now >= expiry {
+    (number, message) = @remove_oldest()
+    return :expired(number, message)
+  }
+
   :settled(fate) = @oldest.stage else return none
-  message = @queue.pop_front() else panic("only a queued message is settled")
-  @queued_bytes -= message.size
-  @oldest = Delivery.new()
-  number = @added - @queue.size
+  (number, message) = @remove_oldest()
   match fate {
     :delivered(id) => :delivered(number, id)
     :rejected(code) => :rejected(number, code, message)
     :in_doubt => :in_doubt(number, message)
+  }
+}
+
+// Returns its number and its bytes.
+fn Outbox.remove_oldest(edit self) -> (Int, List<u8>) {
+  message = @queue.pop_front() else panic("only a queued message is reported")
+  @queued_bytes -= message.bytes.size
+  @oldest = Delivery.new()
+  (@added - @queue.size, message.bytes)
+}
+
+// Reports come in order, so only the oldest message can expire. It can't while a send may have
+// taken it to the shore, since the report would be false.
+fn Outbox.next_expiry(self) -> MonotonicTime? {
+  match @oldest.stage {
+    :unsent | :refused(_) => @queue.first()?.expiry
+    :sending | :timed_out(_) | :settled(_) => none
   }
 }
 
@@ -251,7 +278,7 @@ fn Outbox.next_send(self) -> MonotonicTime? {
 
 fn Outbox.start_send(edit self, now: MonotonicTime) -> List<u8>? {
   if now < try @next_send() { return none }
-  request = @session.submit(:send(@queue[0]), now + @send_timeout) catch _ {
+  request = @session.submit(:send(@queue[0].bytes), now + @send_timeout) catch _ {
     panic("a ready session takes any message that `add` did")
   }
 

@@ -32,7 +32,9 @@ pub fn reports_each_message_once(edit box: Outbox, calls: [OutboxCall]) -> Proof
             spec reports += 1
             spec is_right = is_right and number == reports and number <= accepted.size
           }
-          some(:rejected(number, _, message) | :in_doubt(number, message)) => {
+          some(
+            :rejected(number, _, message) | :in_doubt(number, message) | :expired(number, message)
+          ) => {
             spec reports += 1
             spec is_right =
               is_right and number == reports and accepted.get(number - 1) == message[..]

@@ -3,7 +3,9 @@
 part of outbox
 
 // Those that haven't been reported, oldest first.
-internal spec fn Outbox.messages(self) -> [[u8]] { @queue.items().map(message => message[..]) }
+internal spec fn Outbox.messages(self) -> [[u8]] {
+  @queue.items().map(message => message.bytes[..])
+}
 
 internal spec fn Step.as_event(self) -> OutboxEvent? {
   if self is :event(event) { event } else { none }
@@ -29,13 +31,13 @@ spec fn Outbox.follows(self, before: Outbox, event: OutboxEvent?) -> Bool {
   is_kept = @messages() == before.messages()
   @added == before.added and match event {
     some(:delivered(number, _)) => is_removed and number == oldest_number
-    some(:rejected(number, _, bytes) | :in_doubt(number, bytes)) => {
+    some(:rejected(number, _, bytes) | :in_doubt(number, bytes) | :expired(number, bytes)) => {
       is_removed and number == oldest_number and oldest == bytes[..]
     }
     some(:write(bytes)) => {
       is_kept
         and not @queue.is_empty()
-        and commands.request_for(:send(@queue[0])) is some(request)
+        and commands.request_for(:send(@queue[0].bytes)) is some(request)
         and bytes == request.bytes()
     }
     some(:session(_)) | none => is_kept

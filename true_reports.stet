@@ -82,6 +82,10 @@ pub fn sends_once_and_reports_truly(
             spec is_right = is_right and far.last_send == :refused(code)
             spec far = far.after_report()
           }
+          :event(:expired(_, _)) => {
+            spec is_right = is_right and far.last_send is none | some(:refused(_))
+            spec far = far.after_report()
+          }
           :event(:in_doubt(_, _)) => {
             spec far = far.after_report()
           }

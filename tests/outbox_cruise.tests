@@ -9,7 +9,7 @@ import ./helpers { at }
 // No shape or command has this byte, so its damage always leaves a trace.
 const noise: u8 = 0xff
 
-type Report = delivered(u32) | rejected | in_doubt
+type Report = delivered(u32) | rejected | in_doubt | expired
 
 type Cruise {
   rng: Rng,
@@ -54,6 +54,7 @@ fn Cruise.handle(edit self, event: OutboxEvent) {
     :delivered(number, id) => @report(number, reading(number), :delivered(id))
     :rejected(number, _, bytes) => @report(number, bytes, :rejected)
     :in_doubt(number, bytes) => @report(number, bytes, :in_doubt)
+    :expired(number, bytes) => @report(number, bytes, :expired)
   }
 }
 
@@ -133,7 +134,7 @@ fn Cruise.expect_true_reports(self) {
   for index, report in @reports {
     match report {
       :delivered(id) => expect @modem.sent[id] == reading(index + 1)
-      :rejected => expect not distinct.has(reading(index + 1))
+      :rejected | :expired => expect not distinct.has(reading(index + 1))
       :in_doubt => {}
     }
   }

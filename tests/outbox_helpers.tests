@@ -9,6 +9,7 @@ pub type Told =
   | delivered(Int, u32)
   | rejected(Int, u16, Text)
   | in_doubt(Int, Text)
+  | expired(Int, Text)
 
 pub fn told(event: OutboxEvent) -> Told {
   match event {
@@ -17,6 +18,7 @@ pub fn told(event: OutboxEvent) -> Told {
     :delivered(number, id) => :delivered(number, id)
     :rejected(number, code, bytes) => :rejected(number, code, bytes.utf8_lossy())
     :in_doubt(number, bytes) => :in_doubt(number, bytes.utf8_lossy())
+    :expired(number, bytes) => :expired(number, bytes.utf8_lossy())
   }
 }
 
