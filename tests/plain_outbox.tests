@@ -11,12 +11,19 @@ const max_bytes = 6
 const send_timeout = 3s
 const retry_wait = 5s
 
-type Message { number: Int, text: Text, refusals: List<u16> = [], retry_at: MonotonicTime? = none }
+type Message {
+  number: Int,
+  text: Text,
+  expiry: MonotonicTime?,
+  refusals: List<u16> = [],
+  retry_at: MonotonicTime? = none,
+}
 
 type Timeout { probes: List<u32> = [], late: List<Reply> = [], has_probe_answer: Bool = false }
 
 type Model {
   session: Session,
+  gives_expiries: Bool,
   elapsed: Duration = 0s,
   added: Int = 0,
   messages: List<Message> = [],
@@ -34,6 +41,15 @@ fn Model.report(edit self, report: fn(Message) -> Told) {
 }
 
 fn Model.doubt(edit self) { @report(message => :in_doubt(message.number, message.text)) }
+
+fn Model.may_be_ashore(self) -> Bool { @is_sending or @timeout is not none }
+
+fn Model.expire(edit self) {
+  if @may_be_ashore() { return }
+  while @messages.first()?.expiry is some(expiry) and expiry <= at(@elapsed) {
+    @report(message => :expired(message.number, message.text))
+  }
+}
 
 fn Model.refuse(edit self, code: u16) {
   @timeout = none
@@ -94,13 +110,17 @@ fn number_in(line: Str, prefix: Str) -> u32 {
 fn Model.read(edit self, bytes: [u8]) {
   var input = Input(bytes)
   loop {
+    @expire()
     unread = input.rest
     event = @session.poll(edit input, at(@elapsed))
     used = unread[..unread.size - input.rest.size].utf8_lossy()
     for line in used.lines() {
       if line.starts_with("+SYNC: ") and not @is_receiving {
         number = number_in(line, "+SYNC: ")
-        if not (event is some(:ready) and number == @last_probe) { @hear_probe_answer(number) }
+        if not (event is some(:ready) and number == @last_probe) {
+          @hear_probe_answer(number)
+          @expire()
+        }
       }
     }
 
@@ -123,19 +143,26 @@ fn Model.next_deadline(self) -> MonotonicTime? {
   var deadlines = List<MonotonicTime>()
   if @session.next_deadline() is some(deadline) { deadlines.push(deadline) }
   if @could_send() { deadlines.push(@messages[0].retry_at else at(0s)) }
+  if not @may_be_ashore() and @messages.first()?.expiry is some(expiry) { deadlines.push(expiry) }
   deadlines.min()
 }
 
-fn add(edit box: Outbox, edit model: Model, text: Str) {
+// Some have passed already, and many fall on another deadline.
+fn random_expiry(model: Model, edit rng: Rng) -> MonotonicTime? {
+  if not model.gives_expiries or rng.chance(0.25) { return none }
+  at(model.elapsed + 500ms * (rng.below(40) - 2))
+}
+
+fn add(edit box: Outbox, edit model: Model, text: Str, expiry: MonotonicTime?) {
   if text.size > max_bytes {
-    expect box.add(text) fails :too_long
+    expect box.add(text, expiry) fails :too_long
   } else if model.messages.size == max_messages
       or model.messages.sum(message => message.text.size) + text.size > max_bytes {
-    expect box.add(text) fails :full
+    expect box.add(text, expiry) fails :full
   } else {
     model.added += 1
-    model.messages.push(Message { number: model.added, text })
-    expect box.add(text) == model.added
+    model.messages.push(Message { number: model.added, text, expiry })
+    expect box.add(text, expiry) == model.added
   }
 }
 
@@ -161,7 +188,7 @@ fn random_line(model: Model, edit rng: Rng) -> Text {
 fn act(edit box: Outbox, edit model: Model, edit rng: Rng) -> Text {
   var bytes = ""
   match rng.below(40) {
-    0..=5 => add(edit box, edit model, "abcdefg"[rng.below(8)..])
+    0..=5 => add(edit box, edit model, "abcdefg"[rng.below(8)..], random_expiry(model, edit rng))
     6 if model.session.is_ready() => {
       deadline = at(model.elapsed + 2s)
       expect box.submit(:send("own"), deadline) == model.session.submit(:send("own"), deadline)
@@ -183,10 +210,10 @@ fn act(edit box: Outbox, edit model: Model, edit rng: Rng) -> Text {
   bytes
 }
 
-fn expect_agreement(seed: u32, first_probe: u32) -> Model {
+fn expect_agreement(seed: u32, first_probe: u32, gives_expiries: Bool = false) -> Model {
   session = Session(first_probe, message_limit: 4s)
   var box = Outbox(session, max_messages, max_bytes, send_timeout, retry_wait)
-  var model = Model { session }, rng = random.new(seed)
+  var model = Model { session, gives_expiries }, rng = random.new(seed)
   for _ in 0..2000 {
     known = model.told.size
     bytes = act(edit box, edit model, edit rng)
@@ -203,10 +230,15 @@ test "an outbox agrees with the plain rules, whatever the modem says and when" (
   _ = expect_agreement(seed, first_probe: each(7, 0xffff_fff0))
 }
 
-test "those runs meet every kind of report, and late refusals" {
+test "those runs meet every kind of report but `expired`, and late refusals" {
   model = expect_agreement(each(1, 2, 3), first_probe: 0)
   expect model.told.any(event => event is :delivered(_, _))
   expect model.told.any(event => event is :rejected(_, _, _))
   expect model.told.any(event => event is :in_doubt(_, _))
   expect model.late_refusals >= 5
+}
+
+test "it agrees with them when messages have expiries too" (seed: u32) {
+  model = expect_agreement(seed, first_probe: 7, gives_expiries: true)
+  expect model.told.any(event => event is :expired(_, _))
 }
