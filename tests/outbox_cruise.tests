@@ -17,7 +17,9 @@ type Cruise {
   modem: Modem = Modem.new(),
   now: MonotonicTime = at(0s),
   is_rough: Bool = true,
+  lifetimes: List<Duration?> = [],  // Each reading is given one of these, if there are any.
   added: Int = 0,
+  expiries: Map<Int, MonotonicTime> = Map(),  // By the reading's number.
   reports: List<Report> = [],
   own_outcomes_owed: Int = 0,
   is_receiving: Bool = false,
@@ -49,12 +51,16 @@ fn Cruise.handle(edit self, event: OutboxEvent) {
     :session(inner) => @handle_session(inner)
     :write(bytes) => {
       expect not @is_receiving
+      if @expiries.get(@reports.size + 1) is some(expiry) { expect @now < expiry }
       @write(bytes)
     }
     :delivered(number, id) => @report(number, reading(number), :delivered(id))
     :rejected(number, _, bytes) => @report(number, bytes, :rejected)
     :in_doubt(number, bytes) => @report(number, bytes, :in_doubt)
-    :expired(number, bytes) => @report(number, bytes, :expired)
+    :expired(number, bytes) => {
+      expect @expiries.get(number) is some(expiry) and @now >= expiry
+      @report(number, bytes, :expired)
+    }
   }
 }
 
@@ -97,7 +103,10 @@ fn Cruise.listen(edit self) {
 }
 
 fn Cruise.add(edit self) {
-  @added = @box.add(reading(@added + 1)) catch :full { return }
+  lifetime = @rng.choice(@lifetimes) else none
+  expiry = lifetime.map(time => @now + time)
+  @added = @box.add(reading(@added + 1), expiry) catch :full { return }
+  if expiry is some(time) { @expiries[@added] = time }
   _ = @poll("")
 }
 
@@ -145,11 +154,40 @@ test "no reading reaches the shore twice, each report is true, and the outbox em
   cruise.sail(readings: 100)
 }
 
-test "that holds for 10,000 readings, which get every kind of report" {
+test "that holds for 10,000 readings, which get every kind of report but `expired`" {
   var cruise = Cruise { rng: random.new(1) }
   cruise.sail(readings: 10_000)
   expect cruise.reports.count(report => report is :delivered(_)) >= 7000
   expect cruise.reports.has(:rejected) and cruise.reports.has(:in_doubt)
+}
+
+test "it holds when readings expire too, and none expires early or is sent too late" (seed: u32) {
+  var cruise = Cruise { rng: random.new(seed), lifetimes: [none, 0s, 1s, 3s, 10s, 30s, 2m] }
+  cruise.sail(readings: 100)
+  expect cruise.reports.has(:expired)
+}
+
+test "after six hours with no link, only the last hour's readings are sent" {
+  var cruise = Cruise {
+    rng: random.new(1),
+    box: Outbox(Session(first_probe: 0)),
+    is_rough: false,
+    lifetimes: [1h],
+  }
+
+  cruise.modem.change_signal(0)
+  for minute in 1..=360 {
+    cruise.add()
+    while cruise.now < at(1m * minute) { cruise.listen() }
+  }
+
+  while cruise.now < at(6h + 30s) { cruise.listen() }
+  expect cruise.reports == List.filled(301, Report.expired)
+
+  cruise.modem.change_signal(5)
+  while cruise.now < at(6h + 5m) { cruise.listen() }
+  expect cruise.modem.sent == List.filled_by(59, index => reading(302 + index))
+  cruise.expect_true_reports()
 }
 
 test "on a clean line, every reading is delivered, even if each reply misses its deadline" {
