@@ -92,7 +92,10 @@ pub fn Outbox.add(edit self, message: [u8], expiry: MonotonicTime? = none) -> In
 
   claim if is_too_long { fails :too_long } else if fits { succeeds } else { fails :full }
   claim if succeeds {
-    result == before.added + 1 and @added == result and @messages() == before.messages() + [message]
+    result == before.added + 1
+      and @added == result
+      and @messages() == before.messages() + [message]
+      and @expiries() == before.expiries() + [expiry]
   } else {
     identical(self, before)
   }
@@ -125,6 +128,8 @@ pub fn Outbox.poll(edit self, edit input: Input, now: MonotonicTime) -> OutboxEv
 
   // The rules are in outbox_rules.stet.
   claim @follows(before, result)
+  claim before.expiry_allows(result, now)
+  claim if before.owes_expiry(now) { result is some(:expired(_, _)) and input.rest == bytes }
   claim @keeps_to_next_deadline(before, bytes, now, result)
   claim if result is some(:write(_)) { @has_just_sent(now) }
   claim if result is none | some(:write(_)) { input.rest.is_empty() }
@@ -133,6 +138,7 @@ pub fn Outbox.poll(edit self, edit input: Input, now: MonotonicTime) -> OutboxEv
   loop {
     invariant @follows(before, none) and @steps_left(input.rest, now) <= work
     invariant if bytes.is_empty() { input.rest.is_empty() and @is_due(now) == before.is_due(now) }
+    invariant if before.owes_expiry(now) { @owes_expiry(now) and input.rest == bytes }
     decreases @steps_left(input.rest, now)
 
     match @step(edit input, now) {
@@ -152,6 +158,9 @@ pub fn Outbox.next_deadline(self) -> MonotonicTime? {
   }
 
   claim if @session.next_deadline() is some(due) { result is some(wakes_at) and wakes_at <= due }
+  claim every now: MonotonicTime {
+    if @owes_expiry(now) { result is some(wakes_at) and wakes_at <= now }
+  }
 
   if @oldest.stage is :settled(_) { return MonotonicTime.distant_past() }
 
@@ -182,6 +191,8 @@ internal fn Outbox.step(edit self, edit input: Input, now: MonotonicTime) -> Ste
   spec bytes = old input.rest
 
   claim @follows(before, result.as_event())
+  claim before.expiry_allows(result.as_event(), now)
+  claim before.owes_expiry(now) == (result is :event(:expired(_, _)))
   claim result.uses_session_rightly(
     result.as_poll(before.session, @session, bytes, input.rest, now)
   )

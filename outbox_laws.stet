@@ -1,7 +1,7 @@
 // Laws about whole runs of calls on a real Outbox.
 part of proved
 
-pub type OutboxCall = add([u8]) | other(Call)
+pub type OutboxCall = add([u8], MonotonicTime?) | other(Call)
 
 // Whatever is called and whatever arrives, messages are numbered from 1 and reported in that order,
 // once each. A report hands back the bytes that were added, and the outbox is empty just when every
@@ -19,8 +19,8 @@ pub fn reports_each_message_once(edit box: Outbox, calls: [OutboxCall]) -> Proof
     invariant box.messages() == accepted[reports..]
 
     match call {
-      :add(message) => {
-        number = box.add(message) catch _ { continue }
+      :add(message, expiry) => {
+        number = box.add(message, expiry) catch _ { continue }
         spec accepted += [message]
         spec is_right = is_right and number == accepted.size
       }
@@ -47,6 +47,49 @@ pub fn reports_each_message_once(edit box: Outbox, calls: [OutboxCall]) -> Proof
   }
 
   proof_only(is_right and box.is_empty() == (reports == accepted.size))
+}
+
+// Whatever is called and whatever arrives, a message is only written before the expiry that it was
+// added with, and only expires once that has come.
+pub fn keeps_to_each_expiry(edit box: Outbox, calls: [OutboxCall]) -> ProofOnly<Bool> {
+  require box.added == 0
+
+  claim result
+
+  spec var given: [MonotonicTime?] = []
+  spec var reports: Int = 0
+  spec var is_right = true
+  for call in calls {
+    invariant 0 <= reports <= given.size and box.added == given.size
+    invariant box.expiries() == given[reports..]
+
+    match call {
+      :add(message, expiry) => {
+        _ = box.add(message, expiry) catch _ { continue }
+        spec given += [expiry]
+      }
+      :other(:submit(command, deadline)) => _ = box.submit(command, deadline) catch _ { continue }
+      :other(:poll(bytes, now)) => {
+        var input = Input(bytes)
+        match box.poll(edit input, now) {
+          some(:write(_)) => {
+            spec is_right = is_right and if given[reports] is some(expiry) { now < expiry }
+          }
+          some(:expired(number, _)) => {
+            spec reports += 1
+            spec is_right = is_right and given[number - 1] is some(expiry) and now >= expiry
+          }
+          some(:delivered(_, _) | :rejected(_, _, _) | :in_doubt(_, _)) => {
+            spec reports += 1
+          }
+          some(:session(_)) | none => {}
+        }
+      }
+      :other(:reset) => box.reset()
+    }
+  }
+
+  proof_only(is_right)
 }
 
 // Polling an outbox until none comes to an end, whatever its state and whatever arrives.

@@ -7,6 +7,10 @@ internal spec fn Outbox.messages(self) -> [[u8]] {
   @queue.items().map(message => message.bytes[..])
 }
 
+internal spec fn Outbox.expiries(self) -> [MonotonicTime?] {
+  @queue.items().map(message => message.expiry)
+}
+
 internal spec fn Step.as_event(self) -> OutboxEvent? {
   if self is :event(event) { event } else { none }
 }
@@ -24,11 +28,15 @@ spec fn Outbox.stage_fits_session(self) -> Bool {
 }
 
 // Only the oldest message is written or reported, and it leaves the queue just when it's reported.
+// The next one then starts afresh.
 spec fn Outbox.follows(self, before: Outbox, event: OutboxEvent?) -> Bool {
   oldest = before.messages().first()
   oldest_number = before.added - before.queue.size + 1
-  is_removed = oldest is not none and @messages() == before.messages()[1..]
-  is_kept = @messages() == before.messages()
+  is_removed = oldest is not none
+    and @messages() == before.messages()[1..]
+    and @expiries() == before.expiries()[1..]
+    and identical(@oldest, Delivery.new())
+  is_kept = @messages() == before.messages() and @expiries() == before.expiries()
   @added == before.added and match event {
     some(:delivered(number, _)) => is_removed and number == oldest_number
     some(:rejected(number, _, bytes) | :in_doubt(number, bytes) | :expired(number, bytes)) => {
@@ -42,6 +50,24 @@ spec fn Outbox.follows(self, before: Outbox, event: OutboxEvent?) -> Bool {
     }
     some(:session(_)) | none => is_kept
   }
+}
+
+spec fn Outbox.oldest_is_stale(self, now: MonotonicTime) -> Bool {
+  @expiries() is [some(expiry), ..] and expiry <= now
+}
+
+spec fn Outbox.expiry_allows(self, event: OutboxEvent?, now: MonotonicTime) -> Bool {
+  match event {
+    some(:write(_)) => not @oldest_is_stale(now)
+    some(:expired(_, _)) => @oldest_is_stale(now)
+    else => true
+  }
+}
+
+// Nothing holds up the oldest message's expiry but a send of its own, or the report that one led
+// to.
+spec fn Outbox.owes_expiry(self, now: MonotonicTime) -> Bool {
+  @oldest_is_stale(now) and @oldest.stage is :unsent | :refused(_)
 }
 
 spec fn Outbox.has_just_sent(self, now: MonotonicTime) -> Bool {
@@ -122,6 +148,10 @@ internal spec fn Outbox.goes_by_what_it_heard(
   is_confirmed =
     earlier.awaited_probe() is not none and heard == [:line(:probe_answer(first_probe))]
   is_write = step is :event(:write(_))
+  if step is :event(:expired(_, _)) {
+    return before.oldest.stage is :unsent | :refused(_) and @oldest.stage is :unsent
+  }
+
   is_report = step is :event(:delivered(_, _) | :rejected(_, _, _) | :in_doubt(_, _))
   is_report == (before.oldest.stage is :settled(_)) and match (before.oldest.stage, @oldest.stage) {
     (:settled(:delivered(id)), :unsent) => step is :event(:delivered(_, given)) and given == id

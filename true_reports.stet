@@ -3,7 +3,7 @@
 part of proved
 
 pub type OutboxTurn =
-  | add([u8])
+  | add([u8], MonotonicTime?)
   | submit(Command, MonotonicTime, Handling)
   // These are for a probe or a send that it gives.
   | step([u8], MonotonicTime, ProbeFate, Handling)
@@ -20,9 +20,9 @@ spec data FarEnd {
 }
 
 // `poll` only repeats `step` until it has an event or is idle, so these turns cover any calls of
-// it. On the conditions of `gives_own_outcomes`, a message is only written again if the modem
-// refused its last send, and a report only says what the modem did with that send. A send that
-// never arrives is like one that's refused, and whose ERROR is lost.
+// it. On the conditions of `gives_own_outcomes`, a message that has been written is only written
+// again, or expires, if the modem refused its last send, and a report only says what the modem did
+// with that send. A send that never arrives is like one that's refused, and whose ERROR is lost.
 pub fn sends_once_and_reports_truly(
   edit box: Outbox,
   first_probe: u32,
@@ -50,7 +50,7 @@ pub fn sends_once_and_reports_truly(
     invariant if is_covered { is_right and far.fits(box) }
 
     match turn {
-      :add(message) => _ = box.add(message) catch _ { continue }
+      :add(message, expiry) => _ = box.add(message, expiry) catch _ { continue }
       :submit(command, deadline, given) => {
         _ = box.submit(command, deadline) catch _ { continue }
         spec is_covered = is_covered and can_end(command, given.truth)
