@@ -124,6 +124,7 @@ fn main() {
         :delivered(number, id) => Console.print("{second}s  {number} delivered as {id}")
         :rejected(number, code, _) => Console.print("{second}s  {number} rejected with {code}")
         :in_doubt(number, _) => Console.print("{second}s  {number} in doubt")
+        :expired(number, _) => Console.print("{second}s  {number} expired")
         :session(:probe(request)) => modem.write(request.bytes(), now)
         :session(:message_overdue) => {
           modem.power_cycle()  // With a real port, discard its unread input too.
@@ -153,7 +154,7 @@ ashore: 4.2 C, 3.9 C, 3.1 C
 - Poll until none after each read, **after `add`,** and at `next_deadline()`.
 - `add` copies a message, and returns its number, counting from 1. It fails with `too_long` for more
   than 65,535 bytes or `max_bytes`, and otherwise with `full` if it doesn't fit. A message takes up
-  room until its report.
+  room until its report, and may be given an [expiry](#a-message-that-expires).
 - Only the oldest message is tried. Its send starts when the session is ready, no incoming message is
   open, and polling has nothing else to return. So a command that you submit in response to an event
   goes first, and one that you submit during a send fails with `busy`.
@@ -171,6 +172,7 @@ ashore: 4.2 C, 3.9 C, 3.1 C
 | `delivered(number, id)` | The message reached the shore. |
 | `rejected(number, code, bytes)` | It never did. It was refused three times for something other than the link, and this is the last code. |
 | `in_doubt(number, bytes)` | It may have. See [below](#a-message-in-doubt). |
+| `expired(number, bytes)` | It never reached the shore, and its [expiry](#a-message-that-expires) has come. |
 
 | Setting | Default | Meaning |
 |-|-|-|
@@ -194,6 +196,25 @@ Choose by which would cost more:
 
 Its report frees its room, so it always fits if you add it again at once. Above, reading 2 is in
 doubt, and did arrive.
+
+### A message that expires
+An expiry is a time on the same clock as your deadlines, and there's none by default. This gives a
+reading an hour to live:
+
+```stet
+number = box.add("4.2 C", expiry: now + 1h)
+```
+
+No send of it starts at or after that time. The first poll from then on gives `expired(number, bytes)`
+before it reads its input, even if the session isn't ready or an incoming message is open. That frees
+the message's room, and the next one starts afresh. `next_deadline()` counts the expiry, so you need
+no timer. `add` takes a message even if its expiry has passed.
+
+Reports stay true and in order, so two things can make one later than the expiry:
+- **A send of the message is pending, or has timed out.** It may have reached the shore, so it's
+  delivered, rejected or in doubt as usual. It only expires if it would otherwise be retried.
+- **An older message has had no report.** This one keeps its room until then. So while the link is down,
+  a message with no expiry holds up the reports behind it, and the outbox can fill.
 
 ## The protocol
 There is one fixed table of shapes, and a program can't pass in its own. A command ends in CR, and
@@ -300,14 +321,18 @@ reads them rightly is only tested.
 **The outbox** ([outbox_rules.stet](outbox_rules.stet), [outbox_laws.stet](outbox_laws.stet))
 - `add` fails just as described above, and then changes nothing. The queue never exceeds its room.
 - Messages are numbered from 1, and reported in that order, once at most. One only leaves the queue
-  with its report, and `rejected` and `in_doubt` hand back the bytes that were added.
+  with its report, and `rejected`, `in_doubt` and `expired` hand back the bytes that were added.
 - Only the oldest message is written, and only when the input is used up and no incoming message is
   open. Its deadline is `send_timeout` later.
 - A message is only written again if the modem refused its last send. `delivered` has that send's own
-  id, `rejected` has its own refusal, and your own commands still get their own outcomes
-  ([true_reports.stet](true_reports.stet)). That's on the same assumptions as for a command's outcome,
-  and for an outbox that's given a new session. It's proved for any run of the one step that `poll`
-  repeats.
+  id, `rejected` has its own refusal, `expired` had every send refused, and your own commands still get
+  their own outcomes ([true_reports.stet](true_reports.stet)). That's on the same assumptions as for a
+  command's outcome, and for an outbox that's given a new session. It's proved for any run of the one
+  step that `poll` repeats.
+- No poll at or after a message's expiry writes it. It never expires earlier, or if it was given none.
+- Once the oldest message's expiry has come, if it's waiting for its first send or a retry, then
+  `next_deadline()` has come too, and `poll` returns `expired` without reading any input.
+- After any report, the next message inherits neither a retry wait nor refusals.
 - `poll` never panics, and polling until none at one time ends.
 - With no input, `poll` has an event just when `next_deadline()` has come, and once it returns none,
   that's in the future, for any time before `distant_future()`. While a message is queued there's always
@@ -327,9 +352,11 @@ reads them rightly is only tested.
 - That the parts work together and recover, on random voyages with slow replies, hostile payloads,
   noise and power cuts.
 - When an outbox retries, rejects or doubts a message, where each report comes among the events, that it
-  passes on the session's other events, and its defaults. It's compared with a plain model of its rules.
+  passes on the session's other events, and its defaults. It's compared with a plain model of its rules,
+  both with expiries and without.
 - That an outbox empties once the line is clean and the link is up, on random cruises of up to 10,000
-  readings, with lost and damaged lines, slow replies and power cuts.
+  readings, with lost and damaged lines, slow replies and power cuts. It only does if you act on
+  `message_overdue`, which has a test of its own.
 - That a `Session` takes 160 bytes at most. The compiler checks that it owns no heap.
 
 It's checked at run time that `probe_interval` and `message_limit` are positive, and `Session.new`
