@@ -278,20 +278,24 @@ Apart from the last group, these are about `Session`'s own `submit`, `poll` and 
 laws about whole runs. Where they speak of a line or a header, that's as the parser reads it. That it
 reads them rightly is only tested.
 
+That outcomes and reports are true, and that nothing is sent twice, is proved on two assumptions:
+- The replies and probe answers that are read are the modem's own, in its order and once at most.
+  [Noise](#noise) can break that.
+- No probe's number is used twice, counting any that the modem still owed an earlier run an answer to.
+  There are 2^32 numbers.
+
 **Commands**
-- Each accepted command gets exactly one outcome, apart from the one that's pending. Polling until
-  none at or after its deadline leaves it pending no longer.
-- Each outcome is unknown, or else just what the modem did with that command, however late the replies
-  come and even if lines are lost and probes are refused ([own_outcomes.stet](own_outcomes.stet)).
-  That assumes that the replies and probe answers that are read are the modem's own, in its order and
-  once at most, which [noise](#noise) can break. It covers all that the modem still owed an earlier
-  run, as long as no probe's number is used twice, which allows 2^32 probes and any number of calls.
+- Each accepted command gets exactly one outcome, at the latest when you poll until none at or after
+  its deadline.
+- Each outcome is unknown, or else just what the modem did with that command. That holds even if replies
+  are late or left over from an earlier run, lines are lost and probes are refused
+  ([own_outcomes.stet](own_outcomes.stet)).
 - A command takes its own kind of answer and no other. It's only given up for a reset, a boot, a
   garbled line, a damaged message, a reply that doesn't fit, a stray probe answer, or a deadline that
   passes before its whole reply is read.
-- Each of those leaves the session out of step, and all but the deadline do so with no command pending
-  too. Then no command is accepted until the answer to the last probe is read, which always makes the
-  session ready. After any but a timeout, no reply is even reported as late until then.
+- After any of those, even on an idle session, no command is accepted until the answer to the last
+  probe is read. That answer always makes the session ready. Until then, replies are only reported as
+  late if nothing but a timeout has gone wrong.
 - Any probe answer that's read while the session is ready or waiting for a reply gives
   `unexpected_reply`. No command is then accepted or credited until a new probe has been answered.
 - If a command times out and nothing else goes wrong, each reply that's read between its submission and
@@ -314,29 +318,33 @@ reads them rightly is only tested.
 **Polling**
 - `poll` and `submit` never panic or allocate, and each call of `poll` ends. `Request.write` doesn't
   allocate either.
-- Polling until none at one time ends, after at most two events for each byte and four more.
-- With no input, `poll` has an event just when `next_deadline()` has come, and once it returns none,
-  that's in the future, for any time before `distant_future()`. Only a ready session has no deadline.
+- If you keep polling with the same time, and call nothing else, `poll` returns none after at most two
+  events for each byte and four more.
+- With no input, `poll` has an event just when `next_deadline()` has come. Once it returns none, any
+  deadline is in the future. Both hold for any time before `distant_future()`. Only a ready session has
+  no deadline.
 
 **The outbox** ([outbox_rules.stet](outbox_rules.stet), [outbox_laws.stet](outbox_laws.stet))
-- `add` fails just as described above, and then changes nothing. The queue never exceeds its room.
+- `add` fails just as described above, and then changes nothing. The queue never exceeds its room. That
+  the room and the other settings are the ones you gave is only tested.
 - Messages are numbered from 1, and reported in that order, once at most. One only leaves the queue
   with its report, and `rejected`, `in_doubt` and `expired` hand back the bytes that were added.
 - Only the oldest message is written, and only when the input is used up and no incoming message is
   open. Its deadline is `send_timeout` later.
 - A message is only written again if the modem refused its last send. `delivered` has that send's own
-  id, `rejected` has its own refusal, `expired` had every send refused, and your own commands still get
-  their own outcomes ([true_reports.stet](true_reports.stet)). That's on the same assumptions as for a
-  command's outcome, and for an outbox that's given a new session. It's proved for any run of the one
-  step that `poll` repeats.
+  id, a `rejected` or `expired` message never reached the shore, and a command of your own never gets
+  another's outcome ([true_reports.stet](true_reports.stet)). That's proved of what the outbox decides,
+  if it was given a new session. It's only tested that `poll` passes those decisions on unchanged, and
+  that each of your own commands gets an outcome at all.
 - No poll at or after a message's expiry writes it. It never expires earlier, or if it was given none.
 - Once the oldest message's expiry has come, if it's waiting for its first send or a retry, then
   `next_deadline()` has come too, and `poll` returns `expired` without reading any input.
 - After any report, the next message inherits neither a retry wait nor refusals.
-- `poll` never panics, and polling until none at one time ends.
-- With no input, `poll` has an event just when `next_deadline()` has come, and once it returns none,
-  that's in the future, for any time before `distant_future()`. While a message is queued there's always
-  a deadline, unless an overdue incoming message is open.
+- `poll` never panics. If you keep polling with the same time, and call nothing else, it returns none in
+  the end.
+- As with a session, a `poll` with no input has an event just when `next_deadline()` has come, and once it
+  returns none, any deadline is in the future. While a message is queued there's always a deadline,
+  unless an overdue incoming message is open.
 
 ## What's only tested
 - That bytes become the right lines and numbers. The scanner is compared with a plain parser, on
