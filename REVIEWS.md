@@ -42,3 +42,52 @@ Each of these slips, made in a copy, left all 97 claims proved. The tests caught
 - `Outbox.poll` turns every `in_doubt` into `rejected`.
 - The outbox drops the outcome of every command that the program submits itself.
 - `Outbox.new` raises a smaller `max_messages` to 1,000.
+
+## 2027-01-08, of 7b0e585 (a second look, at the session and at restarts)
+**No bug found.** These were tried from a separate program that adds the package:
+- 6,000 voyages on lines of 30 bytes to 11 KB a second each way, with payloads that spell replies. The
+  program restarted 32,000 times with replies owed or a request half written, the modem rebooted 29,000
+  times while a request was being written, and an outbox took over a session in use 29,000 times.
+  All 329,000 outcomes and 630,000 reports were true, nothing went twice, and every outbox emptied.
+  The same voyages caught a slip that was planted in a copy.
+- Modems that queue commands while busy, and ones that drop them. Each got back in step, and README.md's
+  13 minutes and nearly 4 hours are right.
+- Every flipped bit and lost byte in a position's reply. Each gave exactly one outcome.
+- The shortest and longest durations at both ends of the clock, and an empty message.
+- 10 million messages through a default outbox, in 2 MB of memory. A poll takes the same time whatever
+  the oldest message's size. `stet release` passes, and the benchmark is in line with README.md.
+
+### For the owner to decide
+Each of these was seen, and could hurt a user. README.md or NOTES.md allows them all.
+
+6. **A message in doubt has no retry wait, so adding it again can send it without end.** I rebooted the
+   simulated modem just after each send, as a weak supply might, and added the message again as
+   README.md suggests. In an hour the shore got 32,727 copies of one reading, where README.md warns of
+   two. If the reboot comes before the send goes, a queue of 1,000 is all in doubt within 110 seconds,
+   with none ashore.
+7. **Acting on `message_overdue` can destroy mail that was sound.** In both cases the fetched mail was
+   gone for good after the power cycle that README.md advises:
+   - The program paused for 121 seconds during a message of 1,000 bytes, and read 256 at a time as
+     README.md's programs do. All of it had arrived. With reads of 4,096 it ended normally.
+   - A message of 40,000 bytes came at 2,400 baud, with the default limit.
+8. **A restart partway through writing a send can silence the next run.** With 4,096 of 65,535 bytes
+   written, the new run's probes were taken as the rest, and nothing was sent for 1.8 hours. No event
+   says so, and neither program in README.md times it. With 13 of 50 written, the shore got a message
+   that ended in `AT+SYNC=3000000000\rAT+SYNC=3000000001`.
+9. **Probes pile up behind a stall, even if the modem is faster than the probe interval.** README.md only
+   warns of a slower one. With probes held for an hour, and not lost, a modem that takes 100 ms on each
+   at 9,600 baud was usable 3.6 minutes after the stall ended. At 1 second each it took 31 minutes, or
+   3 hours after a stall of 6.
+10. **The outbox and the program's own commands can each shut the other out.** A program that asked for
+    the position again on each `finished` sent none of 1,000 messages in an hour. One that asked after
+    polling, whenever `is_ready()`, never found it ready in that hour, while the backlog went out.
+11. **More noise that leaves no trace:**
+    - Of 248 single flipped bits in `+POS: -64774200,-64053800\r\nOK\r\n`, 52 give a wrong position as
+      `answered`. So do 18 of 31 lost bytes, one of which moves the vessel from 64° south to 64° north.
+    - One flipped bit turns `set_radio(true)` into off, with the outcome `done`. An outbox then retries
+      for good. So it does if the modem reboots during the write of `log:\rAT+RADIO=0\r`, whose
+      remainder is carried out.
+    - If a send's reply is lost, probe 6 is refused and probe 7 arrives as 6, the send goes ashore twice.
+12. **A `first_probe` that's used again can make a report false.** With 0, add `B`, and give the outbox
+    an earlier run's `+SYNC: 0\r\n` and then its `+SENT: 4\r\nOK\r\n`. It reports `delivered(1, 4)`,
+    though the modem goes on to refuse `B`.
