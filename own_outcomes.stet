@@ -2,7 +2,14 @@
 part of proved
 
 // What the modem makes of a command, and which lines of its reply never arrive.
-pub type Handling { truth: Outcome, loses_answer: Bool, loses_end: Bool }
+pub type Handling {
+  truth: Outcome,
+  loses_answer: Bool,
+  loses_end: Bool,
+
+  // The codes of the ERRORs that arrive after a refusal, if noise split the command at its CRs.
+  more_errors: List<u16> = [],
+}
 
 pub type ProbeFate = answered | refused(u16) | lost
 
@@ -13,8 +20,9 @@ pub type Turn =
 
 // The bytes can be anything, split in any way and as late as you like, as long as the replies and
 // probe answers among them are the modem's, in its order. The modem may begin with all that it owed
-// an earlier run. Then each command's outcome is unknown, or what the modem really did, as long as
-// no probe's number is used twice.
+// an earlier run, and may refuse a send whose payload has a CR any number of times. Then each
+// command's outcome is unknown, or what the modem really did, as long as no probe's number is used
+// twice.
 pub fn gives_own_outcomes(
   first_probe: u32,
   interval: Duration,
@@ -43,7 +51,7 @@ pub fn gives_own_outcomes(
       :submit(command, deadline, given) => {
         _ = session.submit(command, deadline) catch _ { continue }
         handling = given
-        spec is_covered = is_covered and can_end(command, handling.truth)
+        spec is_covered = is_covered and handling.suits(command)
         spec due += as_items(handling.replies())
       }
       :poll(bytes, now, fate) => {
@@ -98,6 +106,13 @@ pub fn gives_own_outcomes(
   proof_only(if is_covered { is_right })
 }
 
+spec fn Handling.suits(self, command: Command) -> Bool {
+  can_end(command, @truth)
+    and if not @more_errors.is_empty() {
+      command is :send(payload) and payload.has('\r') and @truth is :refused(_) and not @loses_end
+    }
+}
+
 spec fn can_end(command: Command, outcome: Outcome) -> Bool {
   match outcome {
     :answered(answer) => commands.fits(command, answer)
@@ -115,7 +130,7 @@ spec fn Handling.replies(self) -> [Reply] {
   }
 
   end: Reply = if @truth is :refused(code) { :error(code) } else { :ok }
-  if @loses_end { answer } else { answer + [end] }
+  if @loses_end { answer } else { answer + [end] + @more_errors.map(code => Reply.error(code)) }
 }
 
 spec fn ProbeFate.lines(self, number: u32) -> [Item] {

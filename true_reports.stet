@@ -17,6 +17,7 @@ spec data FarEnd {
   due: [Item],          // What the modem has yet to be heard saying.
   handling: Handling,   // What it made of the last command.
   last_send: Outcome?,  // What it did with the oldest message's last send, if there has been one.
+  more_errors: [u16],   // Those that it gave that send after the first.
 }
 
 // `poll` only repeats `step` until it has an event or is idle, so these turns cover any calls of
@@ -42,6 +43,7 @@ pub fn sends_once_and_reports_truly(
     due: left_over,
     handling,
     last_send: none,
+    more_errors: [],
   }
 
   spec var is_covered = true  // The run has met the conditions so far.
@@ -53,7 +55,7 @@ pub fn sends_once_and_reports_truly(
       :add(message, expiry) => _ = box.add(message, expiry) catch _ { continue }
       :submit(command, deadline, given) => {
         _ = box.submit(command, deadline) catch _ { continue }
-        spec is_covered = is_covered and can_end(command, given.truth)
+        spec is_covered = is_covered and given.suits(command)
         spec far = far.after_command(given)
       }
       :step(bytes, now, fate, given) => {
@@ -71,7 +73,7 @@ pub fn sends_once_and_reports_truly(
           }
           :event(:write(_)) => {
             spec is_right = is_right and far.last_send is none | some(:refused(_))
-            spec is_covered = is_covered and given.truth is :answered(:sent(_)) | :refused(_)
+            spec is_covered = is_covered and given.suits(:send(before.queue[0].bytes))
             spec far = far.after_send(given)
           }
           :event(:delivered(_, id)) => {
@@ -79,7 +81,7 @@ pub fn sends_once_and_reports_truly(
             spec far = far.after_report()
           }
           :event(:rejected(_, code, _)) => {
-            spec is_right = is_right and far.last_send == :refused(code)
+            spec is_right = is_right and far.refused_with(code)
             spec far = far.after_report()
           }
           :event(:expired(_, _)) => {
@@ -113,6 +115,10 @@ spec fn FarEnd.could_say(self, heard: [Item]) -> Bool {
   heard.filter(is_asked_for).is_prefix_of(@due)
 }
 
+spec fn FarEnd.refused_with(self, code: u16) -> Bool {
+  @last_send is some(:refused(first)) and (code == first or @more_errors.has(code))
+}
+
 spec fn FarEnd.after_saying(self, heard: [Item]) -> FarEnd {
   FarEnd { ..self, due: @due[min(heard.filter(is_asked_for).size, @due.size)..] }
 }
@@ -132,7 +138,11 @@ spec fn FarEnd.after_command(self, handling: Handling) -> FarEnd {
 }
 
 spec fn FarEnd.after_send(self, handling: Handling) -> FarEnd {
-  FarEnd { ..@after_command(handling), last_send: handling.truth }
+  FarEnd {
+    ..@after_command(handling),
+    last_send: handling.truth,
+    more_errors: handling.more_errors,
+  }
 }
 
 spec fn FarEnd.after_report(self) -> FarEnd { FarEnd { ..self, last_send: none } }

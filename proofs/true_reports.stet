@@ -18,7 +18,7 @@ spec fn FarEnd.fits_stage(self, stage: Stage, tracker: Tracker) -> Bool {
     :sending => @last_send == @handling.truth
     :timed_out(evidence) => @has_only_own_answer(tracker) and @fits_evidence(evidence, tracker)
     :settled(:delivered(id)) => @last_send == :answered(:sent(id))
-    :settled(:rejected(code)) => @last_send == :refused(code)
+    :settled(:rejected(code)) => @refused_with(code)
     :settled(:in_doubt) => true
   }
 }
@@ -36,11 +36,11 @@ spec fn FarEnd.fits_evidence(self, evidence: Evidence, tracker: Tracker) -> Bool
   first = tracker.oldest_open_probe()
   is_probing = tracker.awaited_probe() is not none
   (if is_probing { (first -% @first_probe) < @probes })
-    and (if evidence is :one_error(code) and @last_send != :refused(code) {
+    and (if evidence is :one_error(code) and not @refused_with(code) {
       is_probing and not @due.has(:line(:probe_answer(first)))
     })
     and every at in 0..@due.size {
-      if @due[at] is :line(:reply(:error(code))) and @last_send != :refused(code) {
+      if @due[at] is :line(:reply(:error(code))) and not @refused_with(code) {
         is_probing and every later in at..@due.size { @due[later] != :line(:probe_answer(first)) }
       }
     }
@@ -61,13 +61,14 @@ proof fn step_keeps_the_fit(
     call,
     step.as_poll(before.session, after.session, call.bytes, call.rest, call.now),
   )
+  require if step is :event(:write(_)) { not before.queue.is_empty() }
   require step.uses_session_rightly(call)
     and after.goes_by_what_it_heard(before, call.heard(), step)
 
   claim if far.fits(before) and far.could_say(call.heard()) {
     match step {
       :event(:session(:probe(_))) => if next.has_new_number() { next.after_probe(fate).fits(after) }
-      :event(:write(_)) => if given.truth is :answered(:sent(_)) | :refused(_) {
+      :event(:write(_)) => if given.suits(:send(before.queue[0].bytes)) {
         next.after_send(given).fits(after)
       }
       :event(:session(_)) | :send_ended(_) | :quiet | :idle => next.fits(after)

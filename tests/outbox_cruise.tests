@@ -25,7 +25,8 @@ type Cruise {
   is_receiving: Bool = false,
 }
 
-fn reading(number: Int) -> List<u8> { copy "reading {number}".bytes }
+// If noise spoils the start of a send, the modem replies once more for each CR in it.
+fn reading(number: Int) -> List<u8> { concat(["reading {number}", "\r\n".repeat(number % 3)]) }
 
 fn Cruise.suffers(edit self, chance: F64) -> Bool { @is_rough and @rng.chance(chance) }
 

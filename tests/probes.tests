@@ -1,4 +1,5 @@
-// Probes that are lost, damaged or slow on their way through the simulated modem.
+// Probes that are lost, damaged or slow on their way through the simulated modem, and sends that
+// are damaged.
 import satmodem { Input, Outcome, Session }
 import satmodem/simulator { Modem }
 import ./helpers { at }
@@ -162,6 +163,36 @@ test "whatever becomes of the probes, each send gets its own outcome" (
     }
 
     expect link.send("{id}", leg.pace.latency) == truth
+  }
+}
+
+table Piece | text: Str {
+  reading   | "4.2 C"
+  cr        | "\r"
+  cr_lf     | "\r\n"
+  command   | "AT+RADIO=1\r"
+  send      | "AT+SEND=1:x\r"
+}
+
+type Pieces = List<Piece> where it.size <= 12
+
+test "however many replies a damaged send draws, each later command gets its own outcome" (
+  pieces: Pieces,
+  damaged: u8,
+  read_size: ReadSize,
+) {
+  var link = Link { read_size, read_interval: 20ms }
+  link.await_ready()
+  payload = pieces.map(piece => piece.text).join("")
+  var request = link.session.submit(:send(payload), link.now + 5s).bytes()
+  request[Int(damaged) % "AT+SEND={payload.size}:".size] = 0xff
+  link.modem.write(request, link.now)
+  while link.outcome is none { link.listen() }
+  expect link.outcome.take() == :refused(simulator.unknown_command)
+
+  for text in ["B", "C"] {
+    id = u32(link.modem.sent.size)
+    expect link.send(text) == :answered(:sent(id))
   }
 }
 
