@@ -36,14 +36,17 @@ rule 15, so the report waits.
 18. No send of a message starts at or after its expiry.
 19. No message expires early, and one with no expiry never does.
 20. An outbox never sends while an incoming message is open, even an overdue one.
+21. However many ERRORs a refused send draws, no later command is given one, unless its payload spells
+    a probe. Noise that adds a CR to a request with none is a limit.
 
-The protocol has no checksum, so noise that leaves no trace can break rules 1, 4, 14 and 15.
+The protocol has no checksum, so noise that leaves no trace can break rules 1, 4, 14, 15 and 21.
 [README.md](README.md#noise) gives those limits.
 
 ## Other rules
 - A new session takes no command until a probe has been answered.
 - A garbled line, a damaged message, a reply that fits no command, `!BOOT` and `reset` each act like
   a timeout: the pending command ends as `unknown`, and a probe has to be answered.
+- A send with a CR that times out is like any other. Each reply that it draws is reported as late.
 - A probe's answer is stray if the session is ready or waiting for a command's reply. Whatever its
   number, it counts as a reply that fits no command.
 - A reply is reported as `late` only if nothing but a timeout has gone wrong. Otherwise it's dropped,

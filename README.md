@@ -49,6 +49,8 @@ fn main() {
 - Write each `Request` whole and in order. `request.write(piece => …)` needs no heap.
 - `submit` takes one command at a time. It fails with `busy`, `out_of_step` or `too_long`, and then
   there's no outcome to wait for.
+- If a send whose payload holds a CR is refused, whatever the code, the session probes before it takes
+  another command, and drops replies meanwhile. [Noise](#noise) may have split that send into several.
 - If probes go unanswered for too long, power-cycle the modem, discard unread input and call `reset()`.
   Time that yourself, since no event tells you.
 - Pick `first_probe` at random for each run. If an earlier run's probe had the same number, its answer
@@ -244,15 +246,21 @@ than the interval on each in turn, they pile up: 30 seconds each takes 13 minute
 takes nearly 4 hours. For such a modem, pass a `probe_interval` that's longer than it takes.
 
 There's no checksum, so there are limits. **On the way to the modem,** each command or probe has to
-arrive intact, be lost, or be refused once. Two kinds of noise break that, and can give a command a
-wrong outcome:
+arrive intact, be lost, or be refused once. A send whose payload holds a CR may be refused any number of
+times, as it is if `AT+SEND=size:` is damaged and the modem takes each CR for the end of a command. Any
+command that its payload spells is then carried out. These kinds of noise can give a command a wrong
+outcome:
 - **Noise that turns one valid command into another.** The modem carries out the other, and its reply
   is believed. That includes a change to a send's payload or size, and a probe whose number turns
   into a later probe's. For an outbox, so does one whose number turns into an earlier probe's, since
   a damaged probe's `ERROR` could then pass for a send's.
 - **Noise that splits one in two.** The modem replies twice, and the second reply can be credited to
-  the next command. That happens if a CR appears in a command or between two. It can also happen to
-  a send whose payload holds a CR, if `AT+SEND=size:` is damaged or the payload gains bytes.
+  the next command. That happens if a CR appears in a command or between two. It also happens to a
+  send whose payload holds a CR, if a damaged size leaves a valid, shorter send that ends at that CR.
+  That one is carried out, so no probe follows it. Bytes that a payload gains can do the same.
+- **Noise that splits a send whose payload spells a probe or a send.** That probe's answer could make the
+  session ready while replies are still to come, though a random `first_probe` makes it hard to guess.
+  And if the split send times out, an outbox takes the other's late `+SENT` for its own.
 
 **On the way from the modem,** noise that leaves a line well formed, or changes a payload's byte, goes
 unnoticed. A payload is only kept apart if its header is read as it was sent:
@@ -279,7 +287,8 @@ laws about whole runs. Where they speak of a line or a header, that's as the par
 reads them rightly is only tested.
 
 That outcomes and reports are true, and that nothing is sent twice, is proved on two assumptions:
-- The replies and probe answers that are read are the modem's own, in its order and once at most.
+- The replies and probe answers that are read are the modem's own, in its order and once at most. It
+  replies once to each request, apart from more ERRORs after refusing a send whose payload holds a CR.
   [Noise](#noise) can break that.
 - No probe's number is used twice, counting any that the modem still owed an earlier run an answer to.
   There are 2^32 numbers.
@@ -288,14 +297,16 @@ That outcomes and reports are true, and that nothing is sent twice, is proved on
 - Each accepted command gets exactly one outcome, at the latest when you poll until none at or after
   its deadline.
 - Each outcome is unknown, or else just what the modem did with that command. That holds even if replies
-  are late or left over from an earlier run, lines are lost and probes are refused
-  ([own_outcomes.stet](own_outcomes.stet)).
+  are late or left over from an earlier run, lines are lost, probes are refused, and a refused send with
+  a CR draws any number of ERRORs ([own_outcomes.stet](own_outcomes.stet)).
 - A command takes its own kind of answer and no other. It's only given up for a reset, a boot, a
   garbled line, a damaged message, a reply that doesn't fit, a stray probe answer, or a deadline that
   passes before its whole reply is read.
 - After any of those, even on an idle session, no command is accepted until the answer to the last
   probe is read. That answer always makes the session ready. Until then, replies are only reported as
   late if nothing but a timeout has gone wrong.
+- The same goes for the refusal of a send whose payload holds a CR. After any other refusal, and after a
+  command that's carried out, the session is ready at once.
 - Any probe answer that's read while the session is ready or waiting for a reply gives
   `unexpected_reply`. No command is then accepted or credited until a new probe has been answered.
 - If a command times out and nothing else goes wrong, each reply that's read between its submission and
@@ -357,6 +368,7 @@ That outcomes and reports are true, and that nothing is sent twice, is proved on
 - The defaults for `probe_interval` and `message_limit`.
 - That the session gets back in step after probes that are lost, damaged or slow, and after lines and
   payloads that are cut short.
+- That later commands get their own outcomes after a split send whose payload spells other commands.
 - That the parts work together and recover, on random voyages with slow replies, hostile payloads,
   noise and power cuts.
 - When an outbox retries, rejects or doubts a message, where each report comes among the events, that it

@@ -71,7 +71,10 @@ spec fn Outbox.owes_expiry(self, now: MonotonicTime) -> Bool {
 }
 
 spec fn Outbox.has_just_sent(self, now: MonotonicTime) -> Bool {
-  @session.tracker.command_deadline() == now + @send_timeout and not @session.owes_message_end()
+  @session.tracker.command_deadline() == now + @send_timeout
+    and not @session.owes_message_end()
+    and @messages() is [payload, ..]
+    and @session.tracker.command_may_split() == payload.has('\r')
 }
 
 // A program that sleeps until `next_deadline` misses nothing, and doesn't wake for nothing.

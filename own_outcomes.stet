@@ -69,7 +69,7 @@ pub fn gives_own_outcomes(
         }
 
         prove if is_covered and event is some(:ready) { rest == [] }
-        prove if is_covered and event is some(:finished(outcome)) and outcome is not :unknown(_) {
+        prove if is_covered and event is some(:finished(_)) and session.is_ready() {
           rest == []
         } by {
           if event is some(:finished(outcome)) { nothing_follows_the_end(outcome, handling, rest) }
@@ -107,10 +107,12 @@ pub fn gives_own_outcomes(
 }
 
 spec fn Handling.suits(self, command: Command) -> Bool {
-  can_end(command, @truth)
-    and if not @more_errors.is_empty() {
-      command is :send(payload) and payload.has('\r') and @truth is :refused(_) and not @loses_end
-    }
+  can_end(command, @truth) and @allows_errors(command is :send(payload) and payload.has('\r'))
+}
+
+// The refusal that counts as the truth is the first that arrives.
+spec fn Handling.allows_errors(self, may_split: Bool) -> Bool {
+  @more_errors.is_empty() or (may_split and @truth is :refused(_) and not @loses_end)
 }
 
 spec fn can_end(command: Command, outcome: Outcome) -> Bool {
@@ -163,6 +165,7 @@ spec fn is_due(
     due == []
   } else if session.is_waiting() {
     session.tracker.can_end_with(handling.truth)
+      and handling.allows_errors(session.tracker.command_may_split())
       and (every item in due { item is :line(:reply(_)) })
       and session.tracker.held() + satmodem.replies_in(due) == handling.replies()
   } else {
@@ -184,6 +187,7 @@ proof fn only_asked_for_matters(items: [Item]) {
 
 proof fn nothing_follows_the_end(outcome: Outcome, handling: Handling, rest: [Item]) {
   claim if outcome is not :unknown(_)
+      and handling.more_errors.is_empty()
       and outcome.replies() + satmodem.replies_in(rest) == handling.replies()
       and (every item in rest { item is :line(:reply(_)) }) {
     rest == []

@@ -288,8 +288,8 @@ spec fn has_read(session: Session, start: Scanner, stream: [u8], news: [Item]) -
 type Owed = reply(Int, Reply) | probe_answer(u32) | probe_refusal(u16)
 
 pub type Step =
-  // The last two are the modem's answer and error.
-  | start(AnswerKind?, MonotonicTime, Answer?, u16?)
+  // The first three are `Tracker.start`'s, and the last two are the modem's answer and error.
+  | start(AnswerKind?, MonotonicTime, Bool, Answer?, u16?)
   | deliver_line(MonotonicTime)
   | lose_line
   | lose_step(Cause)
@@ -311,8 +311,8 @@ pub fn credits_wrong_command(first_probe: u32, interval: Duration, steps: [Step]
     invariant is_consistent(tracker, owed, current)
 
     match step {
-      :start(wanted, deadline, answer, error) => if tracker.is_ready() {
-        tracker.start(wanted, deadline)
+      :start(wanted, deadline, may_split, answer, error) => if tracker.is_ready() {
+        tracker.start(wanted, deadline, may_split)
         current = at
         if answer is some(given) { owed.push(:reply(at, :answer(given))) }
         owed.push(:reply(at, if error is some(code) { :error(code) } else { :ok }))

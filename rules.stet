@@ -127,13 +127,21 @@ spec fn Poll.ends_each_command_once(self) -> Bool {
 }
 
 // A command's outcome is just what the replies since it was submitted spell, and a session that's
-// in step passes over no reply.
+// in step passes over no reply. It's then ready, unless it was refused a send that may have split.
 spec fn Poll.credits_what_was_said(self) -> Bool {
   if @event is some(:finished(outcome)) and outcome is not :unknown(_) {
-    @before.tracker.can_end_with(outcome) and @replies() == outcome.replies() and @after.is_ready()
+    @before.tracker.can_end_with(outcome)
+      and @replies() == outcome.replies()
+      and if @may_be_owed_more_replies() { @after.is_disrupted() } else { @after.is_ready() }
   } else if @before.is_in_step() and @after.is_in_step() {
-    @after.tracker.held() == @replies() and @after.tracker.wanted() == @before.tracker.wanted()
+    @after.tracker.held() == @replies()
+      and @after.tracker.wanted() == @before.tracker.wanted()
+      and @after.tracker.command_may_split() == @before.tracker.command_may_split()
   }
+}
+
+spec fn Poll.may_be_owed_more_replies(self) -> Bool {
+  @event is some(:finished(:refused(_))) and @before.tracker.command_may_split()
 }
 
 // An answer that a command had when it timed out is the very next event. After that, each reply
@@ -155,7 +163,8 @@ spec fn Poll.reports_late_replies(self) -> Bool {
 }
 
 // The session only falls out of step if a deadline passes before the end of the reply is read, if a
-// reply fits no outcome, if a probe's answer is read, or if something disrupts it.
+// reply fits no outcome, if a probe's answer is read, if a send that may have split is refused, or
+// if something disrupts it.
 spec fn Poll.loses_step_for_a_reason(self) -> Bool {
   if @after.is_in_step() or not @before.is_in_step() { return true }
   match @event {
@@ -165,6 +174,7 @@ spec fn Poll.loses_step_for_a_reason(self) -> Bool {
         and @rest.is_empty()
         and @replies() is [] | [:answer(_)]
     }
+    some(:finished(_)) => @may_be_owed_more_replies()
     some(:unexpected_reply) if @heard().any(is_probe_answer) => true
     some(:unexpected_reply) => {
       @replies() != [] and every outcome: Outcome {

@@ -123,6 +123,9 @@ pub fn Session.submit(edit self, command: Command, deadline: MonotonicTime) -> R
   claim @owes_message_end() == (old self).owes_message_end()
 
   claim if succeeds { commands.request_for(command) == result }
+  claim if succeeds {
+    @tracker.command_may_split() == (command is :send(payload) and payload.has('\r'))
+  }
 
   // It waits for the kind of answer that the protocol gives this command, and for no other.
   claim if succeeds {
@@ -132,7 +135,7 @@ pub fn Session.submit(edit self, command: Command, deadline: MonotonicTime) -> R
   request = commands.request_for(command) else fail :too_long
   if @is_busy() { fail :busy }
   if not @is_ready() { fail :out_of_step }
-  @tracker.start(commands.kind_wanted(command), deadline)
+  @tracker.start(commands.kind_wanted(command), deadline, commands.may_split(command))
   request
 }
 

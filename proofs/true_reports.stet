@@ -15,7 +15,7 @@ spec fn FarEnd.fits_session(self, session: Session) -> Bool {
 spec fn FarEnd.fits_stage(self, stage: Stage, tracker: Tracker) -> Bool {
   match stage {
     :unsent | :refused(_) => @last_send is none | some(:refused(_))
-    :sending => @last_send == @handling.truth
+    :sending => @last_send == @handling.truth and @more_errors == @handling.more_errors
     :timed_out(evidence) => @has_only_own_answer(tracker) and @fits_evidence(evidence, tracker)
     :settled(:delivered(id)) => @last_send == :answered(:sent(id))
     :settled(:rejected(code)) => @refused_with(code)
@@ -61,7 +61,11 @@ proof fn step_keeps_the_fit(
     call,
     step.as_poll(before.session, after.session, call.bytes, call.rest, call.now),
   )
-  require if step is :event(:write(_)) { not before.queue.is_empty() }
+  require if step is :event(:write(_)) {
+    not before.queue.is_empty()
+      and after.session.tracker.command_may_split() == before.queue[0].bytes.has('\r')
+  }
+
   require step.uses_session_rightly(call)
     and after.goes_by_what_it_heard(before, call.heard(), step)
 
@@ -124,7 +128,7 @@ proof fn poll_keeps_the_session(far: FarEnd, call: Poll, fate: ProbeFate) {
   saying_splits(far, call.heard())
   only_asked_for_matters(call.heard())
   if call.event is some(:ready) { prove next.due == [] }
-  if call.event is some(:finished(outcome)) and outcome is not :unknown(_) {
+  if call.event is some(:finished(outcome)) and call.after.is_ready() {
     nothing_follows_the_end(outcome, far.handling, next.due)
     prove next.due == []
   }

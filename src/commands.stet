@@ -36,6 +36,9 @@ pub spec fn fits(command: Command, answer: Answer?) -> Bool {
     | (:set_radio(_), none)
 }
 
+// If noise spoils the count, the modem takes each CR in the payload for the end of a command.
+pub fn may_split(command: Command) -> Bool { command is :send(payload) and payload.has('\r') }
+
 // Bytes to write to the modem. It borrows a message's payload, and doesn't copy it.
 pub type Request { verb: Str, number: u32? = none, payload: [u8]? = none }
 

@@ -39,7 +39,12 @@ pub type Verdict =
 // What a probe's answer turned out to be.
 pub type ProbeVerdict = back_in_step | still_out_of_step | stray
 
-type Pending { wanted: AnswerKind?, deadline: MonotonicTime, answer: Answer? = none }
+type Pending {
+  wanted: AnswerKind?,
+  deadline: MonotonicTime,
+  may_split: Bool,  // Noise could turn it into several commands, each with a reply.
+  answer: Answer? = none,
+}
   claim if @answer is some(answer) { @wanted == commands.kind_of(answer) }
 
 // The probes that have been written since the two ends fell out of step.
@@ -63,7 +68,7 @@ pub type Tracker {
   pub readonly probe_number: u32,  // The next probe's. Each has its own.
 
   // After anything but a plain timeout, the scanner may be inside a payload whose header it missed.
-  // What looks like a reply then isn't even reported as late.
+  // What looks like a reply then isn't even reported as late. Nor is one to a piece of a command.
   trusts_late_replies: Bool,
 
   // An answer whose OK missed the deadline, until it's collected.
@@ -96,6 +101,10 @@ pub spec fn Tracker.command_deadline(self) -> MonotonicTime? {
 
 pub spec fn Tracker.wanted(self) -> AnswerKind? {
   if @phase is :waiting(pending) { pending.wanted } else { none }
+}
+
+pub spec fn Tracker.command_may_split(self) -> Bool {
+  @phase is :waiting(pending) and pending.may_split
 }
 
 // Whether the pending command can be carried out with this answer, or with none.
@@ -164,10 +173,10 @@ pub spec fn Tracker.events_left(self, now: MonotonicTime) -> Int {
   }
 }
 
-pub fn Tracker.start(edit self, wanted: AnswerKind?, deadline: MonotonicTime) {
+pub fn Tracker.start(edit self, wanted: AnswerKind?, deadline: MonotonicTime, may_split: Bool) {
   require @is_ready()
 
-  @phase = :waiting(Pending { wanted, deadline })
+  @phase = :waiting(Pending { wanted, deadline, may_split })
 }
 
 pub fn Tracker.on_reply(edit self, reply: Reply) -> Verdict {
@@ -179,8 +188,17 @@ pub fn Tracker.on_reply(edit self, reply: Reply) -> Verdict {
     }
   }
 
-  if verdict is :finished(_) { @phase = :ready }
-  if verdict is :unexpected { @lose_step(:unexpected_reply) }
+  match verdict {
+    // The refusal may be of just its first piece, with replies to the others still to come.
+    :finished(:refused(_)) if @phase is :waiting(pending) and pending.may_split => {
+      @phase = :probe_due
+      @trusts_late_replies = false
+    }
+    :finished(_) => @phase = :ready
+    :unexpected => @lose_step(:unexpected_reply)
+    :held | :late | :untrusted => {}
+  }
+
   verdict
 }
 

@@ -4,7 +4,7 @@ fn at(elapsed: Duration) -> MonotonicTime { MonotonicTime.distant_past() + elaps
 fn waiting_for(wanted: AnswerKind?) -> Tracker {
   var tracker = Tracker.new(7, 2s)
   expect tracker.collect_probe(at(0s)) == 7 and tracker.on_probe_answer(7, at(0s)) == :back_in_step
-  tracker.start(wanted, at(10s))
+  tracker.start(wanted, at(10s), may_split: false)
   tracker
 }
 

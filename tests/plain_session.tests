@@ -1,11 +1,19 @@
 // Compares a Session with a plain version of the rules in NOTES.md, which takes whole lines and
 // keeps a list of its probes. They have to agree on every event, and on when to wake up next.
 import random
-import satmodem { Cause, Input, MessageHeader, Outcome, Reply, Session }
+import satmodem { Answer, Cause, Command, Input, MessageHeader, Outcome, Reply, Session }
 import ./helpers { Seen, at, seen }
 
-// The command is check_signal, or else set_radio.
-type Pending { wants_signal: Bool, deadline: MonotonicTime, has_answer: Bool = false }
+type Asked = check_signal | set_radio | send | send_with_cr
+
+table command_for(asked: Asked) -> Command {
+  :check_signal => :check_signal
+  :set_radio    => :set_radio(true)
+  :send         => :send("a\nb")
+  :send_with_cr => :send("a\rb")
+}
+
+type Pending { asked: Asked, deadline: MonotonicTime, answer: Answer? = none }
 
 // Every message has this payload.
 const payload = "OK\r\n+SYNC: 7\r\n"
@@ -41,13 +49,21 @@ fn Model.hear_reply(edit self, reply: Reply) {
     return
   }
 
-  match (@pending.map(pending => (pending.wants_signal, pending.has_answer)), reply) {
-    (some((true, false)), :answer(:signal(_))) => {
-      if edit @pending is some(pending) { pending.has_answer = true }
+  pending = @pending else return @hear_unexpected()
+  match (pending.asked, pending.answer, reply) {
+    (:check_signal, none, :answer(:signal(_)))
+        | (:send | :send_with_cr, none, :answer(:sent(_))) => {
+      if reply is :answer(answer) { @pending = Pending { ..pending, answer } }
     }
-    (some((true, true)), :ok) => @finish(:answered(:signal(3)))
-    (some((false, _)), :ok) => @finish(:done)
-    (some((_, false)), :error(code)) => @finish(:refused(code))
+    (_, some(answer), :ok) => @finish(:answered(answer))
+    (:set_radio, _, :ok) => @finish(:done)
+    (asked, none, :error(code)) => {
+      @finish(:refused(code))
+      if asked is :send_with_cr {
+        @is_in_step = false
+        @only_timed_out = false
+      }
+    }
     else => @hear_unexpected()
   }
 }
@@ -82,7 +98,7 @@ fn Model.lose_message(edit self) {
 fn Model.look_at_clock(edit self) {
   if @pending is some(pending) and @now >= pending.deadline {
     @give_up(:timed_out)
-    if pending.has_answer { @seen.push(:late(:answer(:signal(3)))) }
+    if pending.answer is some(answer) { @seen.push(:late(:answer(answer))) }
   }
 
   if edit @message is some(message) and @now >= message.overdue_at and not message.is_warned_of {
@@ -119,14 +135,11 @@ table Said | line: Str          | reply: Reply {
 fn act(edit session: Session, edit model: Model, edit rng: random.Rng) -> Text {
   match rng.below(21) {
     0..=4 => {
-      pending = Pending { wants_signal: rng.chance(0.5), deadline: model.now + 1s * rng.below(9) }
+      pending = Pending { asked: Asked.all[rng.below(4)], deadline: model.now + 1s * rng.below(9) }
       is_free = model.is_in_step and model.pending is none
       expect session.is_ready() == is_free and session.is_busy() == (model.pending is not none)
       if is_free {
-        _ = session.submit(
-          if pending.wants_signal { :check_signal } else { :set_radio(true) },
-          pending.deadline,
-        )
+        _ = session.submit(command_for(pending.asked), pending.deadline)
         model.pending = pending
       }
     }
@@ -136,7 +149,11 @@ fn act(edit session: Session, edit model: Model, edit rng: random.Rng) -> Text {
     5..=8 => {
       // Left to chance, a command would seldom get both lines of its reply.
       said: Said = if model.pending is some(pending) and rng.chance(0.5) {
-        if pending.wants_signal and not pending.has_answer { :signal } else { :ok }
+        match (pending.asked, pending.answer) {
+          (:check_signal, none) => :signal
+          (:send | :send_with_cr, none) => :sent
+          else => :ok
+        }
       } else {
         Said.all[rng.below(4)]
       }
@@ -233,11 +250,11 @@ test "a session agrees with the plain rules, whatever the modem says and when" (
 
 test "those runs meet every kind of outcome" {
   var all = List<Seen>()
-  for seed in 0..10 {
+  for seed in 0..40 {
     all.append(expect_agreement(u32(seed), first_probe: 0, interval: 2s))
   }
 
-  for outcome in [Outcome.answered(:signal(3)), :done, :refused(300)] {
+  for outcome in [Outcome.answered(:signal(3)), :answered(:sent(70_000)), :done, :refused(300)] {
     expect all.has(:finished(outcome))
   }
 
