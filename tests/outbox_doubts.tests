@@ -1,0 +1,88 @@
+// What an outbox does after a message is in doubt.
+import satmodem { Input, Position }
+import satmodem/outbox { Outbox }
+import satmodem/simulator { Modem }
+import ./helpers { at, ready_session }
+import ./outbox_helpers { Line, Told, each_ready_line, each_sending_a, probe, write }
+
+const booted: Told = :session(:notice(:booted))
+const ready: Told = :session(:ready)
+
+// A was in doubt at 1s, the session was ready again at 2s, and B is waiting.
+fn each_after_doubt() -> Line {
+  var line = each_sending_a()
+  expect line.hear("!BOOT\r\n", 1s) == [booted, :in_doubt(1, "A"), probe(6)]
+  expect line.hear("+SYNC: 6\r\n!LINK: UP\r\n", 2s) == [ready, :session(:notice(:link_up))]
+  expect line.box.next_deadline() == at(11s)
+  line
+}
+
+test "the next send waits for one retry wait, and the program's own command doesn't" {
+  var line = each_after_doubt()
+  _ = line.box.submit(:locate, at(8s))
+  expect line.hear("", 3s) == []
+  position = Position { latitude: 1, longitude: 2 }
+  expect line.hear("+POS: 1,2\r\nOK\r\n", 4s)
+    == [:session(:finished(:answered(:position(position))))]
+  expect line.hear("", 10_999ms) == []
+  expect line.hear("", 11s) == [write("B")]
+}
+
+test "a boot or a reset neither shortens that wait nor starts it again" {
+  var line = each_after_doubt()
+  if each(true, false) {
+    expect line.hear("!BOOT\r\n", 3s) == [booted, probe(7)]
+  } else {
+    line.box.reset()
+    expect line.hear("", 3s) == [probe(7)]
+  }
+
+  expect line.hear("+SYNC: 7\r\n", 4s) == [ready] and line.box.next_deadline() == at(11s)
+  expect line.hear("", 11s) == [write("B")]
+}
+
+test "the wait covers messages that are added later, and outlasts an expiry" {
+  var line = each_ready_line()
+  expect line.box.add("A", expiry: at(1h)) == 1 and line.hear("", 0s) == [write("A")]
+  expect line.hear("!BOOT\r\n", 1s) == [booted, :in_doubt(1, "A"), probe(6)]
+  expect line.hear("+SYNC: 6\r\n", 2s) == [ready] and line.box.next_deadline() is none
+  expect line.box.add("B", expiry: at(5s)) == 2 and line.box.add("A", expiry: at(1h)) == 3
+  expect line.hear("", 3s) == [] and line.box.next_deadline() == at(5s)
+  expect line.hear("", 5s) == [:expired(2, "B")] and line.box.next_deadline() == at(11s)
+  expect line.hear("", 11s) == [write("A")]
+}
+
+test "the wait runs from the poll that returns the report" {
+  var line = each_sending_a()
+  line.box.reset()
+  expect line.hear("", 1m) == [:in_doubt(1, "A"), probe(6)]
+  expect line.hear("+SYNC: 6\r\n", 1m) == [ready] and line.box.next_deadline() == at(70s)
+}
+
+test "a modem that reboots at each send costs one message, or one copy, for each retry wait" {
+  reboots_first = each(true, false)
+  var box = Outbox(ready_session()), modem = Modem.new(), doubts = 0
+  for _ in 0..if reboots_first { 1000 } else { 1 } { _ = box.add("4.2 C") }
+  for tick in 0..36_000 {
+    now = at(100ms * tick)
+    bytes = modem.read(now, max_bytes: 256)
+    var input = Input(bytes)
+    while box.poll(edit input, now) is some(event) {
+      match event {
+        :write(request) => {
+          if not reboots_first { modem.write(request, now) }
+          modem.power_cycle()
+        }
+        :in_doubt(_, message) => {
+          doubts += 1
+          if not reboots_first { _ = box.add(message) }
+        }
+        :session(:probe(request)) => modem.write(request.bytes(), now)
+        else => {}
+      }
+    }
+  }
+
+  // Each try takes a retry wait, and a tick to hear of the boot.
+  expect doubts == 357 and modem.sent.size == if reboots_first { 0 } else { 357 }
+}
