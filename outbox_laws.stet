@@ -92,6 +92,32 @@ pub fn keeps_to_each_expiry(edit box: Outbox, calls: [OutboxCall]) -> ProofOnly<
   proof_only(is_right)
 }
 
+// Whatever is called and whatever arrives, no send starts until a retry wait after the last poll
+// that returned `in_doubt`.
+pub fn waits_after_each_doubt(edit box: Outbox, calls: [OutboxCall]) -> Bool {
+  claim result
+
+  wait = box.retry_wait
+  var doubted_at: MonotonicTime? = none
+  for call in calls {
+    match call {
+      :add(message, expiry) => _ = box.add(message, expiry) catch _ { continue }
+      :other(:submit(command, deadline)) => _ = box.submit(command, deadline) catch _ { continue }
+      :other(:poll(bytes, now)) => {
+        var input = Input(bytes)
+        match box.poll(edit input, now) {
+          some(:in_doubt(_, _)) => doubted_at = now
+          some(:write(_)) => if doubted_at is some(since) and now < since + wait { return false }
+          else => {}
+        }
+      }
+      :other(:reset) => box.reset()
+    }
+  }
+
+  true
+}
+
 // Polling an outbox until none comes to an end, whatever its state and whatever arrives.
 pub fn poll_outbox_until_none(edit box: Outbox, bytes: [u8], now: MonotonicTime) {
   claim terminates

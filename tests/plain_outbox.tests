@@ -29,6 +29,7 @@ type Model {
   messages: List<Message> = [],
   is_sending: Bool = false,
   timeout: Timeout? = none,
+  paused_until: MonotonicTime = at(0s),
   is_receiving: Bool = false,
   last_probe: u32 = 0,
   late_refusals: Int = 0,
@@ -40,7 +41,10 @@ fn Model.report(edit self, report: fn(Message) -> Told) {
   @timeout = none
 }
 
-fn Model.doubt(edit self) { @report(message => :in_doubt(message.number, message.text)) }
+fn Model.doubt(edit self) {
+  @report(message => :in_doubt(message.number, message.text))
+  @paused_until = at(@elapsed + retry_wait)
+}
 
 fn Model.may_be_ashore(self) -> Bool { @is_sending or @timeout is not none }
 
@@ -127,7 +131,7 @@ fn Model.read(edit self, bytes: [u8]) {
     @hear_event(event else break)
   }
 
-  if @could_send() and (@messages[0].retry_at else at(0s)) <= at(@elapsed) {
+  if @could_send() and @send_at() <= at(@elapsed) {
     _ = @session.submit(:send(@messages[0].text), at(@elapsed + send_timeout))
     @messages[0].retry_at = none
     @is_sending = true
@@ -139,10 +143,12 @@ fn Model.could_send(self) -> Bool {
   @session.is_ready() and not @is_receiving and not @messages.is_empty()
 }
 
+fn Model.send_at(self) -> MonotonicTime { max(@messages[0].retry_at else at(0s), @paused_until) }
+
 fn Model.next_deadline(self) -> MonotonicTime? {
   var deadlines = List<MonotonicTime>()
   if @session.next_deadline() is some(deadline) { deadlines.push(deadline) }
-  if @could_send() { deadlines.push(@messages[0].retry_at else at(0s)) }
+  if @could_send() { deadlines.push(@send_at()) }
   if not @may_be_ashore() and @messages.first()?.expiry is some(expiry) { deadlines.push(expiry) }
   deadlines.min()
 }
