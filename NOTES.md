@@ -38,6 +38,7 @@ rule 15, so the report waits.
 20. An outbox never sends while an incoming message is open, even an overdue one.
 21. However many ERRORs a refused send draws, no later command is given one, unless its payload spells
     a probe. Noise that adds a CR to a request with none is a limit.
+22. An outbox starts no send within one retry wait of an `in_doubt`.
 
 The protocol has no checksum, so noise that leaves no trace can break rules 1, 4, 14, 15 and 21.
 [README.md](README.md#noise) gives those limits.
@@ -77,11 +78,11 @@ The protocol has no checksum, so noise that leaves no trace can break rules 1, 4
   timed out, since there would be nothing to report.
 - A third refusal rejects a message even if its expiry came during that send.
 - While a report is waiting to be polled, as after a reset, the outbox's next deadline is in the past.
-- A `!LINK: UP` only ends a retry wait that has begun. After a late ERROR, the wait begins when the
+- A `!LINK: UP` only ends a refusal's wait, and only once it has begun. After a late ERROR, the wait begins when the
   first probe's answer is read, even if the session isn't ready yet.
 - That answer doesn't count if it comes after a later probe's, since the modem answers in order.
 - Each message has its own count of refusals, which includes a late one that counts. A reset or a boot
-  keeps it. The message after a rejected or expired one doesn't wait.
+  keeps it. The message after a rejected or expired one only waits out an earlier `in_doubt`.
 - The simulator refuses a malformed command with code 1. A send ends at the first CR after the bytes
   that it counts, and is malformed unless that CR comes straight after them.
 - The simulator's mailbox holds 65,535 messages, and posting another panics.

@@ -148,8 +148,8 @@ fn main() {
 55s  1 delivered as 0
 56s  AT+SEND=5:3.9 C
 57s  2 in doubt
-58s  AT+SEND=5:3.1 C
-59s  3 delivered as 2
+67s  AT+SEND=5:3.1 C
+68s  3 delivered as 2
 ashore: 4.2 C, 3.9 C, 3.1 C
 ```
 
@@ -180,7 +180,7 @@ ashore: 4.2 C, 3.9 C, 3.1 C
 |-|-|-|
 | `max_messages`, `max_bytes` | 1,000 and 1 MiB | The room. The outbox uses the heap in proportion to it. |
 | `send_timeout` | 30 seconds | How long a send has for its reply. Allow for writing your largest message too. |
-| `retry_wait` | 10 seconds | The wait after a refusal, unless `!LINK: UP` ends it. Code 2, no link, is retried without limit. |
+| `retry_wait` | 10 seconds | The wait after a refusal, unless `!LINK: UP` ends it, and after `in_doubt`. Code 2, no link, is retried without limit. |
 
 After a timeout, a message waits for the first of these:
 - A late `+SENT` delivers it, even without its `OK`.
@@ -192,12 +192,17 @@ After a timeout, a message waits for the first of these:
 ### A message in doubt
 The modem can't be asked whether it went, so the outbox hands back its bytes and goes on to the next.
 Choose by which would cost more:
-- If losing it is worse, `add` it again. It gets a new number and goes last, and the shore may get two
-  copies. So put a serial number or a time in each reading, and have the shore drop repeats.
+- If losing it is worse, `add` it again. It gets a new number and goes last. **Each adding again can cost
+  another copy ashore,** which is up to 360 an hour by default if the modem reboots after every send. So
+  put a serial number or a time in each reading, and have the shore drop repeats.
 - If a second copy is worse, log it, and only add it again once the shore says that it's missing.
 
 Its report frees its room, so it always fits if you add it again at once. Above, reading 2 is in
 doubt, and did arrive.
+
+No send starts for one `retry_wait` from the time given to the poll that returned `in_doubt`, even of a
+message that's added later. Neither `!LINK: UP`, a boot, a reset nor an expiry shortens that. Your own
+commands aren't held up.
 
 ### A message that expires
 An expiry is a time on the same clock as your deadlines, and there's none by default. This gives a
@@ -209,7 +214,7 @@ number = box.add("4.2 C", expiry: now + 1h)
 
 No send of it starts at or after that time. The first poll from then on gives `expired(number, bytes)`
 before it reads its input, even if the session isn't ready or an incoming message is open. That frees
-the message's room, and the next one starts afresh. `next_deadline()` counts the expiry, so you need
+the message's room, and the next one gets its turn. `next_deadline()` counts the expiry, so you need
 no timer. `add` takes a message even if its expiry has passed.
 
 Reports stay true and in order, so two things can make one later than the expiry:
@@ -350,7 +355,8 @@ That outcomes and reports are true, and that nothing is sent twice, is proved on
 - No poll at or after a message's expiry writes it. It never expires earlier, or if it was given none.
 - Once the oldest message's expiry has come, if it's waiting for its first send or a retry, then
   `next_deadline()` has come too, and `poll` returns `expired` without reading any input.
-- After any report, the next message inherits neither a retry wait nor refusals.
+- After any report, the next message inherits neither the refusals nor the wait that followed one.
+- No send starts within `retry_wait` of the last poll that returned `in_doubt`.
 - `poll` never panics. If you keep polling with the same time, and call nothing else, it returns none in
   the end.
 - As with a session, a `poll` with no input has an event just when `next_deadline()` has come, and once it

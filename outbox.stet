@@ -51,6 +51,10 @@ pub type Outbox {
   internal readonly queued_bytes: Int = 0,
   internal readonly added: Int = 0,
   internal readonly oldest: Delivery = Delivery.new(),
+
+  // No send starts before this. It outlasts the message in doubt that set it, since a modem that
+  // reboots at each send would put the next in doubt too.
+  internal readonly paused_until: MonotonicTime = MonotonicTime.distant_past(),
 }
   claim @queued_bytes == @queue.items().sum(message => message.bytes.size)
   claim @queue.size <= @max_messages and 0 <= @queued_bytes <= @max_bytes
@@ -129,6 +133,7 @@ pub fn Outbox.poll(edit self, edit input: Input, now: MonotonicTime) -> OutboxEv
   // The rules are in outbox_rules.stet.
   claim @follows(before, result)
   claim before.expiry_allows(result, now)
+  claim @pauses_after_doubt(before, result, now)
   claim if before.owes_expiry(now) { result is some(:expired(_, _)) and input.rest == bytes }
   claim @keeps_to_next_deadline(before, bytes, now, result)
   claim if result is some(:write(_)) { @has_just_sent(now) }
@@ -137,6 +142,7 @@ pub fn Outbox.poll(edit self, edit input: Input, now: MonotonicTime) -> OutboxEv
 
   loop {
     invariant @follows(before, none) and @steps_left(input.rest, now) <= work
+    invariant @pauses_after_doubt(before, none, now)
     invariant if bytes.is_empty() { input.rest.is_empty() and @is_due(now) == before.is_due(now) }
     invariant if before.owes_expiry(now) { @owes_expiry(now) and input.rest == bytes }
     decreases @steps_left(input.rest, now)
@@ -192,6 +198,7 @@ internal fn Outbox.step(edit self, edit input: Input, now: MonotonicTime) -> Ste
 
   claim @follows(before, result.as_event())
   claim before.expiry_allows(result.as_event(), now)
+  claim @pauses_after_doubt(before, result.as_event(), now)
   claim before.owes_expiry(now) == (result is :event(:expired(_, _)))
   claim result.uses_session_rightly(
     result.as_poll(before.session, @session, bytes, input.rest, now)
@@ -253,7 +260,10 @@ fn Outbox.collect_report(edit self, now: MonotonicTime) -> OutboxEvent? {
   match fate {
     :delivered(id) => :delivered(number, id)
     :rejected(code) => :rejected(number, code, message)
-    :in_doubt => :in_doubt(number, message)
+    :in_doubt => {
+      @paused_until = now + @retry_wait
+      :in_doubt(number, message)
+    }
   }
 }
 
@@ -281,8 +291,8 @@ fn Outbox.next_send(self) -> MonotonicTime? {
   }
 
   match @oldest.stage {
-    :unsent => MonotonicTime.distant_past()
-    :refused(since) => since + @retry_wait
+    :unsent => @paused_until
+    :refused(since) => max(since + @retry_wait, @paused_until)
     :sending | :timed_out(_) | :settled(_) => none
   }
 }

@@ -28,7 +28,7 @@ spec fn Outbox.stage_fits_session(self) -> Bool {
 }
 
 // Only the oldest message is written or reported, and it leaves the queue just when it's reported.
-// The next one then starts afresh.
+// The next one then starts with no refusals.
 spec fn Outbox.follows(self, before: Outbox, event: OutboxEvent?) -> Bool {
   oldest = before.messages().first()
   oldest_number = before.added - before.queue.size + 1
@@ -68,6 +68,20 @@ spec fn Outbox.expiry_allows(self, event: OutboxEvent?, now: MonotonicTime) -> B
 // to.
 spec fn Outbox.owes_expiry(self, now: MonotonicTime) -> Bool {
   @oldest_is_stale(now) and @oldest.stage is :unsent | :refused(_)
+}
+
+// Only `in_doubt` moves the end of the pause, and nothing is written before that.
+spec fn Outbox.pauses_after_doubt(
+  self,
+  before: Outbox,
+  event: OutboxEvent?,
+  now: MonotonicTime,
+) -> Bool {
+  @retry_wait == before.retry_wait and match event {
+    some(:in_doubt(_, _)) => @paused_until == now + @retry_wait
+    some(:write(_)) => @paused_until == before.paused_until and now >= @paused_until
+    else => @paused_until == before.paused_until
+  }
 }
 
 spec fn Outbox.has_just_sent(self, now: MonotonicTime) -> Bool {

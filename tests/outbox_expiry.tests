@@ -138,7 +138,10 @@ test "so does a send that has timed out" {
       == [:session(:late(:answer(:sent(7)))), :delivered(1, 7)]
     1 => expect line.hear("ERROR: 2\r\n+SYNC: 6\r\n", 31s)
       == [:session(:late(:error(2))), ready, expired_a, write("B")]
-    else => expect line.hear("+SYNC: 6\r\n", 31s) == [ready, :in_doubt(1, "A"), write("B")]
+    else => {
+      expect line.hear("+SYNC: 6\r\n", 31s) == [ready, :in_doubt(1, "A")]
+      expect line.hear("", 41s) == [write("B")]
+    }
   }
 }
 

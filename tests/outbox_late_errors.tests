@@ -22,8 +22,8 @@ test "one late ERROR before the first probe's answer is the send's refusal" {
 
 test "without that answer, it may be a damaged probe's" {
   var line = each_with_two_probes()
-  expect line.hear("ERROR: 1\r\n+SYNC: 7\r\n", 33s)
-    == [late_error(1), ready, :in_doubt(1, "A"), write("B")]
+  expect line.hear("ERROR: 1\r\n+SYNC: 7\r\n", 33s) == [late_error(1), ready, :in_doubt(1, "A")]
+  expect line.hear("", 43s) == [write("B")]
 }
 
 test "no other late ERROR counts" {
@@ -40,7 +40,8 @@ test "no other late ERROR counts" {
     "ERROR: 1\r\n+SIG: 3\r\n+SYNC: 6\r\n",
   )
   expect line.hear(bytes, 35s).all(event => event is :session(:late(_)))
-  expect line.hear("+SYNC: 8\r\n", 35s) == [ready, :in_doubt(1, "A"), write("B")]
+  expect line.hear("+SYNC: 8\r\n", 35s) == [ready, :in_doubt(1, "A")]
+  expect line.hear("", 45s) == [write("B")]
 }
 
 test "a late +SENT still delivers a message after an ERROR" {

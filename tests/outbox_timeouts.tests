@@ -44,14 +44,16 @@ test "its room isn't free until the report has been polled" {
 test "a message with no late reply is in doubt once the session is ready" {
   var line = each_timed_out()
   expect line.hear("", 32s) == [probe(7)]
-  expect line.hear("+SYNC: 6\r\n+SYNC: 7\r\n", 33s) == [ready, :in_doubt(1, "A"), write("B")]
+  expect line.hear("+SYNC: 6\r\n+SYNC: 7\r\n", 33s) == [ready, :in_doubt(1, "A")]
+  expect line.hear("", 43s) == [write("B")]
 }
 
 test "it's in doubt at once after a boot or a garbled line" {
   var line = each_timed_out()
   (bytes, event) = each(("?\r\n", Seen.garbled), ("!BOOT\r\n", Seen.notice(:booted)))
   expect line.hear("{bytes}+SENT: 7\r\nOK\r\n+SYNC: 6\r\n", 31s)
-    == [:session(event), :in_doubt(1, "A"), ready, write("B")]
+    == [:session(event), :in_doubt(1, "A"), ready]
+  expect line.hear("", 41s) == [write("B")]
 }
 
 test "it's in doubt at once after a reset" {
@@ -84,5 +86,15 @@ test "a command that's submitted in response to `ready` goes before the next sen
   expect poll_one(edit line.box, "+SYNC: 6\r\n", 31s) == ready
   _ = line.box.submit(:send("own"), at(40s))
   expect line.hear("+SENT: 7\r\nOK\r\n", 32s)
-    == [:in_doubt(1, "A"), :session(:finished(:answered(:sent(7)))), write("B")]
+    == [:in_doubt(1, "A"), :session(:finished(:answered(:sent(7))))]
+  expect line.hear("", 42s) == [write("B")]
+}
+
+test "it does so when that send is already due" {
+  var line = each_timed_out()
+  expect line.hear("+SENT: 7\r\n", 31s) == [late_sent, :delivered(1, 7)]
+  expect poll_one(edit line.box, "+SYNC: 6\r\n", 31s) == ready
+  _ = line.box.submit(:send("own"), at(40s))
+  expect line.hear("+SENT: 8\r\nOK\r\n", 32s)
+    == [:session(:finished(:answered(:sent(8)))), write("B")]
 }
