@@ -302,8 +302,8 @@ internal spec fn news_in(event: Event?) -> [Item] {
     some(:message_end) => [:message_end]
     some(:message_damaged) => [:message_damaged]
     some(:garbled) => [:garbled]
-    some(:finished(_) | :probe(_) | :ready | :late(_) | :message_overdue | :unexpected_reply)
-      | none => []
+    some(:finished(_) | :probe(_) | :ready | :late(_) | :unexpected_reply) | none => []
+    some(:message_overdue | :modem_silent) => []
   }
 }
 

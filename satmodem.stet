@@ -38,6 +38,7 @@ pub type Event =
   | message_end
   | message_damaged   // This comes in place of `message_end`. Throw the pieces away.
   | message_overdue   // A warning that the message is still open at its limit. It stays open.
+  | modem_silent      // A warning that no probe has been answered for as long as that limit.
   | garbled           // A line couldn't be read.
   | unexpected_reply  // A reply fitted no command, or a probe's answer came when none was owed.
 

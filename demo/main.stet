@@ -53,7 +53,7 @@ fn Vessel.handle(edit self, event: Event) {
     :message_end => @log("message: {printable(@message)}")
     :message_damaged => @log("a message was damaged")
     :message_overdue => @restart_modem()
-    :garbled | :unexpected_reply => @log("trouble on the line")
+    :garbled | :unexpected_reply | :modem_silent => @log("trouble on the line")
   }
 }
 

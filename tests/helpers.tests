@@ -41,6 +41,7 @@ pub type Seen =
   | message_end
   | message_damaged
   | message_overdue
+  | modem_silent
   | garbled
   | unexpected_reply
 
@@ -56,6 +57,7 @@ pub fn seen(event: Event) -> Seen {
     :message_end => :message_end
     :message_damaged => :message_damaged
     :message_overdue => :message_overdue
+    :modem_silent => :modem_silent
     :garbled => :garbled
     :unexpected_reply => :unexpected_reply
   }

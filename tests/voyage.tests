@@ -112,6 +112,7 @@ fn Voyage.check(edit self, event: Event) {
     }
     :message_damaged => expect @incoming.take() is not none
     :message_overdue => panic("no message stalls on these voyages")
+    :modem_silent => panic("the modem answers some probe in time on these voyages")
     :garbled => expect @noise_rate > 0.0
     :unexpected_reply => panic("the modem never replies unasked")
     :notice(_) => {}

@@ -1,0 +1,125 @@
+// A modem that answers no probe for as long as the limit.
+import satmodem { Input, MessageHeader, Session }
+import satmodem/outbox { Outbox }
+import satmodem/simulator { Modem }
+import ./helpers { Conversation, Seen, at, each_conversation, ready_session }
+import ./outbox_helpers { Line, Told, each_ready_line, poll_one, probe, told, write }
+
+const silent: Told = :session(:modem_silent)
+
+// Wakes at each deadline, and expects just a probe there. Probe 6 is due at 30s.
+fn Line.expect_only_probes(edit self, first: u32, last: u32) {
+  for number in first..=last {
+    due = 30s + 2s * (Int(number) - 6)
+    expect @box.next_deadline() == at(due) and @hear("", due) == [probe(number)]
+  }
+}
+
+// A was written at time 0, and nothing has arrived. The time is 148s.
+fn each_unanswered() -> Line {
+  var line = each_ready_line()
+  expect line.box.add("A") == 1 and line.hear("", 0s) == [write("A")]
+  line.expect_only_probes(6, 65)
+  line
+}
+
+test "a silence is warned of once, just before a probe" {
+  var line = each_unanswered()
+  expect line.hear("", 150s) == [silent, probe(66)]
+  line.expect_only_probes(67, 66 + 1800)
+}
+
+test "a reset ends a silence, and the next probe starts another" {
+  var line = each_unanswered()
+  expect line.hear("", 150s) == [silent, probe(66)]
+  line.box.reset()
+  expect line.hear("", 150s) == [:in_doubt(1, "A")]
+  line.expect_only_probes(67, 126)
+  expect line.hear("", 272s) == [silent, probe(127)]
+}
+
+test "the warning changes nothing, so a late reply still delivers the message" {
+  var line = each_unanswered()
+  expect poll_one(edit line.box, "", 150s) == silent and line.box.next_deadline() == at(150s)
+  expect line.hear("+SENT: 7\r\n", 150s)
+    == [:session(:late(:answer(:sent(7)))), :delivered(1, 7), probe(66)]
+}
+
+fn sync(number: Int) -> Seen { :probe("AT+SYNC={number}\r") }
+
+// The limit is 10s, and probes 6 to 10 have gone unanswered since a boot at time 0.
+fn each_near_limit() -> Conversation {
+  var line = each_conversation(Session(first_probe: 5, message_limit: 10s))
+  expect line.hear("!BOOT\r\n", 0s) == [:notice(:booted), sync(6)]
+  for n in 1..=4 { expect line.hear("", 2s * n) == [sync(6 + n)] }
+  line
+}
+
+test "the warning waits for a probe that's due while no message is open" {
+  var line = each_near_limit()
+  expect line.hear("!MSG: 1,2:h", 9s)
+    == [:message_start(MessageHeader { id: 1, size: 2 }), :message_bytes("h")]
+  expect line.hear("", 10s) == [sync(11)]
+  expect line.hear("i\r\n", 11s) == [:message_bytes("i"), :message_end]
+  expect line.session.next_deadline() == at(12s)
+  expect line.hear("", 12s) == [:modem_silent, sync(12)]
+}
+
+test "an earlier probe's answer ends a silence" {
+  var line = each_near_limit()
+  expect line.hear("+SYNC: 6\r\n", 9s) == []
+  for n in 0..3 {
+    expect line.session.next_deadline() == at(13s + 4s * n)
+    expect line.hear("", 13s + 4s * n) == [sync(11 + n)]
+  }
+
+  expect line.session.next_deadline() == at(25s)
+  expect line.hear("", 25s) == [:modem_silent, sync(14)]
+}
+
+test "so does a boot, but nothing else that the modem says" {
+  var line = each_near_limit()
+  bytes = each("!BOOT\r\n", "!SIG: 3\r\n", "?\r\n", "ERROR: 1\r\n", "+SYNC: 5\r\n", "+SYNC: 11\r\n")
+  _ = line.hear(bytes, 9s)
+  expect line.hear("", 10s)
+    == if bytes == "!BOOT\r\n" { [sync(11)] } else { [:modem_silent, sync(11)] }
+}
+
+// Power-cycles on the warning. Returns the outbox's reports in its first 3 minutes.
+fn reports_of(take box: Outbox, edit modem: Modem, lost_from_first: Size) -> List<Told> {
+  var reports = List<Told>(), lost = lost_from_first
+  for second in 0..180 {
+    now = at(1s * second)
+    bytes = modem.read(now, max_bytes: 256)
+    var input = Input(bytes)
+    while box.poll(edit input, now) is some(event) {
+      match event {
+        :write(request) => modem.write(request[..request.size - replace(edit lost, 0)], now)
+        :session(:probe(request)) => modem.write(request.bytes(), now)
+        :session(:modem_silent) => {
+          modem.power_cycle()
+          box.reset()
+        }
+        :session(_) => {}
+        else => reports.push(told(event))
+      }
+    }
+  }
+
+  reports
+}
+
+test "a program recovers within 3 minutes when the largest send loses 60,000 bytes" {
+  var box = Outbox(ready_session()), modem = Modem.new()
+  largest = "x".repeat(65_535)
+  expect box.add(largest) == 1 and box.add("B") == 2
+  expect reports_of(box, edit modem, lost_from_first: 60_000)
+    == [:in_doubt(1, largest), :delivered(2, 0)]
+}
+
+test "it does after a restart with 4,096 bytes of that send written" {
+  var box = Outbox(Session(first_probe: 5)), modem = Modem.new()
+  modem.write("AT+SEND=65535:{"x".repeat(65_535)}\r"[..4096], at(0s))
+  expect box.add("B") == 1
+  expect reports_of(box, edit modem, lost_from_first: 0) == [:delivered(1, 0)]
+}
