@@ -124,6 +124,61 @@ pub fn warns_once_and_on_time(
   true
 }
 
+// A program that times each silence for itself finds that a warning only comes once that has lasted
+// for the limit, only once, with no message open, and just before a probe. Once the silence is that
+// long, no probe comes while no message is open until the warning has.
+pub fn warns_of_each_silence(
+  first_probe: u32,
+  interval: Duration,
+  limit: Duration,
+  calls: [Call],
+) -> ProofOnly<Bool> {
+  require interval > 0s and limit > 0s
+
+  claim result
+
+  var session = Session(first_probe, interval, limit)
+  spec var timer: MonotonicTime? = none
+  spec var is_warned = false
+  spec var is_right = true
+  for call in calls {
+    match call {
+      :submit(command, deadline) => _ = session.submit(command, deadline) catch _ { continue }
+      :poll(bytes, now) => {
+        spec before = session
+        var input = Input(bytes)
+        event = session.poll(edit input, now)
+        spec has_ended = event is some(:notice(:booted))
+          or before.has_probe_answered(before.heard(bytes, input.rest))
+        spec timer = if has_ended { none } else { timer }
+        spec is_warned = is_warned and not has_ended
+        spec is_owed = timer is some(started)
+          and now - started >= limit
+          and not is_warned
+          and not session.owes_message_end()
+        if event is some(:modem_silent) {
+          var ahead = copy session
+          next = ahead.poll(edit input, now)
+          spec is_right = is_right and is_owed and next is some(:probe(_))
+          spec is_warned = true
+        }
+
+        if event is some(:probe(_)) {
+          spec is_right = is_right and not is_owed
+          spec timer = timer else now
+        }
+      }
+      :reset => {
+        session.reset()
+        spec timer = none
+        spec is_warned = false
+      }
+    }
+  }
+
+  proof_only(is_right)
+}
+
 // If a command times out and nothing else goes wrong, the replies that are read from its submission
 // until the session is ready again are just those that are reported as late, in the same order.
 // That's so however the bytes are split into reads, and wherever the deadline falls among them.

@@ -313,6 +313,10 @@ internal spec fn late_in(event: Event?) -> [Reply] {
 
 internal spec fn is_probe_answer(item: Item) -> Bool { item is :line(:probe_answer(_)) }
 
+internal spec fn Session.has_probe_answered(self, items: [Item]) -> Bool {
+  items.any(item => item is :line(:probe_answer(number)) and @tracker.is_outstanding(number))
+}
+
 internal spec fn replies_in(items: [Item]) -> [Reply] {
   items.filter_map(item => if item is :line(:reply(reply)) { some(reply) } else { none })
 }

@@ -95,6 +95,12 @@ pub fn Tracker.oldest_open_probe(self) -> u32 {
   if @phase is :probe_sent(probing) { probing.oldest } else { @probe_number }
 }
 
+// Whether this probe has been written, and could still be answered.
+pub spec fn Tracker.is_outstanding(self, number: u32) -> Bool {
+  oldest = @oldest_open_probe()
+  @awaited_probe() == number or number -% oldest < @probe_number -% oldest
+}
+
 pub spec fn Tracker.command_deadline(self) -> MonotonicTime? {
   if @phase is :waiting(pending) { pending.deadline } else { none }
 }

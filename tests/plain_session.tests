@@ -20,6 +20,8 @@ const payload = "OK\r\n+SYNC: 7\r\n"
 
 type Message { overdue_at: MonotonicTime, has_payload: Bool = false, is_warned_of: Bool = false }
 
+type Silence { warn_from: MonotonicTime, is_warned_of: Bool = false }
+
 type Model {
   interval: Duration,
   message_limit: Duration,
@@ -30,9 +32,10 @@ type Model {
   pending: Pending? = none,
   message: Message? = none,
   outstanding: List<u32> = [],
-  silent_since: MonotonicTime = at(0s),
+  waiting_since: MonotonicTime = at(0s),
   wait: Duration = 0s,
   may_double: Bool = false,
+  silence: Silence? = none,
   seen: List<Seen> = [],
 }
 
@@ -40,7 +43,10 @@ fn Model.give_up(edit self, cause: Cause) {
   if @pending.take() is not none { @seen.push(:finished(:unknown(cause))) }
   @is_in_step = false
   @only_timed_out = cause is :timed_out
-  if cause is :modem_booted | :reset { @wait = @interval }
+  if cause is :modem_booted | :reset {
+    @wait = @interval
+    @silence = none
+  }
 }
 
 fn Model.hear_reply(edit self, reply: Reply) {
@@ -82,11 +88,12 @@ fn Model.hear_probe_answer(edit self, number: u32) {
   if @is_in_step { return @hear_unexpected() }
   index = @outstanding.find(number) else return
   @outstanding.remove_range(0, index + 1)
+  @silence = none
   if @outstanding.is_empty() {
     @is_in_step = true
     @seen.push(:ready)
   } else {
-    @silent_since = @now
+    @waiting_since = @now
     if replace(edit @may_double, false) { @wait = @wait * 2 }
   }
 }
@@ -107,19 +114,28 @@ fn Model.look_at_clock(edit self) {
   }
 
   if @is_in_step { return }
-  if @outstanding.is_empty() { @wait = @interval } else if @now < @silent_since + @wait { return }
+  if @outstanding.is_empty() { @wait = @interval } else if @now < @waiting_since + @wait { return }
+
+  if edit @silence is some(silence) {
+    if @now >= silence.warn_from and @message is none and not silence.is_warned_of {
+      silence.is_warned_of = true
+      @seen.push(:modem_silent)
+    }
+  } else {
+    @silence = Silence { warn_from: @now + @message_limit }
+  }
 
   @seen.push(:probe("AT+SYNC={@next_number}\r"))
   @outstanding.push(@next_number)
   @next_number = @next_number +% 1
-  @silent_since = @now
+  @waiting_since = @now
   @may_double = true
 }
 
 fn Model.next_deadline(self) -> MonotonicTime? {
   var deadlines = List<MonotonicTime>()
   if @pending is some(pending) { deadlines.push(pending.deadline) }
-  if not @is_in_step { deadlines.push(@silent_since + @wait) }
+  if not @is_in_step { deadlines.push(@waiting_since + @wait) }
   if @message is some(message) and not message.is_warned_of { deadlines.push(message.overdue_at) }
   deadlines.min()
 }
@@ -260,5 +276,7 @@ test "those runs meet every kind of outcome" {
 
   for cause in Cause.all { expect all.has(:finished(:unknown(cause))) }
   for said in Said.all { expect all.has(:late(said.reply)) }
-  for event in [Seen.message_end, :message_damaged, :message_overdue] { expect all.has(event) }
+  for event in [Seen.message_end, :message_damaged, :message_overdue, :modem_silent] {
+    expect all.has(event)
+  }
 }
