@@ -31,7 +31,7 @@ rule 15, so the report waits.
 15. Each message that an outbox accepts gets exactly one report, in the order added, and it's true: a
     delivered message has its own id, and a rejected or expired one never reached shore.
 16. Once the line is clean and the link is up, a program that polls only after each read, after adding
-    and at the next deadline empties its outbox, if it power-cycles and resets on `message_overdue`.
+    and at the next deadline empties its outbox, if it acts on both warnings as README.md says.
 17. An outbox uses the heap in proportion to its room. A program without one needs no heap.
 18. No send of a message starts at or after its expiry.
 19. No message expires early, and one with no expiry never does.
@@ -39,6 +39,8 @@ rule 15, so the report waits.
 21. However many ERRORs a refused send draws, no later command is given one, unless its payload spells
     a probe. Noise that adds a CR to a request with none is a limit.
 22. An outbox starts no send within one retry wait of an `in_doubt`.
+23. A program that polls only after each read and at the next deadline gets each `modem_silent` on time,
+    and just once.
 
 The protocol has no checksum, so noise that leaves no trace can break rules 1, 4, 14, 15 and 21.
 [README.md](README.md#noise) gives those limits.
@@ -57,8 +59,8 @@ The protocol has no checksum, so noise that leaves no trace can break rules 1, 4
   any other cause.
 - A reply that's in the input given to `poll` is in time, even if the deadline has passed.
 - Each probe has the next number, which wraps at 32 bits. Only the answer to the last one written
-  makes the session ready. Until then, each silence of one probe interval, by default 2 seconds,
-  calls for another. Probes don't slow down in silence, however long it lasts.
+  makes the session ready. Until then, each wait of one probe interval, by default 2 seconds,
+  calls for another. Probes don't slow down in a silence, however long it lasts.
 - The answer to an earlier probe that's still outstanding starts that wait again, and doubles it,
   once at most for each probe written. Any other number is ignored. The wait is the interval again
   after `ready`, `!BOOT` or `reset`.
@@ -67,7 +69,11 @@ The protocol has no checksum, so noise that leaves no trace can break rules 1, 4
   returns `message_start` until the CR LF after the payload, and arriving bytes don't start it again.
   A message that ends in the input given to `poll`, or that a reset has cut short, gets no warning.
 - When several things fall due together, the order is the outcome, its late answer, `message_overdue`
-  and then the probe.
+  or `modem_silent`, and then the probe.
+- A probe is outstanding until it or a later one is answered, even after a boot or a reset. No other
+  answer ends a silence, and nor does a notice, a reply or a message.
+- Input that's given to the poll after `modem_silent` is read before the probe. If it makes the session
+  ready, that probe isn't written.
 - A garbled line is reported once, and skipped through its LF. A bare LF, an unknown notice and a
   number out of range all count as garbled. Blank lines, leading zeros and `-0` are allowed.
 - An outbox's message takes up room until `poll` returns its report, and its report comes before any

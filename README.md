@@ -33,7 +33,7 @@ fn main() {
       match event {
         :probe(request) => modem.write(request.bytes(), now)
         :finished(outcome) => return Console.print("{outcome}")  // answered(sent(0))
-        :message_overdue => {
+        :message_overdue | :modem_silent => {
           modem.power_cycle()  // With a real port, discard its unread input too.
           session.reset()
         }
@@ -51,8 +51,8 @@ fn main() {
   there's no outcome to wait for.
 - If a send whose payload holds a CR is refused, whatever the code, the session probes before it takes
   another command, and drops replies meanwhile. [Noise](#noise) may have split that send into several.
-- If probes go unanswered for too long, power-cycle the modem, discard unread input and call `reset()`.
-  Time that yourself, since no event tells you.
+- Act on both warnings, [`message_overdue`](#a-message-that-stays-open) and
+  [`modem_silent`](#a-modem-that-goes-silent), or the line can be useless for hours.
 - Pick `first_probe` at random for each run. If an earlier run's probe had the same number, its answer
   is believed, and a command can then get a reply that was owed to that run. A probe's answer that
   comes while the session is ready or busy makes it probe again, but that can't catch a wrong outcome
@@ -67,6 +67,7 @@ fn main() {
 | `message_start(header)`, `message_bytes(piece)` | A message is arriving. |
 | `message_end`, `message_damaged` | It's complete, or its pieces should be thrown away. |
 | `message_overdue` | The message is still open at its limit. See [below](#a-message-that-stays-open). |
+| `modem_silent` | No probe has been answered for as long as that limit. See [below](#a-modem-that-goes-silent). |
 | `garbled`, `unexpected_reply` | A line made no sense, or was a reply or a probe's answer that nobody was owed, so the session will probe. |
 
 [demo/main.stet](demo/main.stet) handles all of them, as a vessel meets a squall, and prints
@@ -87,6 +88,16 @@ The limit is 2 minutes by default. It's for the whole message, and arriving byte
 So allow for your largest message at the line's slowest rate, with room for pauses. At 10 bits a byte,
 65,535 bytes take 68 seconds at 9,600 baud, 137 at 4,800 and 273 at 2,400. For the last, you might use
 `Session(first_probe, message_limit: 10m)`.
+
+### A modem that goes silent
+If a send loses bytes, or your program restarts partway through writing one, the modem takes up to 64 KB
+of probes for the rest of it. A *silence* starts when a probe is written, and ends at a boot, a reset or
+any outstanding probe's answer. Once one has lasted `message_limit`, you get one `modem_silent`, just
+before the next probe that's due while no incoming message is open.
+
+It adds no deadline and changes nothing else, so probes go on. Power-cycle the modem, discard unread input
+and call `reset()`. If the modem stays silent after that, you're warned again. Make the limit longer than
+your modem ever takes to answer, or you'd keep restarting one that's only slow.
 
 ## The outbox
 An `Outbox` takes over a session, in any state. Add messages to it, and call its `poll`, `submit`,
@@ -128,7 +139,7 @@ fn main() {
         :in_doubt(number, _) => Console.print("{second}s  {number} in doubt")
         :expired(number, _) => Console.print("{second}s  {number} expired")
         :session(:probe(request)) => modem.write(request.bytes(), now)
-        :session(:message_overdue) => {
+        :session(:message_overdue | :modem_silent) => {
           modem.power_cycle()  // With a real port, discard its unread input too.
           box.reset()
         }
@@ -160,8 +171,8 @@ ashore: 4.2 C, 3.9 C, 3.1 C
 - Only the oldest message is tried. Its send starts when the session is ready, no incoming message is
   open, and polling has nothing else to return. So a command that you submit in response to an event
   goes first, and one that you submit during a send fails with `busy`.
-- **Act on `message_overdue`,** [as above](#a-message-that-stays-open). Nothing is sent while that message
-  stays open, which on a quiet line can be for good.
+- **Act on `message_overdue` and `modem_silent`,** [as above](#a-message-that-stays-open). Nothing is sent
+  while that message stays open or that silence lasts, which can be for good.
 - **The queue is only in memory, and doesn't outlive the program.** If readings have to, save each
   yourself until its report. After a restart, treat the oldest that had no report as in doubt.
 - **The [limits on noise](#noise) apply to these rules too.** Noise that leaves no trace can make a report
@@ -248,7 +259,8 @@ still gets its own outcome. Once the line is clean, the session gets back in ste
 modem is always slower than the probe interval, that takes about two round trips. Probes don't slow down
 in silence, so that a dead line is usable within seconds of coming back. So if the modem spends longer
 than the interval on each in turn, they pile up: 30 seconds each takes 13 minutes, and 2 minutes each
-takes nearly 4 hours. For such a modem, pass a `probe_interval` that's longer than it takes.
+takes nearly 4 hours. For such a modem, pass a `probe_interval` and a `message_limit` that are longer
+than it takes.
 
 There's no checksum, so there are limits. **On the way to the modem,** each command or probe has to
 arrive intact, be lost, or be refused once. A send whose payload holds a CR may be refused any number of
@@ -279,11 +291,12 @@ unnoticed. A payload is only kept apart if its header is read as it was sent:
   gains bytes, so that a count runs out at a CR LF inside that payload or a later one.
 
 If a payload loses bytes in either direction, what follows is taken as the rest of it, probes and
-their answers included, and the message may still look complete. The session recovers once the count
-runs out, which for the largest payload takes about two to three hours of probing at the default
-interval, so power-cycle the modem on `message_overdue`. An idle session doesn't probe: it stays ready,
-and takes later notices and messages, even `!BOOT`, for that payload. If those end the message before
-its limit, there's no warning.
+their answers included, and the message may still look complete. **So a send that loses bytes can be
+`delivered` with a probe in their place.** The session recovers once the count runs out, which for the
+largest payload takes about two to three hours of probing at the default interval. So power-cycle the
+modem on `modem_silent` for a send, and on `message_overdue` for an incoming message. An idle session
+doesn't probe: it stays ready, and takes later notices and messages, even `!BOOT`, for that payload. If
+the count runs out before the limit, there's no warning.
 
 ## What's proved
 Apart from the last group, these are about `Session`'s own `submit`, `poll` and `reset`.
@@ -331,6 +344,12 @@ That outcomes and reports are true, and that nothing is sent twice, is proved on
 - How the bytes are split into reads doesn't change the lines that are read. Without a reset, the
   notices, messages and garbled lines that you're given depend on the bytes alone.
 
+**Silences**
+- `modem_silent` only comes once a silence has lasted `message_limit`, only once for each, and never while
+  a message is open. With no more input, the next event is a probe.
+- Once a silence is that long, no probe comes ahead of its warning unless a message is open. Which probes
+  are outstanding, and when the next is due, is only tested.
+
 **Polling**
 - `poll` and `submit` never panic or allocate, and each call of `poll` ends. `Request.write` doesn't
   allocate either.
@@ -369,8 +388,8 @@ That outcomes and reports are true, and that nothing is sent twice, is proved on
 - The spelling of commands and probes, up to the largest send.
 - The simulator, including that it carries out only what a damaged request spells, and that it keeps
   up with megabytes of traffic.
-- When probes are written, and the cause that an unknown outcome names. A session is compared with a
-  plain model of its rules.
+- When probes are written, that `modem_silent` adds no deadline, and the cause that an unknown outcome
+  names. A session is compared with a plain model of its rules.
 - The defaults for `probe_interval` and `message_limit`.
 - That the session gets back in step after probes that are lost, damaged or slow, and after lines and
   payloads that are cut short.
@@ -382,7 +401,7 @@ That outcomes and reports are true, and that nothing is sent twice, is proved on
   both with expiries and without.
 - That an outbox empties once the line is clean and the link is up, on random cruises of up to 10,000
   readings, with lost and damaged lines, slow replies and power cuts. It only does if you act on
-  `message_overdue`, which has a test of its own.
+  `message_overdue` and `modem_silent`, which have tests of their own.
 - That a `Session` takes 160 bytes at most. The compiler checks that it owns no heap.
 
 It's checked at run time that `probe_interval` and `message_limit` are positive, and `Session.new`

@@ -25,6 +25,8 @@ internal spec fn Poll.keeps_the_rules(self) -> Bool {
     and @keeps_payload_apart()
     and @ends_each_message_once()
     and @warns_of_overdue_message()
+    and @warns_of_silence()
+    and @probes_after_warning()
     and @ends_each_command_once()
     and @credits_what_was_said()
     and @reports_late_replies()
@@ -112,8 +114,40 @@ spec fn Poll.warns_of_overdue_message(self) -> Bool {
         and not @before.owes_event()
         and identical(@after.tracker, @before.tracker)
     }
-    none | some(:probe(_)) => since == @before.unwarned_since and not is_overdue
+    none | some(:modem_silent | :probe(_)) => since == @before.unwarned_since and not is_overdue
     else => since == @before.unwarned_since
+  }
+}
+
+// A silence starts with a probe, and ends with a boot or an outstanding probe's answer. Once it has
+// lasted for the limit, one warning comes just before a probe, unless a message is open.
+spec fn Poll.warns_of_silence(self) -> Bool {
+  has_ended = @event is some(:notice(:booted)) or @before.has_probe_answered(@heard())
+  silence: Silence = if has_ended { :ended } else { @before.tracker.silence() }
+  next = @after.tracker.silence()
+  is_owed = silence is :since(started)
+    and @now - started >= @before.message_limit
+    and not @after.owes_message_end()
+  match @event {
+    some(:probe(_)) => not is_owed
+      and next == if silence is :ended { :since(@now) } else { silence }
+    some(:modem_silent) => {
+      is_owed
+        and next is :warned_of
+        and @rest.is_empty()
+        and @after.tracker.owes_another_probe(@now)
+    }
+    else => next == silence
+  }
+}
+
+// Nothing but more input comes between that warning and its probe.
+spec fn Poll.probes_after_warning(self) -> Bool {
+  if @before.tracker.silence() is :warned_of
+      and @before.tracker.owes_another_probe(@now)
+      and not @before.owes_message_end()
+      and @bytes.is_empty() {
+    @event is some(:probe(_))
   }
 }
 

@@ -12,7 +12,7 @@ must only panic explicitly
 import ./src/commands
 import ./src/scanner { Item, Scanner, Token }
 import ./src/shapes
-import ./src/tracker { Tracker }
+import ./src/tracker { Silence, Tracker }
 
 pub type Command = commands.Command
 pub type Request = commands.Request
@@ -81,7 +81,8 @@ pub type Session {
 // answered, and waits longer if the modem turns out to be slow. Pick `first_probe` at random, so
 // that an answer to an earlier run's probe can't pass for this one's.
 //
-// A message that's still open `message_limit` after it started gets one `message_overdue`.
+// A message that's still open `message_limit` after it started gets one `message_overdue`. If no
+// probe is answered for that long, there's one `modem_silent`.
 pub fn Session.new(
   first_probe: u32,
   probe_interval: Duration = 2s,
@@ -210,6 +211,7 @@ pub fn Session.reset(edit self) {
   // Only a probe that `poll` returns changes which answer would make the session ready.
   claim @tracker.awaited_probe() == (old @tracker).awaited_probe()
   claim @tracker.probe_number == (old @tracker).probe_number
+  claim @tracker.silence() is :ended
 
   if @scanner.is_in_message() { @owes_damage_report = true }
   @scanner = Scanner.new()
@@ -271,6 +273,11 @@ fn Session.check_time(edit self, now: MonotonicTime) -> Event? {
   if @unwarned_since is some(started) and now - started >= @message_limit {
     @unwarned_since = none
     return :message_overdue
+  }
+
+  // A probe's answer may be waiting behind an open message, which has a warning of its own.
+  if not @scanner.is_in_message() and @tracker.collect_silence(@message_limit, now) {
+    return :modem_silent
   }
 
   :probe(commands.probe(try @tracker.collect_probe(now)))

@@ -52,14 +52,14 @@ fn Vessel.handle(edit self, event: Event) {
     :message_bytes(piece) => @message.extend(piece)
     :message_end => @log("message: {printable(@message)}")
     :message_damaged => @log("a message was damaged")
-    :message_overdue => @restart_modem()
-    :garbled | :unexpected_reply | :modem_silent => @log("trouble on the line")
+    :message_overdue | :modem_silent => @restart_modem()
+    :garbled | :unexpected_reply => @log("trouble on the line")
   }
 }
 
 // With a real port, also discard what it has received and you haven't read.
 fn Vessel.restart_modem(edit self) {
-  @log("a message has stalled, so the modem is being restarted")
+  @log("the modem has stalled, so it's being restarted")
   @modem.power_cycle()
   @session.reset()
 }

@@ -22,3 +22,16 @@ test "the vessel gets back in step after a message stalls" {
 
   expect vessel.session.is_ready() and stdout.out.contains("120.0s  a message was damaged")
 }
+
+test "the vessel restarts a modem that takes its probes for the rest of a send" {
+  var vessel = Vessel { session: Session(first_probe: 1) }, stdout = FakeStdout.new()
+  vessel.modem.write("AT+SEND=65535:", vessel.now)
+  with Console = edit stdout {
+    while vessel.now <= departure + 125s {
+      vessel.listen()
+      vessel.now += 100ms
+    }
+  }
+
+  expect vessel.session.is_ready() and stdout.out.contains("120.0s  the modem has stalled")
+}

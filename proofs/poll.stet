@@ -15,6 +15,10 @@ internal spec fn Poll.is_quiet(self) -> Bool {
     and @reads_on()
     and @passes_on_news()
     and @ends_each_message_once()
+    and @warns_of_silence()
+    and (if not @before.has_probe_answered(@heard()) {
+      @after.tracker.oldest_open_probe() == @before.tracker.oldest_open_probe()
+    })
     and @credits_what_was_said()
     and @reports_late_replies()
     and @reports_stray_probe_answer()
@@ -52,6 +56,8 @@ proof fn parts_join(first: Poll, after: Session, rest: [u8], event: Event?) {
     prove whole.keeps_payload_apart()
     prove whole.ends_each_message_once()
     prove whole.warns_of_overdue_message()
+    prove whole.warns_of_silence()
+    prove whole.probes_after_warning()
     prove whole.ends_each_command_once()
     prove whole.credits_what_was_said()
     prove whole.reports_late_replies()

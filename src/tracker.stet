@@ -47,13 +47,19 @@ type Pending {
 }
   claim if @answer is some(answer) { @wanted == commands.kind_of(answer) }
 
+// A silence starts when a probe is written, and ends when the modem answers one or restarts.
+pub type Silence = ended | since(MonotonicTime) | warned_of
+
 // The probes that have been written since the two ends fell out of step.
 type Probing {
   oldest: u32,                   // The first of them that could still be answered.
   quiet_since: MonotonicTime,    // When one was last written or answered.
-  patience: Duration,            // How long a silence calls for another.
+  patience: Duration,            // How long after that another is due.
   has_backed_off: Bool = false,  // The patience has doubled since the last one was written.
+  silence: Silence,
 }
+
+fn Probing.is_due(self, now: MonotonicTime) -> Bool { now - @quiet_since >= @patience }
 
 type Phase =
   | ready
@@ -154,6 +160,14 @@ pub spec fn Tracker.awaited_probe(self) -> u32? {
   if @phase is :probe_sent(_) { @probe_number -% 1 } else { none }
 }
 
+pub spec fn Tracker.silence(self) -> Silence {
+  if @phase is :probe_sent(probing) { probing.silence } else { :ended }
+}
+
+pub spec fn Tracker.owes_another_probe(self, now: MonotonicTime) -> Bool {
+  @phase is :probe_sent(probing) and probing.is_due(now)
+}
+
 // If a probe could wait no time at all, the next would be due at once, and polling would never end.
 pub spec fn Tracker.waits_between_probes(self) -> Bool {
   @probe_interval > 0s and (if @phase is :probe_sent(probing) { probing.patience > 0s })
@@ -167,15 +181,19 @@ pub spec fn Tracker.owes_late_answer_only_after_timeout(self) -> Bool {
 // This is never so between calls of a session, since the call that finds a timeout returns it.
 pub spec fn Tracker.owes_timeout(self) -> Bool { @phase is :giving_up(:timed_out) }
 
-// How many outcomes, late answers and probes there could be to collect at this time, if nothing
-// more arrives.
+// How many outcomes, late answers, warnings and probes there could be to collect at this time, if
+// nothing more arrives.
 pub spec fn Tracker.events_left(self, now: MonotonicTime) -> Int {
   match @phase {
     :ready => 0
     :waiting(_) => 3
     :giving_up(_) => 2
     :probe_due => 1 + @owed_as_late().size
-    :probe_sent(probing) => Int(now - probing.quiet_since >= probing.patience)
+    :probe_sent(probing) => if probing.is_due(now) {
+      1 + Int(probing.silence is :since(_))
+    } else {
+      0
+    }
   }
 }
 
@@ -235,7 +253,11 @@ pub fn Tracker.on_probe_answer(edit self, number: u32, now: MonotonicTime) -> Pr
     }
     :probe_sent(probing) => {
       is_outstanding = number -% probing.oldest < @probe_number -% probing.oldest
-      if is_outstanding { probing.back_off(number, now) }
+      if is_outstanding {
+        probing.silence = :ended
+        probing.back_off(number, now)
+      }
+
       :still_out_of_step
     }
     :giving_up(_) | :probe_due => :still_out_of_step
@@ -265,7 +287,10 @@ pub fn Tracker.lose_step(edit self, cause: Cause) {
     :waiting(_) => @phase = :giving_up(cause)
 
     // A modem that has restarted has no backlog to wait for.
-    :probe_sent(probing) if cause is :modem_booted | :reset => probing.patience = @probe_interval
+    :probe_sent(probing) if cause is :modem_booted | :reset => {
+      probing.patience = @probe_interval
+      probing.silence = :ended
+    }
     :giving_up(_) | :probe_due | :probe_sent(_) => {}
   }
 }
@@ -284,12 +309,31 @@ pub fn Tracker.collect_given_up(edit self) -> Outcome? {
 // Returns the answer that a command had when it timed out, just once.
 pub fn Tracker.collect_late_answer(edit self) -> Answer? { @late_answer.take() }
 
+// Returns true just once for each silence, if it has lasted for the limit and a probe is due.
+pub fn Tracker.collect_silence(edit self, limit: Duration, now: MonotonicTime) -> Bool {
+  if edit @phase is :probe_sent(probing)
+      and probing.is_due(now)
+      and probing.silence is :since(started)
+      and now - started >= limit {
+    probing.silence = :warned_of
+    return true
+  }
+
+  false
+}
+
 // Returns the number of a probe to write now.
 pub fn Tracker.collect_probe(edit self, now: MonotonicTime) -> u32? {
   probing = match @phase {
-    :probe_due => Probing { oldest: @probe_number, quiet_since: now, patience: @probe_interval }
-    :probe_sent(last) if now - last.quiet_since >= last.patience => {
-      Probing { ..last, quiet_since: now, has_backed_off: false }
+    :probe_due => Probing {
+      oldest: @probe_number,
+      quiet_since: now,
+      patience: @probe_interval,
+      silence: :since(now),
+    }
+    :probe_sent(last) if last.is_due(now) => {
+      silence: Silence = if last.silence is :ended { :since(now) } else { last.silence }
+      Probing { ..last, quiet_since: now, has_backed_off: false, silence }
     }
     :probe_sent(_) | :ready | :waiting(_) | :giving_up(_) => return none
   }

@@ -41,6 +41,8 @@ test "a reset ends a silence, and the next probe starts another" {
 test "the warning changes nothing, so a late reply still delivers the message" {
   var line = each_unanswered()
   expect poll_one(edit line.box, "", 150s) == silent and line.box.next_deadline() == at(150s)
+
+  line.read_size = 100
   expect line.hear("+SENT: 7\r\n", 150s)
     == [:session(:late(:answer(:sent(7)))), :delivered(1, 7), probe(66)]
 }
