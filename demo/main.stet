@@ -12,6 +12,7 @@ const departure = MonotonicTime.distant_past()
 type Vessel {
   session: Session,
   modem: Modem = Modem.new(),
+  read_size: Size = 16,
   now: MonotonicTime = departure,
   submitted: Size = 0,
   message: List<u8> = [],
@@ -36,7 +37,7 @@ fn Vessel.send_next_reading(edit self) {
 }
 
 fn Vessel.listen(edit self) {
-  bytes = @modem.read(@now, max_bytes: 16)
+  bytes = @modem.read(@now, max_bytes: @read_size)
   var input = Input(bytes)
   while @session.poll(edit input, @now) is some(event) { @handle(event) }
 }

@@ -35,3 +35,57 @@ test "the vessel restarts a modem that takes its probes for the rest of a send" 
 
   expect vessel.session.is_ready() and stdout.out.contains("120.0s  the modem has stalled")
 }
+
+// Returns what the vessel logged.
+fn Vessel.listen_for(edit self, duration: Duration) -> Text {
+  var stdout = FakeStdout.new()
+  end = @now + duration
+  with Console = edit stdout {
+    while @now < end {
+      @listen()
+      @now += 100ms
+    }
+  }
+
+  stdout.out.utf8_lossy()
+}
+
+fn ready_vessel(read_size: Size) -> Vessel {
+  var vessel = Vessel { session: Session(first_probe: 5), read_size }
+  _ = vessel.listen_for(2s)
+  expect vessel.session.is_ready()
+  vessel
+}
+
+// It has made one read of this message.
+fn receiving(message: Str) -> Vessel {
+  var vessel = ready_vessel(read_size: 256)
+  vessel.modem.deliver(copy message.bytes)
+  expect vessel.listen_for(100ms) == ""
+  vessel
+}
+
+test "a message that's all waiting after a pause arrives whole" {
+  message = "0123456789".repeat(100)
+  var vessel = receiving(message)
+  vessel.now += 121s
+  log = vessel.listen_for(1s)
+  expect log.contains("message: {message}\n") and not log.contains("restarted")
+}
+
+test "one that a reboot cut short still gets the modem restarted after the pause" {
+  var vessel = receiving("0123456789".repeat(100))
+  vessel.modem.power_cycle()
+  vessel.now += 121s
+  log = vessel.listen_for(1s)
+  expect log.contains("restarted") and log.contains("a message was damaged")
+  expect vessel.session.is_ready()
+}
+
+test "a probe's answer that's waiting behind notices after a pause saves the modem a restart" {
+  var vessel = Vessel { session: Session(first_probe: 5), read_size: 256 }
+  _ = vessel.listen_for(100ms)
+  for _ in 0..100 { vessel.modem.change_signal(3) }
+  vessel.now += 121s
+  expect not vessel.listen_for(1s).contains("restarted") and vessel.session.is_ready()
+}
