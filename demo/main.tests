@@ -1,3 +1,4 @@
+import random
 import system { FakeLog, FakeStdout }
 
 const expected: [u8] = embed "expected.txt"
@@ -88,4 +89,44 @@ test "a probe's answer that's waiting behind notices after a pause saves the mod
   for _ in 0..100 { vessel.modem.change_signal(3) }
   vessel.now += 121s
   expect not vessel.listen_for(1s).contains("restarted") and vessel.session.is_ready()
+}
+
+// A command that's due at once makes the session probe.
+fn Vessel.time_out(edit self) {
+  if @session.is_ready() {
+    @modem.write(@session.submit(:check_signal, @now).bytes(), @now)
+  }
+}
+
+test "however the vessel pauses, it loses no mail, and only restarts a modem that's stuck" (
+  seed: u32,
+) {
+  var rng = random.new(seed), vessel = ready_vessel(read_size: 256)
+  var mail = List<Text>(), log = "", was_stuck = false
+  vessel.read_size = [1, 16, 256][rng.below(3)]
+  for _ in 0..20 {
+    match rng.below(30) {
+      0..=4 => {
+        message = "x".repeat(rng.below(1000))
+        vessel.modem.deliver(copy message.bytes)
+        mail.push(message)
+      }
+      5..=7 => for _ in 0..rng.below(60) { vessel.modem.change_signal(3) }
+      8..=12 => vessel.time_out()
+      13 => {
+        vessel.modem.write("AT+SEND=65535:", vessel.now)
+        was_stuck = true
+      }
+      14..=19 => vessel.now += 1s * rng.below(300)
+      else => log += vessel.listen_for(100ms * (1 + rng.below(4)))
+    }
+  }
+
+  // A stuck modem only shows once it's given a command.
+  vessel.read_size = 1 << 20
+  log += vessel.listen_for(1s)
+  vessel.time_out()
+  log += vessel.listen_for(130s)
+  expect log.lines().filter_map(line => line.cut_text("message: ").1) == mail.map(text => text[..])
+  expect log.contains("restarted") == was_stuck and vessel.session.is_ready()
 }
