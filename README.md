@@ -18,6 +18,7 @@ import vessel/satmodem/simulator { Modem }
 fn main() {
   var modem = Modem.new()  // This stands in for your serial port.
   var session = Session(first_probe: u32(Random.below(1 << 32)))
+  var seems_stuck = false, is_silent = false
   loop {
     now = Clock.monotonic()
     if session.is_ready() {
@@ -25,8 +26,10 @@ fn main() {
       modem.write(request.bytes(), now)
     }
 
-    // With a real port, wait here for bytes, until session.next_deadline() at the latest.
-    bytes = modem.read(now, max_bytes: 256)
+    // With a real port, wait here for bytes, until session.next_deadline() at the latest. But if
+    // the modem seems stuck, don't wait, and take all that has arrived.
+    is_last_chance = seems_stuck
+    bytes = modem.read(now, max_bytes: if is_last_chance { Size.largest() } else { 256 })
     read_at = Clock.monotonic()
     var input = Input(bytes)
     while session.poll(edit input, read_at) is some(event) {
@@ -34,11 +37,25 @@ fn main() {
         :probe(request) => modem.write(request.bytes(), now)
         :finished(outcome) => return Console.print("{outcome}")  // answered(sent(0))
         :message_overdue | :modem_silent => {
-          modem.power_cycle()  // With a real port, discard its unread input too.
-          session.reset()
+          seems_stuck = true
+          if event is :modem_silent { is_silent = true }
+          break  // Read what's waiting before another probe is written.
+        }
+        :message_start(_) => seems_stuck = false
+        :message_end | :message_damaged => seems_stuck = is_silent
+        :ready => {
+          seems_stuck = false
+          is_silent = false
         }
         else => {}
       }
+    }
+
+    if is_last_chance and seems_stuck {
+      modem.power_cycle()  // With a real port, discard its unread input too.
+      session.reset()
+      seems_stuck = false
+      is_silent = false
     }
   }
 }
@@ -51,8 +68,8 @@ fn main() {
   there's no outcome to wait for.
 - If a send whose payload holds a CR is refused, whatever the code, the session probes before it takes
   another command, and drops replies meanwhile. [Noise](#noise) may have split that send into several.
-- Act on both warnings, [`message_overdue`](#a-message-that-stays-open) and
-  [`modem_silent`](#a-modem-that-goes-silent), or the line can be useless for hours.
+- [Act on both warnings](#acting-on-a-warning), `message_overdue` and `modem_silent`, or the line can be
+  useless for hours.
 - Pick `first_probe` at random for each run. If an earlier run's probe had the same number, its answer
   is believed, and a command can then get a reply that was owed to that run. A probe's answer that
   comes while the session is ready or busy makes it probe again, but that can't catch a wrong outcome
@@ -79,10 +96,7 @@ it. So a message that has had no end `message_limit` after its `message_start` g
 `message_overdue`. `next_deadline()` counts that limit, so **wake for it even if the session is ready.**
 
 It's only a warning. The message stays open, and commands and probes go on. Unless you have a reason to
-wait longer, power-cycle the modem, discard unread input and call `reset()`. That gives
-`message_damaged`, ends any pending command as unknown, and calls for a probe. Don't reset without
-cutting the power, or the rest of a payload that was only slow would be read as lines. If you do wait,
-there's no second warning.
+wait longer, [act on it](#acting-on-a-warning). If you do wait, there's no second warning.
 
 The limit is 2 minutes by default. It's for the whole message, and arriving bytes don't start it again.
 So allow for your largest message at the line's slowest rate, with room for pauses. At 10 bits a byte,
@@ -95,9 +109,22 @@ of probes for the rest of it. A *silence* starts when a probe is written, and en
 any outstanding probe's answer. Once one has lasted `message_limit`, you get one `modem_silent`, just
 before the next probe that's due while no incoming message is open.
 
-It adds no deadline and changes nothing else, so probes go on. Power-cycle the modem, discard unread input
-and call `reset()`. If the modem stays silent after that, you're warned again. Make the limit longer than
-your modem ever takes to answer, or you'd keep restarting one that's only slow.
+It adds no deadline and changes nothing else, so probes go on. [Act on it](#acting-on-a-warning). If the
+modem stays silent after your reset, you're warned again. Make the limit longer than your modem ever
+takes to answer, or you'd keep restarting one that's only slow.
+
+### Acting on a warning
+A session only knows the input that you've given it. So if your program pauses, either warning can come
+while sound mail or a probe's answer is still waiting, and a power cycle would lose that mail for good.
+1. **Use up all waiting input first.** Stop polling at the warning, read all that has arrived, and poll
+   that as one `Input`. In pieces, a new probe could come between them, and the last one's answer would
+   then not give `ready`.
+2. **Don't power-cycle if that ends the overdue message or gives `ready`.** After `modem_silent`, only
+   `ready` will do, since a modem that can't hear you can still pass on mail. If a new message is arriving
+   then, hold off until it ends or is overdue.
+3. Otherwise power-cycle the modem, discard unread input and call `reset()`. That gives `message_damaged`
+   if a message is open, and ends any pending command as unknown. The session then probes. Don't reset
+   without cutting the power, or the rest of a payload that was only slow would be read as lines.
 
 ## The outbox
 An `Outbox` takes over a session, in any state. Add messages to it, and call its `poll`, `submit`,
@@ -112,9 +139,10 @@ fn main() {
   var modem = Modem.new()
   var box = Outbox(Session(first_probe: u32(Random.below(1 << 32))))
   for reading in ["4.2 C", "3.9 C", "3.1 C"] { _ = box.add(reading) }
+  var seems_stuck = false, is_silent = false
 
   // This keeps its own time, so that it needn't wait. A real program uses Clock.monotonic(), and
-  // waits for bytes until box.next_deadline() at the latest.
+  // waits for bytes until box.next_deadline() at the latest, unless the modem seems stuck.
   for second in 0..=90 {
     now = MonotonicTime.distant_past() + 1s * second
     match second {
@@ -126,7 +154,8 @@ fn main() {
       else => {}
     }
 
-    bytes = modem.read(now, max_bytes: 256)
+    is_last_chance = seems_stuck
+    bytes = modem.read(now, max_bytes: if is_last_chance { Size.largest() } else { 256 })
     var input = Input(bytes)
     while box.poll(edit input, now) is some(event) {
       match event {
@@ -140,11 +169,25 @@ fn main() {
         :expired(number, _) => Console.print("{second}s  {number} expired")
         :session(:probe(request)) => modem.write(request.bytes(), now)
         :session(:message_overdue | :modem_silent) => {
-          modem.power_cycle()  // With a real port, discard its unread input too.
-          box.reset()
+          seems_stuck = true
+          if event is :session(:modem_silent) { is_silent = true }
+          break  // Read what's waiting before another probe is written.
+        }
+        :session(:message_start(_)) => seems_stuck = false
+        :session(:message_end | :message_damaged) => seems_stuck = is_silent
+        :session(:ready) => {
+          seems_stuck = false
+          is_silent = false
         }
         :session(_) => {}
       }
+    }
+
+    if is_last_chance and seems_stuck {
+      modem.power_cycle()  // With a real port, discard its unread input too.
+      box.reset()
+      seems_stuck = false
+      is_silent = false
     }
   }
 
@@ -171,7 +214,7 @@ ashore: 4.2 C, 3.9 C, 3.1 C
 - Only the oldest message is tried. Its send starts when the session is ready, no incoming message is
   open, and polling has nothing else to return. So a command that you submit in response to an event
   goes first, and one that you submit during a send fails with `busy`.
-- **Act on `message_overdue` and `modem_silent`,** [as above](#a-message-that-stays-open). Nothing is sent
+- **Act on `message_overdue` and `modem_silent`,** [as above](#acting-on-a-warning). Nothing is sent
   while that message stays open or that silence lasts, which can be for good.
 - **The queue is only in memory, and doesn't outlive the program.** If readings have to, save each
   yourself until its report. After a restart, treat the oldest that had no report as in doubt.
@@ -293,8 +336,8 @@ unnoticed. A payload is only kept apart if its header is read as it was sent:
 If a payload loses bytes in either direction, what follows is taken as the rest of it, probes and
 their answers included, and the message may still look complete. **So a send that loses bytes can be
 `delivered` with a probe in their place.** The session recovers once the count runs out, which for the
-largest payload takes about two to three hours of probing at the default interval. So power-cycle the
-modem on `modem_silent` for a send, and on `message_overdue` for an incoming message. An idle session
+largest payload takes about two to three hours of probing at the default interval. So
+[act on](#acting-on-a-warning) `modem_silent` for a send, and `message_overdue` for an incoming message. An idle session
 doesn't probe: it stays ready, and takes later notices and messages, even `!BOOT`, for that payload. If
 the count runs out before the limit, there's no warning.
 
@@ -402,6 +445,7 @@ That outcomes and reports are true, and that nothing is sent twice, is proved on
 - That an outbox empties once the line is clean and the link is up, on random cruises of up to 10,000
   readings, with lost and damaged lines, slow replies and power cuts. It only does if you act on
   `message_overdue` and `modem_silent`, which have tests of their own.
+- That a program which acts on warnings as the demo does loses no waiting mail, however it pauses.
 - That a `Session` takes 160 bytes at most. The compiler checks that it owns no heap.
 
 It's checked at run time that `probe_interval` and `message_limit` are positive, and `Session.new`

@@ -16,6 +16,8 @@ type Vessel {
   now: MonotonicTime = departure,
   submitted: Size = 0,
   message: List<u8> = [],
+  is_silent: Bool = false,    // There's been no `ready` since `modem_silent`.
+  seems_stuck: Bool = false,  // A warning stands, and no sound message is arriving.
 }
 
 fn main() {
@@ -37,23 +39,53 @@ fn Vessel.send_next_reading(edit self) {
 }
 
 fn Vessel.listen(edit self) {
-  bytes = @modem.read(@now, max_bytes: @read_size)
+  @read(@read_size)
+
+  // A pause of the vessel's own can cause either warning, so all waiting input gets its chance.
+  if @seems_stuck { @read(Size.largest()) }
+  if @seems_stuck { @restart_modem() }
+}
+
+fn Vessel.read(edit self, max_bytes: Size) {
+  bytes = @modem.read(@now, max_bytes)
   var input = Input(bytes)
-  while @session.poll(edit input, @now) is some(event) { @handle(event) }
+  while @session.poll(edit input, @now) is some(event) {
+    @handle(event)
+
+    // Polling on could write a probe, and then the last one's answer wouldn't give `ready`.
+    if event is :message_overdue | :modem_silent { return }
+  }
 }
 
 fn Vessel.handle(edit self, event: Event) {
   match event {
     :probe(request) => @write(request)
-    :ready => @log("in step")
+    :ready => {
+      @log("in step")
+      @is_silent = false
+      @seems_stuck = false
+    }
     :finished(outcome) => @log("reading {@submitted}: {outcome}")
     :late(reply) => @log("late, and credited to nothing: {reply}")
     :notice(notice) => @log("notice: {notice}")
-    :message_start(_) => @message.clear()
+    :message_start(_) => {
+      @message.clear()
+      @seems_stuck = false
+    }
     :message_bytes(piece) => @message.extend(piece)
-    :message_end => @log("message: {printable(@message)}")
-    :message_damaged => @log("a message was damaged")
-    :message_overdue | :modem_silent => @restart_modem()
+    :message_end => {
+      @log("message: {printable(@message)}")
+      @seems_stuck = @is_silent
+    }
+    :message_damaged => {
+      @log("a message was damaged")
+      @seems_stuck = @is_silent
+    }
+    :message_overdue => @seems_stuck = true
+    :modem_silent => {
+      @is_silent = true
+      @seems_stuck = true
+    }
     :garbled | :unexpected_reply => @log("trouble on the line")
   }
 }
@@ -63,6 +95,9 @@ fn Vessel.restart_modem(edit self) {
   @log("the modem has stalled, so it's being restarted")
   @modem.power_cycle()
   @session.reset()
+  @is_silent = false
+  @seems_stuck = false
+  @read(@read_size)
 }
 
 fn Vessel.write(edit self, request: Request) {

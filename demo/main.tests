@@ -91,6 +91,24 @@ test "a probe's answer that's waiting behind notices after a pause saves the mod
   expect not vessel.listen_for(1s).contains("restarted") and vessel.session.is_ready()
 }
 
+test "a silent modem isn't restarted until a message that's arriving has ended" {
+  var vessel = Vessel { session: Session(first_probe: 5), read_size: 256 }
+  vessel.modem.write("AT+SEND=65535:", vessel.now)
+  _ = vessel.listen_for(100ms)
+
+  // The simulator only sends whole messages, so the start of one is cut from a payload.
+  waiting = "{"!SIG: 3\r\n".repeat(50)}!MSG: 1,12:abc"
+  vessel.modem.deliver(copy waiting.bytes)
+  _ = vessel.modem.read(vessel.now, "!MSG: 0,{waiting.size}:".size)
+  vessel.now += 121s
+  expect not vessel.listen_for(5s).contains("restarted")
+
+  vessel.modem.change_signal(4)
+  log = vessel.listen_for(3s)
+  expect log.contains(`message: abc\r\n!SIG: 4`) and log.contains("restarted")
+  expect vessel.session.is_ready()
+}
+
 // A command that's due at once makes the session probe.
 fn Vessel.time_out(edit self) {
   if @session.is_ready() {
