@@ -15,14 +15,16 @@ import ./src/delivery { Delivery }
 import ./src/scanner { Item }
 
 // Each message that `add` accepts gets exactly one report, in the order added. A report begins with
-// the message's number.
+// the message's number. `rejected` and `in_doubt` end with the bytes and the expiry that `add` was
+// given, so that the message can be added again.
 pub type OutboxEvent =
-  | session(Event)                // Anything but the outcome of one of the outbox's own sends.
-  | write(List<u8>)               // Write these bytes to the modem. They're the request for a send.
-  | delivered(Int, u32)           // The network gave it this id.
-  | rejected(Int, u16, List<u8>)  // It never reached the shore. This is its last refusal's code.
-  | in_doubt(Int, List<u8>)       // It may have reached the shore.
-  | expired(Int, List<u8>)        // It never reached the shore, and its expiry has come.
+  | session(Event)       // Anything but the outcome of one of the outbox's own sends.
+  | write(List<u8>)      // Write these bytes to the modem. They're the request for a send.
+  | delivered(Int, u32)  // The network gave it this id.
+  // It never reached the shore. This is its last refusal's code.
+  | rejected(Int, u16, List<u8>, MonotonicTime?)
+  | in_doubt(Int, List<u8>, MonotonicTime?)  // It may have reached the shore.
+  | expired(Int, List<u8>)                   // It never reached the shore, and its expiry has come.
 
 // Why `add` didn't take a message. Such a message gets no number and no report.
 pub type NotAdded = too_long | full
@@ -259,10 +261,10 @@ fn Outbox.collect_report(edit self, now: MonotonicTime) -> OutboxEvent? {
   (number, message) = @remove_oldest()
   match fate {
     :delivered(id) => :delivered(number, id)
-    :rejected(code) => :rejected(number, code, message)
+    :rejected(code) => :rejected(number, code, message, none)
     :in_doubt => {
       @paused_until = now + @retry_wait
-      :in_doubt(number, message)
+      :in_doubt(number, message, none)
     }
   }
 }

@@ -33,7 +33,9 @@ pub fn reports_each_message_once(edit box: Outbox, calls: [OutboxCall]) -> Proof
             spec is_right = is_right and number == reports and number <= accepted.size
           }
           some(
-            :rejected(number, _, message) | :in_doubt(number, message) | :expired(number, message)
+            :rejected(number, _, message, _)
+              | :in_doubt(number, message, _)
+              | :expired(number, message)
           ) => {
             spec reports += 1
             spec is_right =
@@ -79,7 +81,7 @@ pub fn keeps_to_each_expiry(edit box: Outbox, calls: [OutboxCall]) -> ProofOnly<
             spec reports += 1
             spec is_right = is_right and given[number - 1] is some(expiry) and now >= expiry
           }
-          some(:delivered(_, _) | :rejected(_, _, _) | :in_doubt(_, _)) => {
+          some(:delivered(_, _) | :rejected(_, _, _, _) | :in_doubt(_, _, _)) => {
             spec reports += 1
           }
           some(:session(_)) | none => {}
@@ -109,7 +111,7 @@ pub fn waits_after_each_doubt(edit box: Outbox, calls: [OutboxCall]) -> Bool {
       :other(:poll(bytes, now)) => {
         var input = Input(bytes)
         match box.poll(edit input, now) {
-          some(:in_doubt(_, _)) => doubted_at = now
+          some(:in_doubt(_, _, _)) => doubted_at = now
           some(:write(_)) => if doubted_at is some(since) and now < since + wait { return false }
           else => {}
         }

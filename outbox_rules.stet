@@ -39,7 +39,9 @@ spec fn Outbox.follows(self, before: Outbox, event: OutboxEvent?) -> Bool {
   is_kept = @messages() == before.messages() and @expiries() == before.expiries()
   @added == before.added and match event {
     some(:delivered(number, _)) => is_removed and number == oldest_number
-    some(:rejected(number, _, bytes) | :in_doubt(number, bytes) | :expired(number, bytes)) => {
+    some(
+      :rejected(number, _, bytes, _) | :in_doubt(number, bytes, _) | :expired(number, bytes)
+    ) => {
       is_removed and number == oldest_number and oldest == bytes[..]
     }
     some(:write(bytes)) => {
@@ -78,7 +80,7 @@ spec fn Outbox.pauses_after_doubt(
   now: MonotonicTime,
 ) -> Bool {
   @retry_wait == before.retry_wait and match event {
-    some(:in_doubt(_, _)) => @paused_until == now + @retry_wait
+    some(:in_doubt(_, _, _)) => @paused_until == now + @retry_wait
     some(:write(_)) => @paused_until == before.paused_until and now >= @paused_until
     else => @paused_until == before.paused_until
   }
@@ -169,11 +171,12 @@ internal spec fn Outbox.goes_by_what_it_heard(
     return before.oldest.stage is :unsent | :refused(_) and @oldest.stage is :unsent
   }
 
-  is_report = step is :event(:delivered(_, _) | :rejected(_, _, _) | :in_doubt(_, _))
+  is_report = step is :event(:delivered(_, _) | :rejected(_, _, _, _) | :in_doubt(_, _, _))
   is_report == (before.oldest.stage is :settled(_)) and match (before.oldest.stage, @oldest.stage) {
     (:settled(:delivered(id)), :unsent) => step is :event(:delivered(_, given)) and given == id
-    (:settled(:rejected(code)), :unsent) => step is :event(:rejected(_, given, _)) and given == code
-    (:settled(:in_doubt), :unsent) => step is :event(:in_doubt(_, _))
+    (:settled(:rejected(code)), :unsent) =>
+      step is :event(:rejected(_, given, _, _)) and given == code
+    (:settled(:in_doubt), :unsent) => step is :event(:in_doubt(_, _, _))
     (:unsent | :refused(_), :sending) => is_write
     _ if is_write => false
     (:unsent | :refused(_), :unsent | :refused(_)) => true

@@ -80,7 +80,7 @@ pub fn sends_once_and_reports_truly(
             spec is_right = is_right and far.last_send == :answered(:sent(id))
             spec far = far.after_report()
           }
-          :event(:rejected(_, code, _)) => {
+          :event(:rejected(_, code, _, _)) => {
             spec is_right = is_right and far.refused_with(code)
             spec far = far.after_report()
           }
@@ -88,7 +88,7 @@ pub fn sends_once_and_reports_truly(
             spec is_right = is_right and far.last_send is none | some(:refused(_))
             spec far = far.after_report()
           }
-          :event(:in_doubt(_, _)) => {
+          :event(:in_doubt(_, _, _)) => {
             spec far = far.after_report()
           }
           :event(:session(:finished(outcome))) => {

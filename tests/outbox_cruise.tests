@@ -56,8 +56,8 @@ fn Cruise.handle(edit self, event: OutboxEvent) {
       @write(bytes)
     }
     :delivered(number, id) => @report(number, reading(number), :delivered(id))
-    :rejected(number, _, bytes) => @report(number, bytes, :rejected)
-    :in_doubt(number, bytes) => @report(number, bytes, :in_doubt)
+    :rejected(number, _, bytes, _) => @report(number, bytes, :rejected)
+    :in_doubt(number, bytes, _) => @report(number, bytes, :in_doubt)
     :expired(number, bytes) => {
       expect @expiries.get(number) is some(expiry) and @now >= expiry
       @report(number, bytes, :expired)

@@ -11,7 +11,7 @@ const ready: Told = :session(:ready)
 // A was in doubt at 1s, the session was ready again at 2s, and B is waiting.
 fn each_after_doubt() -> Line {
   var line = each_sending_a()
-  expect line.hear("!BOOT\r\n", 1s) == [booted, :in_doubt(1, "A"), probe(6)]
+  expect line.hear("!BOOT\r\n", 1s) == [booted, :in_doubt(1, "A", none), probe(6)]
   expect line.hear("+SYNC: 6\r\n!LINK: UP\r\n", 2s) == [ready, :session(:notice(:link_up))]
   expect line.box.next_deadline() == at(11s)
   line
@@ -44,7 +44,7 @@ test "a boot or a reset neither shortens that wait nor starts it again" {
 test "the wait covers messages that are added later, and outlasts an expiry" {
   var line = each_ready_line()
   expect line.box.add("A", expiry: at(1h)) == 1 and line.hear("", 0s) == [write("A")]
-  expect line.hear("!BOOT\r\n", 1s) == [booted, :in_doubt(1, "A"), probe(6)]
+  expect line.hear("!BOOT\r\n", 1s) == [booted, :in_doubt(1, "A", at(1h)), probe(6)]
   expect line.hear("+SYNC: 6\r\n", 2s) == [ready] and line.box.next_deadline() is none
   expect line.box.add("B", expiry: at(5s)) == 2 and line.box.add("A", expiry: at(1h)) == 3
   expect line.hear("", 3s) == [] and line.box.next_deadline() == at(5s)
@@ -55,7 +55,7 @@ test "the wait covers messages that are added later, and outlasts an expiry" {
 test "the wait runs from the poll that returns the report" {
   var line = each_sending_a()
   line.box.reset()
-  expect line.hear("", 1m) == [:in_doubt(1, "A"), probe(6)]
+  expect line.hear("", 1m) == [:in_doubt(1, "A", none), probe(6)]
   expect line.hear("+SYNC: 6\r\n", 1m) == [ready] and line.box.next_deadline() == at(70s)
 }
 
@@ -73,7 +73,7 @@ test "a modem that reboots at each send costs one message, or one copy, for each
           if not reboots_first { modem.write(request, now) }
           modem.power_cycle()
         }
-        :in_doubt(_, message) => {
+        :in_doubt(_, message, _) => {
           doubts += 1
           if not reboots_first { _ = box.add(message) }
         }

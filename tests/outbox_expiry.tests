@@ -96,7 +96,7 @@ test "the next message doesn't inherit an expired one's refusals" {
     expect line.hear("ERROR: 1\r\n", elapsed) == [] and line.hear("", elapsed + 10s) == [write("B")]
   }
 
-  expect line.hear("ERROR: 1\r\n", 35s) == [:rejected(2, 1, "B")]
+  expect line.hear("ERROR: 1\r\n", 35s) == [:rejected(2, 1, "B", none)]
 }
 
 test "an expiry may be at either end of the clock, and having none is later than both" {
@@ -125,12 +125,14 @@ test "a send that's pending at the expiry decides the report" {
           [expired_a, link_up, write("B")]
         }
     }
-    else => expect line.hear("?\r\n", 6s) == [:session(:garbled), :in_doubt(1, "A"), probe(6)]
+    else =>
+      expect line.hear("?\r\n", 6s) == [:session(:garbled), :in_doubt(1, "A", at(5s)), probe(6)]
   }
 }
 
 test "so does a send that has timed out" {
-  var line = each_sending_a_until(each(5s, 30s, 31s))
+  expiry = each(5s, 30s, 31s)
+  var line = each_sending_a_until(expiry)
   expect line.hear("", 30s) == [probe(6)] and line.box.next_deadline() == at(32s)
   expect line.hear("", 31s) == []
   match each(0..3) {
@@ -139,7 +141,7 @@ test "so does a send that has timed out" {
     1 => expect line.hear("ERROR: 2\r\n+SYNC: 6\r\n", 31s)
       == [:session(:late(:error(2))), ready, expired_a, write("B")]
     else => {
-      expect line.hear("+SYNC: 6\r\n", 31s) == [ready, :in_doubt(1, "A")]
+      expect line.hear("+SYNC: 6\r\n", 31s) == [ready, :in_doubt(1, "A", at(expiry))]
       expect line.hear("", 41s) == [write("B")]
     }
   }
@@ -149,7 +151,7 @@ test "a message that a reset put in doubt stays in doubt after its expiry" {
   var line = each_sending_a_until(31s)
   if each(false, true) { expect line.hear("", 30s) == [probe(6)] }
   line.box.reset()
-  expect poll_one(edit line.box, "", 31s) == :in_doubt(1, "A")
+  expect poll_one(edit line.box, "", 31s) == :in_doubt(1, "A", at(31s))
 }
 
 test "a third refusal rejects a message even after its expiry" {
@@ -158,7 +160,7 @@ test "a third refusal rejects a message even after its expiry" {
     expect line.hear("ERROR: 1\r\n", elapsed) == [] and line.hear("", elapsed + 10s) == [write("A")]
   }
 
-  expect line.hear("ERROR: 9\r\n", 22s) == [:rejected(1, 9, "A"), write("B")]
+  expect line.hear("ERROR: 9\r\n", 22s) == [:rejected(1, 9, "A", at(21s)), write("B")]
 }
 
 test "a message that expires behind an older one keeps its room and its turn, and is never sent" {
@@ -178,4 +180,22 @@ test "the report comes before an event that the session owes, which isn't lost" 
   expect poll_one(edit line.box, "+SENT: 7\r\n", 5s) == :session(:finished(:unknown(:timed_out)))
   _ = line.box.add("A", expiry: at(5s))
   expect line.hear("", 5s) == [expired_a, :session(:late(:answer(:sent(7)))), probe(6)]
+}
+
+test "a rejected message is handed back with its expiry, and the next doesn't wait" {
+  var line = each_sending_a_until(1h)
+  for elapsed in [0s, 10s] {
+    expect line.hear("ERROR: 1\r\n", elapsed) == [] and line.hear("", elapsed + 10s) == [write("A")]
+  }
+
+  expect line.hear("ERROR: 1\r\n", 20s) == [:rejected(1, 1, "A", at(1h)), write("B")]
+}
+
+test "a message in doubt that's added again as it was handed back still expires" {
+  var line = each_ready_line()
+  expect line.box.add("A", expiry: at(1h)) == 1 and line.hear("", 0s) == [write("A")]
+  line.box.reset()
+  expect poll_one(edit line.box, "", 1s) is :in_doubt(1, message, expiry)
+    and line.box.add(message, expiry) == 2
+  expect poll_one(edit line.box, "", 1h) == :expired(2, "A")
 }

@@ -7,8 +7,8 @@ pub type Told =
   | session(Seen)
   | write(Text)
   | delivered(Int, u32)
-  | rejected(Int, u16, Text)
-  | in_doubt(Int, Text)
+  | rejected(Int, u16, Text, MonotonicTime?)
+  | in_doubt(Int, Text, MonotonicTime?)
   | expired(Int, Text)
 
 pub fn told(event: OutboxEvent) -> Told {
@@ -16,8 +16,8 @@ pub fn told(event: OutboxEvent) -> Told {
     :session(inner) => :session(seen(inner))
     :write(bytes) => :write(bytes.utf8_lossy())
     :delivered(number, id) => :delivered(number, id)
-    :rejected(number, code, bytes) => :rejected(number, code, bytes.utf8_lossy())
-    :in_doubt(number, bytes) => :in_doubt(number, bytes.utf8_lossy())
+    :rejected(number, code, bytes, expiry) => :rejected(number, code, bytes.utf8_lossy(), expiry)
+    :in_doubt(number, bytes, expiry) => :in_doubt(number, bytes.utf8_lossy(), expiry)
     :expired(number, bytes) => :expired(number, bytes.utf8_lossy())
   }
 }

@@ -22,7 +22,8 @@ test "one late ERROR before the first probe's answer is the send's refusal" {
 
 test "without that answer, it may be a damaged probe's" {
   var line = each_with_two_probes()
-  expect line.hear("ERROR: 1\r\n+SYNC: 7\r\n", 33s) == [late_error(1), ready, :in_doubt(1, "A")]
+  expect line.hear("ERROR: 1\r\n+SYNC: 7\r\n", 33s)
+    == [late_error(1), ready, :in_doubt(1, "A", none)]
   expect line.hear("", 43s) == [write("B")]
 }
 
@@ -40,7 +41,7 @@ test "no other late ERROR counts" {
     "ERROR: 1\r\n+SIG: 3\r\n+SYNC: 6\r\n",
   )
   expect line.hear(bytes, 35s).all(event => event is :session(:late(_)))
-  expect line.hear("+SYNC: 8\r\n", 35s) == [ready, :in_doubt(1, "A")]
+  expect line.hear("+SYNC: 8\r\n", 35s) == [ready, :in_doubt(1, "A", none)]
   expect line.hear("", 45s) == [write("B")]
 }
 
@@ -79,14 +80,14 @@ fn each_on_last_try() -> Line {
 test "a late third refusal is reported straight after `ready`" {
   var line = each_on_last_try()
   expect line.hear("ERROR: 9\r\n+SYNC: 6\r\n", 51s)
-    == [late_error(9), ready, :rejected(1, 9, "A"), write("B")]
+    == [late_error(9), ready, :rejected(1, 9, "A", none), write("B")]
 }
 
 test "if the answer gives no event, it's reported before whatever follows" {
   var line = each_on_last_try()
   expect line.hear("", 52s) == [probe(7)]
   expect line.hear("ERROR: 9\r\n+SYNC: 6\r\n!SIG: 3\r\n+SYNC: 7\r\n", 53s)
-    == [late_error(9), :rejected(1, 9, "A"), :session(:notice(:signal(3))), ready, write("B")]
+    == [late_error(9), :rejected(1, 9, "A", none), :session(:notice(:signal(3))), ready, write("B")]
 }
 
 test "the first probe may be the last before the numbers wrap" {

@@ -28,7 +28,7 @@ test "the third refusal that isn't for the link rejects a message, and the next 
     expect line.hear("", 10s * (index + 1)) == [write("A")]
   }
 
-  expect line.hear("ERROR: 9\r\n", 30s) == [:rejected(1, 9, "A"), write("B")]
+  expect line.hear("ERROR: 9\r\n", 30s) == [:rejected(1, 9, "A", none), write("B")]
   expect line.hear("ERROR: 9\r\n", 30s) == [] and line.box.next_deadline() == at(40s)
 }
 

@@ -123,7 +123,7 @@ test "a send that's given up is in doubt, even if it had its answer" {
     ("+SIG: 3\r\n", Seen.unexpected_reply),
     ("+SYNC: 5\r\n", Seen.unexpected_reply),
   )
-  expect line.hear(bytes, 1s) == [:session(event), :in_doubt(1, "A"), probe(6)]
+  expect line.hear(bytes, 1s) == [:session(event), :in_doubt(1, "A", none), probe(6)]
   expect line.hear("+SYNC: 6\r\n", 2s) == [:session(:ready)]
   expect line.hear("", 11s) == [write("B")]
 }
@@ -131,7 +131,7 @@ test "a send that's given up is in doubt, even if it had its answer" {
 test "a reset puts the pending send in doubt, and keeps the other messages" {
   var line = each_sending_a()
   line.box.reset()
-  expect line.hear("", 1s) == [:in_doubt(1, "A"), probe(6)]
+  expect line.hear("", 1s) == [:in_doubt(1, "A", none), probe(6)]
   expect line.hear("+SYNC: 6\r\n", 2s) == [:session(:ready)]
   expect line.hear("", 11s) == [write("B")]
 }

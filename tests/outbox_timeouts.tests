@@ -44,7 +44,7 @@ test "its room isn't free until the report has been polled" {
 test "a message with no late reply is in doubt once the session is ready" {
   var line = each_timed_out()
   expect line.hear("", 32s) == [probe(7)]
-  expect line.hear("+SYNC: 6\r\n+SYNC: 7\r\n", 33s) == [ready, :in_doubt(1, "A")]
+  expect line.hear("+SYNC: 6\r\n+SYNC: 7\r\n", 33s) == [ready, :in_doubt(1, "A", none)]
   expect line.hear("", 43s) == [write("B")]
 }
 
@@ -52,7 +52,7 @@ test "it's in doubt at once after a boot or a garbled line" {
   var line = each_timed_out()
   (bytes, event) = each(("?\r\n", Seen.garbled), ("!BOOT\r\n", Seen.notice(:booted)))
   expect line.hear("{bytes}+SENT: 7\r\nOK\r\n+SYNC: 6\r\n", 31s)
-    == [:session(event), :in_doubt(1, "A"), ready]
+    == [:session(event), :in_doubt(1, "A", none), ready]
   expect line.hear("", 41s) == [write("B")]
 }
 
@@ -60,7 +60,7 @@ test "it's in doubt at once after a reset" {
   var line = each_timed_out()
   line.box.reset()
   expect line.box.next_deadline() == MonotonicTime.distant_past()
-  expect line.hear("", 31s) == [:in_doubt(1, "A")]
+  expect line.hear("", 31s) == [:in_doubt(1, "A", none)]
   expect line.box.next_deadline() == at(32s)
 }
 
@@ -71,7 +71,7 @@ test "it's in doubt straight after a message that's damaged, or that a reset cut
   resets = each(0..3)
   for _ in 0..resets { line.box.reset() }
   expect line.hear(if resets == 0 { "?\n" } else { "" }, 31s)
-    == [:session(:message_damaged), :in_doubt(1, "A")]
+    == [:session(:message_damaged), :in_doubt(1, "A", none)]
 }
 
 test "a payload that spells a +SENT delivers nothing" {
@@ -86,7 +86,7 @@ test "a command that's submitted in response to `ready` goes before the next sen
   expect poll_one(edit line.box, "+SYNC: 6\r\n", 31s) == ready
   _ = line.box.submit(:send("own"), at(40s))
   expect line.hear("+SENT: 7\r\nOK\r\n", 32s)
-    == [:in_doubt(1, "A"), :session(:finished(:answered(:sent(7))))]
+    == [:in_doubt(1, "A", none), :session(:finished(:answered(:sent(7))))]
   expect line.hear("", 42s) == [write("B")]
 }
 

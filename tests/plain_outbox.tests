@@ -42,7 +42,7 @@ fn Model.report(edit self, report: fn(Message) -> Told) {
 }
 
 fn Model.doubt(edit self) {
-  @report(message => :in_doubt(message.number, message.text))
+  @report(message => :in_doubt(message.number, message.text, none))
   @paused_until = at(@elapsed + retry_wait)
 }
 
@@ -60,7 +60,7 @@ fn Model.refuse(edit self, code: u16) {
   @messages[0].refusals.push(code)
   @messages[0].retry_at = at(@elapsed + retry_wait)
   if @messages[0].refusals.count(each => each != 2) == 3 {
-    @report(message => :rejected(message.number, code, message.text))
+    @report(message => :rejected(message.number, code, message.text, none))
   }
 }
 
@@ -239,8 +239,8 @@ test "an outbox agrees with the plain rules, whatever the modem says and when" (
 test "those runs meet every kind of report but `expired`, and late refusals" {
   model = expect_agreement(each(1, 2, 3), first_probe: 0)
   expect model.told.any(event => event is :delivered(_, _))
-  expect model.told.any(event => event is :rejected(_, _, _))
-  expect model.told.any(event => event is :in_doubt(_, _))
+  expect model.told.any(event => event is :rejected(_, _, _, _))
+  expect model.told.any(event => event is :in_doubt(_, _, _))
   expect model.late_refusals >= 5
 }
 

@@ -33,7 +33,7 @@ test "a reset ends a silence, and the next probe starts another" {
   var line = each_unanswered()
   expect line.hear("", 150s) == [silent, probe(66)]
   line.box.reset()
-  expect line.hear("", 150s) == [:in_doubt(1, "A")]
+  expect line.hear("", 150s) == [:in_doubt(1, "A", none)]
   line.expect_only_probes(67, 126)
   expect line.hear("", 272s) == [silent, probe(127)]
 }
@@ -116,7 +116,7 @@ test "a program recovers within 3 minutes when the largest send loses 60,000 byt
   largest = "x".repeat(65_535)
   expect box.add(largest) == 1 and box.add("B") == 2
   expect reports_of(box, edit modem, lost_from_first: 60_000)
-    == [:in_doubt(1, largest), :delivered(2, 0)]
+    == [:in_doubt(1, largest, none), :delivered(2, 0)]
 }
 
 test "it does after a restart with 4,096 bytes of that send written" {
