@@ -52,7 +52,8 @@ pub fn reports_each_message_once(edit box: Outbox, calls: [OutboxCall]) -> Proof
 }
 
 // Whatever is called and whatever arrives, a message is only written before the expiry that it was
-// added with, and only expires once that has come.
+// added with, and only expires once that has come. One that's rejected or in doubt is handed back
+// with that expiry.
 pub fn keeps_to_each_expiry(edit box: Outbox, calls: [OutboxCall]) -> ProofOnly<Bool> {
   require box.added == 0
 
@@ -81,7 +82,11 @@ pub fn keeps_to_each_expiry(edit box: Outbox, calls: [OutboxCall]) -> ProofOnly<
             spec reports += 1
             spec is_right = is_right and given[number - 1] is some(expiry) and now >= expiry
           }
-          some(:delivered(_, _) | :rejected(_, _, _, _) | :in_doubt(_, _, _)) => {
+          some(:rejected(number, _, _, expiry) | :in_doubt(number, _, expiry)) => {
+            spec reports += 1
+            spec is_right = is_right and expiry == given[number - 1]
+          }
+          some(:delivered(_, _)) => {
             spec reports += 1
           }
           some(:session(_)) | none => {}

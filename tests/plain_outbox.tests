@@ -42,7 +42,7 @@ fn Model.report(edit self, report: fn(Message) -> Told) {
 }
 
 fn Model.doubt(edit self) {
-  @report(message => :in_doubt(message.number, message.text, none))
+  @report(message => :in_doubt(message.number, message.text, message.expiry))
   @paused_until = at(@elapsed + retry_wait)
 }
 
@@ -60,7 +60,7 @@ fn Model.refuse(edit self, code: u16) {
   @messages[0].refusals.push(code)
   @messages[0].retry_at = at(@elapsed + retry_wait)
   if @messages[0].refusals.count(each => each != 2) == 3 {
-    @report(message => :rejected(message.number, code, message.text, none))
+    @report(message => :rejected(message.number, code, message.text, message.expiry))
   }
 }
 
