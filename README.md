@@ -138,13 +138,14 @@ import vessel/satmodem/simulator { Modem }
 fn main() {
   var modem = Modem.new()
   var box = Outbox(Session(first_probe: u32(Random.below(1 << 32))))
-  for reading in ["4.2 C", "3.9 C", "3.1 C"] { _ = box.add(reading) }
   var seems_stuck = false, is_silent = false
 
   // This keeps its own time, so that it needn't wait. A real program uses Clock.monotonic(), and
   // waits for bytes until box.next_deadline() at the latest, unless the modem seems stuck.
+  start = MonotonicTime.distant_past()
+  for reading in ["4.2 C", "3.9 C", "3.1 C"] { _ = box.add(reading, expiry: start + 1h) }
   for second in 0..=90 {
-    now = MonotonicTime.distant_past() + 1s * second
+    now = start + 1s * second
     match second {
       0 => modem.change_signal(0)  // There's no link at first.
       14 => modem.latency = 40s    // Then a reply takes longer than the send timeout.
@@ -164,8 +165,11 @@ fn main() {
           modem.write(request, now)
         }
         :delivered(number, id) => Console.print("{second}s  {number} delivered as {id}")
-        :rejected(number, code, _) => Console.print("{second}s  {number} rejected with {code}")
-        :in_doubt(number, _) => Console.print("{second}s  {number} in doubt")
+        :rejected(number, code, _, _) => Console.print("{second}s  {number} rejected with {code}")
+        :in_doubt(number, reading, expiry) => {
+          again = box.add(reading, expiry)
+          Console.print("{second}s  {number} in doubt, and added again as {again}")
+        }
         :expired(number, _) => Console.print("{second}s  {number} expired")
         :session(:probe(request)) => modem.write(request.bytes(), now)
         :session(:message_overdue | :modem_silent) => {
@@ -201,10 +205,12 @@ fn main() {
 15s  AT+SEND=5:4.2 C
 55s  1 delivered as 0
 56s  AT+SEND=5:3.9 C
-57s  2 in doubt
+57s  2 in doubt, and added again as 4
 67s  AT+SEND=5:3.1 C
 68s  3 delivered as 2
-ashore: 4.2 C, 3.9 C, 3.1 C
+68s  AT+SEND=5:3.9 C
+69s  4 delivered as 3
+ashore: 4.2 C, 3.9 C, 3.1 C, 3.9 C
 ```
 
 - Poll until none after each read, **after `add`,** and at `next_deadline()`.
@@ -226,8 +232,8 @@ ashore: 4.2 C, 3.9 C, 3.1 C
 | `session(event)` | Any event of the session, late replies included, except the outcomes of the outbox's sends. |
 | `write(bytes)` | Write this request for a send, whole and in order, as you would a probe. |
 | `delivered(number, id)` | The message reached the shore. |
-| `rejected(number, code, bytes)` | It never did. It was refused three times for something other than the link, and this is the last code. |
-| `in_doubt(number, bytes)` | It may have. See [below](#a-message-in-doubt). |
+| `rejected(number, code, bytes, expiry)` | It never did. It was refused three times for something other than the link, and this is the last code. |
+| `in_doubt(number, bytes, expiry)` | It may have. See [below](#a-message-in-doubt). |
 | `expired(number, bytes)` | It never reached the shore, and its [expiry](#a-message-that-expires) has come. |
 
 | Setting | Default | Meaning |
@@ -244,15 +250,17 @@ After a timeout, a message waits for the first of these:
   message is then in doubt, as it is if its send is given up for any cause but a timeout.
 
 ### A message in doubt
-The modem can't be asked whether it went, so the outbox hands back its bytes and goes on to the next.
-Choose by which would cost more:
-- If losing it is worse, `add` it again. It gets a new number and goes last. **Each adding again can cost
-  another copy ashore,** which is up to 360 an hour by default if the modem reboots after every send. So
-  put a serial number or a time in each reading, and have the shore drop repeats.
+The modem can't be asked whether it went, so the outbox goes on to the next. Like `rejected`, the report
+hands back the message's bytes, and the expiry that it was given, or none. Choose by which would cost more:
+- If losing it is worse, add it again **with that expiry,** as in `box.add(bytes, expiry)`. It gets a new
+  number and goes last. **Each adding again can cost another copy ashore,** which is up to 360 an hour by
+  default if the modem reboots after every send. So put a serial number or a time in each reading, and
+  have the shore drop repeats.
 - If a second copy is worse, log it, and only add it again once the shore says that it's missing.
 
-Its report frees its room, so it always fits if you add it again at once. Above, reading 2 is in
-doubt, and did arrive.
+Its report frees its room, so it always fits if you add it again at once. Above, reading 2 did arrive, so
+the shore gets it twice. **A later `expired` or `rejected` speaks only of the new number.** The reading may
+still be ashore under an earlier one.
 
 No send starts for one `retry_wait` from the time given to the poll that returned `in_doubt`, even of a
 message that's added later. Neither `!LINK: UP`, a boot, a reset nor an expiry shortens that. Your own
@@ -406,7 +414,8 @@ That outcomes and reports are true, and that nothing is sent twice, is proved on
 - `add` fails just as described above, and then changes nothing. The queue never exceeds its room. That
   the room and the other settings are the ones you gave is only tested.
 - Messages are numbered from 1, and reported in that order, once at most. One only leaves the queue
-  with its report, and `rejected`, `in_doubt` and `expired` hand back the bytes that were added.
+  with its report, and `rejected`, `in_doubt` and `expired` hand back the bytes that were added. The
+  first two hand back its expiry too.
 - Only the oldest message is written, and only when the input is used up and no incoming message is
   open. Its deadline is `send_timeout` later.
 - A message is only written again if the modem refused its last send. `delivered` has that send's own

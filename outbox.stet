@@ -254,27 +254,27 @@ fn observe(edit oldest: Delivery, event: Event) {
 fn Outbox.collect_report(edit self, now: MonotonicTime) -> OutboxEvent? {
   if @next_expiry() is some(expiry) and now >= expiry {
     (number, message) = @remove_oldest()
-    return :expired(number, message)
+    return :expired(number, message.bytes)
   }
 
   :settled(fate) = @oldest.stage else return none
   (number, message) = @remove_oldest()
   match fate {
     :delivered(id) => :delivered(number, id)
-    :rejected(code) => :rejected(number, code, message, none)
+    :rejected(code) => :rejected(number, code, message.bytes, message.expiry)
     :in_doubt => {
       @paused_until = now + @retry_wait
-      :in_doubt(number, message, none)
+      :in_doubt(number, message.bytes, message.expiry)
     }
   }
 }
 
-// Returns its number and its bytes.
-fn Outbox.remove_oldest(edit self) -> (Int, List<u8>) {
+// Returns it with its number.
+fn Outbox.remove_oldest(edit self) -> (Int, Message) {
   message = @queue.pop_front() else panic("only a queued message is reported")
   @queued_bytes -= message.bytes.size
   @oldest = Delivery.new()
-  (@added - @queue.size, message.bytes)
+  (@added - @queue.size, message)
 }
 
 // Reports come in order, so only the oldest message can expire. It can't while a send may have

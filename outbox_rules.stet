@@ -62,6 +62,9 @@ spec fn Outbox.expiry_allows(self, event: OutboxEvent?, now: MonotonicTime) -> B
   match event {
     some(:write(_)) => not @oldest_is_stale(now)
     some(:expired(_, _)) => @oldest_is_stale(now)
+    some(:rejected(_, _, _, expiry) | :in_doubt(_, _, expiry)) => {
+      @expiries() is [given, ..] and expiry == given
+    }
     else => true
   }
 }
