@@ -1,13 +1,7 @@
 # Notes
 
 ## Open questions
-The ticket on expiry asks for `expired` as soon as the expiry has come. In two cases that would break
-rule 15, so the report waits.
-- Should a message be given up while its send is pending or has timed out? It may have reached shore,
-  so `expired` could be false. For now it waits for that send's result, even on a dead line, and only
-  expires if that's a refusal. It could be put in doubt at its expiry instead.
-- May `expired` overtake an older message's report? For now reports stay in the order added. So a
-  message that's past its expiry keeps its room until those before it are reported, and is never sent.
+None.
 
 ## Rules that must always hold
 1. A message's bytes are never mistaken for replies, whatever they spell.

@@ -219,7 +219,9 @@ ashore: 4.2 C, 3.9 C, 3.1 C, 3.9 C
   room until its report, and may be given an [expiry](#a-message-that-expires).
 - Only the oldest message is tried. Its send starts when the session is ready, no incoming message is
   open, and polling has nothing else to return. So a command that you submit in response to an event
-  goes first, and one that you submit during a send fails with `busy`.
+  goes first, and one that you submit during a send fails with `busy`. Either can shut the other out: a
+  command after each outcome leaves no turn for sends, and a backlog leaves none for a command that
+  waits until polling is over.
 - **Act on `message_overdue` and `modem_silent`,** [as above](#acting-on-a-warning). Nothing is sent
   while that message stays open or that silence lasts, which can be for good.
 - **The queue is only in memory, and doesn't outlive the program.** If readings have to, save each
@@ -285,6 +287,9 @@ Reports stay true and in order, so two things can make one later than the expiry
 - **An older message has had no report.** This one keeps its room until then. So while the link is down,
   a message with no expiry holds up the reports behind it, and the outbox can fill.
 
+So **give every message an expiry, or else give the outbox room for the longest outage.** A long expiry
+holds up shorter ones behind it in the same way.
+
 ## The protocol
 There is one fixed table of shapes, and a program can't pass in its own. A command ends in CR, and
 all that the modem says ends in CR LF. Numbers are decimal. The modem answers in order, and each
@@ -311,7 +316,7 @@ modem is always slower than the probe interval, that takes about two round trips
 in silence, so that a dead line is usable within seconds of coming back. So if the modem spends longer
 than the interval on each in turn, they pile up: 30 seconds each takes 13 minutes, and 2 minutes each
 takes nearly 4 hours. For such a modem, pass a `probe_interval` and a `message_limit` that are longer
-than it takes.
+than it takes. Probes that are held up and not lost pile up too, even for a fast modem.
 
 There's no checksum, so there are limits. **On the way to the modem,** each command or probe has to
 arrive intact, be lost, or be refused once. A send whose payload holds a CR may be refused any number of

@@ -91,3 +91,7 @@ Each of these was seen, and could hurt a user. README.md or NOTES.md allows them
 12. **A `first_probe` that's used again can make a report false.** With 0, add `B`, and give the outbox
     an earlier run's `+SYNC: 0\r\n` and then its `+SENT: 4\r\nOK\r\n`. It reports `delivered(1, 4)`,
     though the modem goes on to refuse `B`.
+
+## What the owner decided, 2027-01-08
+Cases 2, 5 and 6 are mended. Cases 3 and 8 now get `modem_silent`, and README.md has new advice for
+case 1 and for the pause in case 7. The rest stand as limits, as do the wrong bytes in cases 3 and 8.
