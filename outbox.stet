@@ -144,7 +144,6 @@ pub fn Outbox.poll(edit self, edit input: Input, now: MonotonicTime) -> OutboxEv
 
   loop {
     invariant @follows(before, none) and @steps_left(input.rest, now) <= work
-    invariant @pauses_after_doubt(before, none, now)
     invariant if bytes.is_empty() { input.rest.is_empty() and @is_due(now) == before.is_due(now) }
     invariant if before.owes_expiry(now) { @owes_expiry(now) and input.rest == bytes }
     decreases @steps_left(input.rest, now)

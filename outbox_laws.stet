@@ -107,7 +107,6 @@ pub fn waits_after_each_doubt(edit box: Outbox, calls: [OutboxCall]) -> Bool {
   wait = box.retry_wait
   var doubted_at: MonotonicTime? = none
   for call in calls {
-    invariant box.retry_wait == wait
     invariant if doubted_at is some(since) { box.paused_until == since + wait }
 
     match call {

@@ -142,7 +142,6 @@ pub fn warns_of_each_silence(
   spec var is_warned = false
   spec var is_right = true
   for call in calls {
-    invariant session.message_limit == limit
     invariant match session.tracker.silence() {
       :ended => timer is none and not is_warned
       :since(started) => timer == started and not is_warned

@@ -249,6 +249,8 @@ fn Session.read_token(edit self, edit input: Input, now: MonotonicTime) -> Event
 
   prove start.session.heard(start.bytes, input.rest) == token.items()
   event = @interpret(token, now)
+
+  // Taking the rules one at a time shows which of them a later change has broken.
   spec call = start.to(self, input.rest, event)
   prove call.reads_on()
   prove call.passes_on_news()
