@@ -196,6 +196,17 @@ test "however many replies a damaged send draws, each later command gets its own
   }
 }
 
+test "that's so for the largest send, when every byte of it draws an ERROR" {
+  var link = Link { read_size: 4096, read_interval: 20ms }
+  link.await_ready()
+  var request = link.session.submit(:send("\r".repeat(65_535)), link.now + 5s).bytes()
+  request[0] = 0xff
+  link.modem.write(request, link.now)
+  link.await_ready(10s)
+  expect link.outcome.take() == :refused(simulator.unknown_command)
+  expect link.send("B") == :answered(:sent(0))
+}
+
 type Seconds = Int where 0 <= it <= 120
 
 test "a modem that's always slow is back in step after about two round trips" (seconds: Seconds) {
