@@ -78,8 +78,8 @@ The protocol has no checksum, so noise that leaves no trace can break rules 1, 4
   timed out, since there would be nothing to report.
 - A third refusal rejects a message even if its expiry came during that send.
 - While a report is waiting to be polled, as after a reset, the outbox's next deadline is in the past.
-- A `!LINK: UP` only ends a refusal's wait, and only once it has begun. After a late ERROR, the wait begins when the
-  first probe's answer is read, even if the session isn't ready yet.
+- A `!LINK: UP` only ends a refusal's wait, and only once it has begun. After a late ERROR, the wait
+  begins when the first probe's answer is read, even if the session isn't ready yet.
 - That answer doesn't count if it comes after a later probe's, since the modem answers in order.
 - Each message has its own count of refusals, which includes a late one that counts. A reset or a boot
   keeps it. The message after a rejected or expired one only waits out an earlier `in_doubt`.

@@ -253,16 +253,17 @@ After a timeout, a message waits for the first of these:
 
 ### A message in doubt
 The modem can't be asked whether it went, so the outbox goes on to the next. Like `rejected`, the report
-hands back the message's bytes, and the expiry that it was given, or none. Choose by which would cost more:
+hands back the message's bytes, and the expiry that it was given, or none. Choose by which would cost
+more:
 - If losing it is worse, add it again **with that expiry,** as in `box.add(bytes, expiry)`. It gets a new
   number and goes last. **Each adding again can cost another copy ashore,** which is up to 360 an hour by
   default if the modem reboots after every send. So put a serial number or a time in each reading, and
   have the shore drop repeats.
 - If a second copy is worse, log it, and only add it again once the shore says that it's missing.
 
-Its report frees its room, so it always fits if you add it again at once. Above, reading 2 did arrive, so
-the shore gets it twice. **A later `expired` or `rejected` speaks only of the new number.** The reading may
-still be ashore under an earlier one.
+Its report frees its room, so it always fits if you add it again at once. Above, reading 2 did arrive,
+so the shore gets it twice. **A later `expired` or `rejected` speaks only of the new number.** The
+reading may still be ashore under an earlier one.
 
 No send starts for one `retry_wait` from the time given to the poll that returned `in_doubt`, even of a
 message that's added later. Neither `!LINK: UP`, a boot, a reset nor an expiry shortens that. Your own
@@ -346,13 +347,13 @@ unnoticed. A payload is only kept apart if its header is read as it was sent:
   take it. That can happen if a header is lost whole, if its size changes, or if a payload loses or
   gains bytes, so that a count runs out at a CR LF inside that payload or a later one.
 
-If a payload loses bytes in either direction, what follows is taken as the rest of it, probes and
-their answers included, and the message may still look complete. **So a send that loses bytes can be
+If a payload loses bytes in either direction, what follows is taken as the rest of it, probes and their
+answers included, and the message may still look complete. **So a send that loses bytes can be
 `delivered` with a probe in their place.** The session recovers once the count runs out, which for the
 largest payload takes about two to three hours of probing at the default interval. So
-[act on](#acting-on-a-warning) `modem_silent` for a send, and `message_overdue` for an incoming message. An idle session
-doesn't probe: it stays ready, and takes later notices and messages, even `!BOOT`, for that payload. If
-the count runs out before the limit, there's no warning.
+[act on](#acting-on-a-warning) `modem_silent` for a send, and `message_overdue` for an incoming message.
+An idle session doesn't probe: it stays ready, and takes later notices and messages, even `!BOOT`, for
+that payload. If the count runs out before the limit, there's no warning.
 
 ## What's proved
 Apart from the last group, these are about `Session`'s own `submit`, `poll` and `reset`.
@@ -402,7 +403,7 @@ That outcomes and reports are true, and that nothing is sent twice, is proved on
 
 **Silences**
 - `modem_silent` only comes once a silence has lasted `message_limit`, only once for each, and never while
-  a message is open. With no more input, the next event is a probe.
+  a message is open. The next poll gives a probe, if it has the same time and no input.
 - Once a silence is that long, no probe comes ahead of its warning unless a message is open. Which probes
   are outstanding, and when the next is due, is only tested.
 
