@@ -1,3 +1,5 @@
+import sim
+import tasks
 import ./tests/helpers { at }
 
 fn Modem.heard(edit self, elapsed: Duration) -> Text { @read(at(elapsed), 1000).utf8_lossy() }
@@ -25,6 +27,19 @@ test "mail rings, and is delivered when it's fetched" {
   modem.post_mail(copy "hi".bytes)
   modem.write("AT+MAIL\r", at(0s))
   expect modem.heard(1s) == "!RING: 1\r\n!MSG: 0,2:hi\r\n+MAIL: 0\r\nOK\r\n"
+}
+
+fn with_mail(count: Int) -> Modem {
+  var modem = Modem.new()
+  for _ in 0..count { modem.post_mail([]) }
+  modem
+}
+
+test "the mailbox holds 65,535 messages, and posting another panics" {
+  var modem = with_mail(65_535)
+  expect modem.read(at(0s), Size.largest()).ends_with("!RING: 65535\r\n")
+  sim.allow_panics(1)
+  expect tasks.isolated(() => with_mail(65_536).signal) fails tasks.StopReport { .. }
 }
 
 test "it refuses what it doesn't know, and sends nothing without a link" {

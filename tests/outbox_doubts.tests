@@ -59,6 +59,24 @@ test "the wait runs from the poll that returns the report" {
   expect line.hear("+SYNC: 6\r\n", 1m) == [ready] and line.box.next_deadline() == at(70s)
 }
 
+test "an expiry that falls at the end of the wait comes before the next send" {
+  var line = each_ready_line()
+  expect line.box.add("A") == 1 and line.box.add("B", expiry: at(11s)) == 2
+  expect line.box.add("C") == 3 and line.hear("", 0s) == [write("A")]
+  expect line.hear("!BOOT\r\n", 1s) == [booted, :in_doubt(1, "A", none), probe(6)]
+  expect line.hear("+SYNC: 6\r\n", 2s) == [ready] and line.hear("", 10_999ms) == []
+  expect line.hear("", 11s) == [:expired(2, "B"), write("C")]
+}
+
+test "an unknown outcome of the program's own send starts no retry wait" {
+  var line = each_ready_line()
+  _ = line.box.submit(:send("X"), at(5s))
+  expect line.box.add("A") == 1 and line.hear("", 0s) == []
+  expect line.hear("!BOOT\r\n", 1s)
+    == [booted, :session(:finished(:unknown(:modem_booted))), probe(6)]
+  expect line.hear("+SYNC: 6\r\n", 2s) == [ready, write("A")]
+}
+
 test "a modem that reboots at each send costs one message, or one copy, for each retry wait" {
   reboots_first = each(true, false)
   var box = Outbox(ready_session()), modem = Modem.new(), doubts = 0

@@ -2,7 +2,7 @@
 import satmodem { MessageHeader, Position, Session }
 import sim
 import tasks
-import satmodem/outbox { Outbox }
+import satmodem/outbox { NotAdded, Outbox }
 import ./helpers { Seen, at, busy_session, ready_session }
 import ./outbox_helpers { each_line, each_ready_line, each_sending_a, poll_one, probe, write }
 
@@ -32,6 +32,17 @@ test "a message takes up room until its report" {
   expect line.box.add("x") fails :full
   expect line.hear("+SENT: 7\r\nOK\r\n", 1s) == [:delivered(1, 7), write("de")]
   expect line.box.add("xyz") == 3
+}
+
+test "an outbox says why it didn't take a message" {
+  var box = Outbox(Session(first_probe: 5), max_messages: 1, max_bytes: 1)
+  expect box.add("A") == 1
+  expect box.add("B") fails :full
+  expect box.add("CC") fails :too_long
+  expect "{NotAdded.full}"
+    == "the outbox has no room for the message until earlier ones are reported"
+  expect "{NotAdded.too_long}"
+    == "a message can't have more than 65,535 bytes, or more than the outbox's max_bytes"
 }
 
 test "by default there's room for 1,000 messages" {

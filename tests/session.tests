@@ -1,5 +1,7 @@
 // Conversations with the modem, written out by hand.
 import satmodem { Input, MessageHeader, Session }
+import sim
+import tasks
 import ./helpers { at, busy_session, events, is_probe, ready_session }
 
 test "a command is written, and answered with a typed result" {
@@ -142,4 +144,11 @@ test "a session that owes a probe or an outcome asks for a poll at once" {
   var session = busy_session(:locate)
   session.reset()
   expect session.next_deadline() == MonotonicTime.distant_past()
+}
+
+test "a session's probe interval and message limit have to be positive" {
+  (interval, limit) = each((0s, 1us), (1us, 0s))
+  sim.allow_panics(1)
+  expect tasks.isolated(() => Session(5, interval, limit).is_ready()) fails tasks.StopReport { .. }
+  expect not Session(5, probe_interval: 1us, message_limit: 1us).is_ready()
 }

@@ -2,7 +2,7 @@
 import satmodem { Input, MessageHeader, Session }
 import satmodem/outbox { Outbox }
 import satmodem/simulator { Modem }
-import ./helpers { Conversation, Seen, at, each_conversation, ready_session }
+import ./helpers { Conversation, Seen, at, each_conversation, events, ready_session }
 import ./outbox_helpers { Line, Told, each_ready_line, poll_one, probe, told, write }
 
 const silent: Told = :session(:modem_silent)
@@ -85,6 +85,37 @@ test "so does a boot, but nothing else that the modem says" {
   _ = line.hear(bytes, 9s)
   expect line.hear("", 10s)
     == if bytes == "!BOOT\r\n" { [sync(11)] } else { [:modem_silent, sync(11)] }
+}
+
+// The program has polled just once at 10s, so probe 11 hasn't been written.
+fn each_just_warned() -> Conversation {
+  var line = each_near_limit(), input = Input("")
+  expect line.session.poll(edit input, at(10s)) is :modem_silent
+  line
+}
+
+test "an answer that's read straight after `modem_silent` gives `ready`, and saves the probe" {
+  var line = each_just_warned()
+  expect events(edit line.session, "+SYNC: 10\r\n", 10s) is [:ready]
+  expect line.hear("!BOOT\r\n", 11s) == [:notice(:booted), sync(11)]
+}
+
+test "a modem that stays silent after a reset is warned of again" {
+  var line = each_just_warned()
+  line.session.reset()
+  for n in 0..5 { expect line.hear("", 10s + 2s * n) == [sync(11 + n)] }
+  expect line.hear("", 20s) == [:modem_silent, sync(16)]
+}
+
+test "`modem_silent` waits for an overdue message to end" {
+  var line = each_conversation(Session(first_probe: 5, message_limit: 10s))
+  expect line.hear("!BOOT\r\n", 0s) == [:notice(:booted), sync(6)]
+  expect line.hear("!MSG: 1,2:h", 1s)
+    == [:message_start(MessageHeader { id: 1, size: 2 }), :message_bytes("h")]
+  for n in 1..=5 { expect line.hear("", 2s * n) == [sync(6 + n)] }
+  expect line.hear("", 11s) == [:message_overdue] and line.hear("", 12s) == [sync(12)]
+  expect line.hear("i?\n", 13s) == [:message_bytes("i"), :message_damaged]
+  expect line.hear("", 14s) == [:modem_silent, sync(13)]
 }
 
 // Power-cycles on the warning. Returns the outbox's reports in its first 3 minutes.

@@ -4,7 +4,7 @@ import satmodem { Input }
 import satmodem/outbox { Outbox }
 import satmodem/simulator { Modem }
 import ./helpers { at, each_conversation, ready_session }
-import ./outbox_helpers { Told, each_ready_line, probe, told, write }
+import ./outbox_helpers { Told, each_ready_line, poll_all, probe, told, write }
 
 test "after such a send is refused, replies are dropped until a probe is answered" {
   var line = each_conversation()
@@ -58,4 +58,35 @@ test "the message after a damaged one reaches the shore once, and is reported as
 
   expect modem.sent.map(message => message.utf8_lossy()) == ["B"]
   expect reports == [:expired(1, "4.2 C\r\n"), :delivered(2, 0)]
+}
+
+test "a send with a CR that times out is in doubt after two late ERRORs, and is retried after one" {
+  var line = each_ready_line()
+  expect line.box.add("a\rb") == 1 and line.hear("", 0s) == [write("a\rb")]
+  expect line.hear("", 30s) == [probe(6)]
+  late = Told.session(:late(:error(1)))
+  if each(true, false) {
+    expect line.hear("ERROR: 1\r\nERROR: 1\r\n+SYNC: 6\r\n", 31s)
+      == [late, late, :session(:ready), :in_doubt(1, "a\rb", none)]
+  } else {
+    expect line.hear("ERROR: 1\r\n+SYNC: 6\r\n", 31s) == [late, :session(:ready)]
+    expect line.hear("", 40_999ms) == [] and line.hear("", 41s) == [write("a\rb")]
+  }
+}
+
+test "a send that draws two ERRORs counts as one refusal, and the third such send is the last" {
+  var line = each_ready_line()
+  refusal = "ERROR: 1\r\nERROR: 1\r\n"
+  expect line.box.add("a\rb") == 1 and line.box.add("B") == 2
+  expect line.hear("", 0s) == [write("a\rb")]
+  expect poll_all(edit line.box, refusal, 1s) == [probe(6)]
+  expect line.hear("!LINK: UP\r\n+SYNC: 6\r\n", 2s)
+    == [:session(:notice(:link_up)), :session(:ready), write("a\rb")]
+
+  expect poll_all(edit line.box, refusal, 3s) == [probe(7)]
+  expect line.hear("+SYNC: 7\r\n", 4s) == [:session(:ready)]
+  expect line.hear("", 12_999ms) == [] and line.hear("", 13s) == [write("a\rb")]
+
+  expect poll_all(edit line.box, refusal, 14s) == [:rejected(1, 1, "a\rb", none), probe(8)]
+  expect line.hear("+SYNC: 8\r\n", 15s) == [:session(:ready), write("B")]
 }
