@@ -18,7 +18,6 @@ import vessel/satmodem/simulator { Modem }
 fn main() {
   var modem = Modem.new()  // This stands in for your serial port.
   var session = Session(first_probe: u32(Random.below(1 << 32)))
-  var seems_stuck = false, is_silent = false
   loop {
     now = Clock.monotonic()
     if session.is_ready() {
@@ -26,36 +25,16 @@ fn main() {
       modem.write(request.bytes(), now)
     }
 
-    // With a real port, wait here for bytes, until session.next_deadline() at the latest. But if
-    // the modem seems stuck, don't wait, and take all that has arrived.
-    is_last_chance = seems_stuck
-    bytes = modem.read(now, max_bytes: if is_last_chance { Size.largest() } else { 256 })
+    // With a real port, wait here for bytes, until session.next_deadline() at the latest.
+    bytes = modem.read(now, max_bytes: 256)
     read_at = Clock.monotonic()
     var input = Input(bytes)
     while session.poll(edit input, read_at) is some(event) {
       match event {
         :probe(request) => modem.write(request.bytes(), now)
         :finished(outcome) => return Console.print("{outcome}")  // answered(sent(0))
-        :message_overdue | :modem_silent => {
-          seems_stuck = true
-          if event is :modem_silent { is_silent = true }
-          break  // Read what's waiting before another probe is written.
-        }
-        :message_start(_) => seems_stuck = false
-        :message_end | :message_damaged => seems_stuck = is_silent
-        :ready => {
-          seems_stuck = false
-          is_silent = false
-        }
-        else => {}
+        else => {}  // A real program gives every event to a watchdog too.
       }
-    }
-
-    if is_last_chance and seems_stuck {
-      modem.power_cycle()  // With a real port, discard its unread input too.
-      session.reset()
-      seems_stuck = false
-      is_silent = false
     }
   }
 }
@@ -116,6 +95,7 @@ takes to answer, or you'd keep restarting one that's only slow.
 ### Acting on a warning
 A session only knows the input that you've given it. So if your program pauses, either warning can come
 while sound mail or a probe's answer is still waiting, and a power cycle would lose that mail for good.
+Copy [demo/watchdog.stet](demo/watchdog.stet), which takes these steps, and call it as the demo does.
 1. **Use up all waiting input first.** Stop polling at the warning, read all that has arrived, and poll
    that as one `Input`. In pieces, a new probe could come between them, and the last one's answer would
    then not give `ready`.
@@ -138,10 +118,9 @@ import vessel/satmodem/simulator { Modem }
 fn main() {
   var modem = Modem.new()
   var box = Outbox(Session(first_probe: u32(Random.below(1 << 32))))
-  var seems_stuck = false, is_silent = false
 
   // This keeps its own time, so that it needn't wait. A real program uses Clock.monotonic(), and
-  // waits for bytes until box.next_deadline() at the latest, unless the modem seems stuck.
+  // waits for bytes until box.next_deadline() at the latest.
   start = MonotonicTime.distant_past()
   for reading in ["4.2 C", "3.9 C", "3.1 C"] { _ = box.add(reading, expiry: start + 1h) }
   for second in 0..=90 {
@@ -155,8 +134,7 @@ fn main() {
       else => {}
     }
 
-    is_last_chance = seems_stuck
-    bytes = modem.read(now, max_bytes: if is_last_chance { Size.largest() } else { 256 })
+    bytes = modem.read(now, max_bytes: 256)
     var input = Input(bytes)
     while box.poll(edit input, now) is some(event) {
       match event {
@@ -172,26 +150,8 @@ fn main() {
         }
         :expired(number, _) => Console.print("{second}s  {number} expired")
         :session(:probe(request)) => modem.write(request.bytes(), now)
-        :session(:message_overdue | :modem_silent) => {
-          seems_stuck = true
-          if event is :session(:modem_silent) { is_silent = true }
-          break  // Read what's waiting before another probe is written.
-        }
-        :session(:message_start(_)) => seems_stuck = false
-        :session(:message_end | :message_damaged) => seems_stuck = is_silent
-        :session(:ready) => {
-          seems_stuck = false
-          is_silent = false
-        }
-        :session(_) => {}
+        :session(_) => {}  // A real program gives each of these to a watchdog too.
       }
-    }
-
-    if is_last_chance and seems_stuck {
-      modem.power_cycle()  // With a real port, discard its unread input too.
-      box.reset()
-      seems_stuck = false
-      is_silent = false
     }
   }
 

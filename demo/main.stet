@@ -2,6 +2,7 @@
 // to the second, and meanwhile a message arrives that spells a reply of its own.
 import satmodem { Event, Input, Request, Session }
 import satmodem/simulator { Modem }
+import ./watchdog { Watchdog }
 
 const readings: List<Text> = ["cast 1: 4.2 C", "cast 2: 3.9 C", "cast 3: 3.1 C"]
 const timeout = 5s
@@ -16,8 +17,7 @@ type Vessel {
   now: MonotonicTime = departure,
   submitted: Size = 0,
   message: List<u8> = [],
-  is_silent: Bool = false,    // There's been no `ready` since `modem_silent`.
-  seems_stuck: Bool = false,  // A warning stands, and no sound message is arriving.
+  watchdog: Watchdog = Watchdog.new(),
 }
 
 fn main() {
@@ -40,10 +40,12 @@ fn Vessel.send_next_reading(edit self) {
 
 fn Vessel.listen(edit self) {
   @read(@read_size)
-
-  // A pause of the vessel's own can cause either warning, so all waiting input gets its chance.
-  if @seems_stuck { @read(Size.largest()) }
-  if @seems_stuck { @restart_modem() }
+  while @watchdog.next_remedy() is some(remedy) {
+    match remedy {
+      :read_all_waiting => @read(Size.largest())
+      :power_cycle => @restart_modem()
+    }
+  }
 }
 
 fn Vessel.read(edit self, max_bytes: Size) {
@@ -51,41 +53,22 @@ fn Vessel.read(edit self, max_bytes: Size) {
   var input = Input(bytes)
   while @session.poll(edit input, @now) is some(event) {
     @handle(event)
-
-    // Polling on could write a probe, and then the last one's answer wouldn't give `ready`.
-    if event is :message_overdue | :modem_silent { return }
+    if @watchdog.observe(event) is :stop_polling { return }
   }
 }
 
 fn Vessel.handle(edit self, event: Event) {
   match event {
     :probe(request) => @write(request)
-    :ready => {
-      @log("in step")
-      @is_silent = false
-      @seems_stuck = false
-    }
+    :ready => @log("in step")
     :finished(outcome) => @log("reading {@submitted}: {outcome}")
     :late(reply) => @log("late, and credited to nothing: {reply}")
     :notice(notice) => @log("notice: {notice}")
-    :message_start(_) => {
-      @message.clear()
-      @seems_stuck = false
-    }
+    :message_start(_) => @message.clear()
     :message_bytes(piece) => @message.extend(piece)
-    :message_end => {
-      @log("message: {printable(@message)}")
-      @seems_stuck = @is_silent
-    }
-    :message_damaged => {
-      @log("a message was damaged")
-      @seems_stuck = @is_silent
-    }
-    :message_overdue => @seems_stuck = true
-    :modem_silent => {
-      @is_silent = true
-      @seems_stuck = true
-    }
+    :message_end => @log("message: {printable(@message)}")
+    :message_damaged => @log("a message was damaged")
+    :message_overdue | :modem_silent => {}  // The watchdog acts on these.
     :garbled | :unexpected_reply => @log("trouble on the line")
   }
 }
@@ -95,8 +78,6 @@ fn Vessel.restart_modem(edit self) {
   @log("the modem has stalled, so it's being restarted")
   @modem.power_cycle()
   @session.reset()
-  @is_silent = false
-  @seems_stuck = false
   @read(@read_size)
 }
 

@@ -2,6 +2,7 @@
 import satmodem { Input, MessageHeader, Session }
 import satmodem/outbox { Outbox }
 import satmodem/simulator { Modem }
+import /demo/watchdog { Watchdog }
 import ./helpers { Conversation, Seen, at, each_conversation, events, ready_session }
 import ./outbox_helpers { Line, Told, each_ready_line, poll_one, probe, told, write }
 
@@ -118,24 +119,28 @@ test "`modem_silent` waits for an overdue message to end" {
   expect line.hear("", 14s) == [:modem_silent, sync(13)]
 }
 
-// Power-cycles on the warning. Returns the outbox's reports in its first 3 minutes.
+// Acts on warnings. Returns the outbox's reports in its first 3 minutes.
 fn reports_of(take box: Outbox, edit modem: Modem, lost_from_first: Size) -> List<Told> {
-  var reports = List<Told>(), lost = lost_from_first
+  var reports = List<Told>(), lost = lost_from_first, watchdog = Watchdog.new()
   for second in 0..180 {
     now = at(1s * second)
-    bytes = modem.read(now, max_bytes: 256)
+    remedy = watchdog.next_remedy()
+    if remedy is some(:power_cycle) {
+      modem.power_cycle()
+      box.reset()
+    }
+
+    bytes = modem.read(now, if remedy is some(:read_all_waiting) { Size.largest() } else { 256 })
     var input = Input(bytes)
     while box.poll(edit input, now) is some(event) {
       match event {
         :write(request) => modem.write(request[..request.size - replace(edit lost, 0)], now)
         :session(:probe(request)) => modem.write(request.bytes(), now)
-        :session(:modem_silent) => {
-          modem.power_cycle()
-          box.reset()
-        }
         :session(_) => {}
         else => reports.push(told(event))
       }
+
+      if event is :session(inner) and watchdog.observe(inner) is :stop_polling { break }
     }
   }
 
