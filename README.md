@@ -317,7 +317,7 @@ that payload. If the count runs out before the limit, there's no warning.
 
 ## What's proved
 Apart from the last group, these are about `Session`'s own `submit`, `poll` and `reset`.
-[rules.stet](rules.stet) has the rules for one call of `poll`, and [proved.stet](proved.stet) has the
+[proofs/session_rules.stet](proofs/session_rules.stet) has the rules for one call of `poll`, and [proved.stet](proofs/proved.stet) has the
 laws about whole runs. Where they speak of a line or a header, that's as the parser reads it. That it
 reads them rightly is only tested.
 
@@ -333,7 +333,7 @@ That outcomes and reports are true, and that nothing is sent twice, is proved on
   its deadline.
 - Each outcome is unknown, or else just what the modem did with that command. That holds even if replies
   are late or left over from an earlier run, lines are lost, probes are refused, and a refused send with
-  a CR draws any number of ERRORs ([own_outcomes.stet](own_outcomes.stet)).
+  a CR draws any number of ERRORs ([own_outcomes.stet](proofs/own_outcomes.stet)).
 - A command takes its own kind of answer and no other. It's only given up for a reset, a boot, a
   garbled line, a damaged message, a reply that doesn't fit, a stray probe answer, or a deadline that
   passes before its whole reply is read.
@@ -376,7 +376,7 @@ That outcomes and reports are true, and that nothing is sent twice, is proved on
   deadline is in the future. Both hold for any time before `distant_future()`. Only a ready session has
   no deadline.
 
-**The outbox** ([outbox_rules.stet](outbox_rules.stet), [outbox_laws.stet](outbox_laws.stet))
+**The outbox** ([outbox_rules.stet](proofs/outbox_rules.stet), [outbox_laws.stet](proofs/outbox_laws.stet))
 - `add` fails just as described above, and then changes nothing. The queue never exceeds its room. That
   the room and the other settings are the ones you gave is only tested.
 - Messages are numbered from 1, and reported in that order, once at most. One only leaves the queue
@@ -386,7 +386,7 @@ That outcomes and reports are true, and that nothing is sent twice, is proved on
   open. Its deadline is `send_timeout` later.
 - A message is only written again if the modem refused its last send. `delivered` has that send's own
   id, a `rejected` or `expired` message never reached the shore, and a command of your own never gets
-  another's outcome ([true_reports.stet](true_reports.stet)). That's proved of what the outbox decides,
+  another's outcome ([true_reports.stet](proofs/true_reports.stet)). That's proved of what the outbox decides,
   if it was given a new session. It's only tested that `poll` passes those decisions on unchanged, and
   that each of your own commands gets an outcome at all.
 - No poll at or after a message's expiry writes it. It never expires earlier, or if it was given none.

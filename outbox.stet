@@ -5,7 +5,7 @@
 
 pub module
 
-part outbox_rules
+part proofs/outbox_rules
 
 must only panic explicitly
 
@@ -132,7 +132,7 @@ pub fn Outbox.poll(edit self, edit input: Input, now: MonotonicTime) -> OutboxEv
   claim never panics
   claim terminates
 
-  // The rules are in outbox_rules.stet.
+  // The rules are in proofs/outbox_rules.stet.
   claim @follows(before, result)
   claim before.expiry_allows(result, now)
   claim @pauses_after_doubt(before, result, now)

@@ -5,7 +5,7 @@
 
 pub module
 
-part rules, proofs/poll
+part proofs/session_rules, proofs/poll_lemmas
 
 must only panic explicitly
 
@@ -151,7 +151,7 @@ pub fn Session.poll(edit self, edit input: Input, now: MonotonicTime) -> Event? 
   claim never allocates
   claim terminates
 
-  // The rules are in rules.stet.
+  // The rules are in proofs/session_rules.stet.
   claim start.to(self, input.rest, result).keeps_the_rules()
 
   if @collect_owed() is some(event) { return event }

@@ -1,200 +1,148 @@
-// Why the law in true_reports.stet holds: what an outbox believes of its oldest message is so, and
-// nothing that the modem has yet to say could mislead it.
+// The law that an outbox never sends a message twice and that its reports are true, against the
+// modem of own_outcomes.stet.
 part of proved
 
-spec fn FarEnd.fits(self, box: Outbox) -> Bool {
-  @fits_session(box.session) and @fits_stage(box.oldest.stage, box.session.tracker)
+pub type OutboxTurn =
+  | add([u8], MonotonicTime?)
+  | submit(Command, MonotonicTime, Handling)
+  // These are for a probe or a send that it gives.
+  | step([u8], MonotonicTime, ProbeFate, Handling)
+  | reset
+
+// What's really so at the modem's end of the line.
+spec data FarEnd {
+  left_over: [Item],
+  first_probe: u32,
+  probes: Int,
+  due: [Item],          // What the modem has yet to be heard saying.
+  handling: Handling,   // What it made of the last command.
+  last_send: Outcome?,  // What it did with the oldest message's last send, if there has been one.
+  more_errors: [u16],   // Those that it gave that send after the first.
 }
 
-spec fn FarEnd.fits_session(self, session: Session) -> Bool {
-  @probes >= 0
-    and session.tracker.probe_number == @next_number()
-    and is_due(session, @due, @handling, @left_over, @first_probe, @probes)
-}
+// `poll` only repeats `step` until it has an event or is idle, so these turns cover any calls of
+// it. On the conditions of `gives_own_outcomes`, a message that has been written is only written
+// again, or expires, if the modem refused its last send, and a report only says what the modem did
+// with that send. A send that never arrives is like one that's refused, and whose ERROR is lost.
+pub fn sends_once_and_reports_truly(
+  edit box: Outbox,
+  first_probe: u32,
+  left_over: [Item],
+  turns: [OutboxTurn],
+) -> ProofOnly<Bool> {
+  require box.is_empty()
+  proved require has_yet_to_probe(box.session, first_probe)
 
-spec fn FarEnd.fits_stage(self, stage: Stage, tracker: Tracker) -> Bool {
-  match stage {
-    :unsent | :refused(_) => @last_send is none | some(:refused(_))
-    :sending => @last_send == @handling.truth and @more_errors == @handling.more_errors
-    :timed_out(evidence) => @has_only_own_answer(tracker) and @fits_evidence(evidence, tracker)
-    :settled(:delivered(id)) => @last_send == :answered(:sent(id))
-    :settled(:rejected(code)) => @refused_with(code)
-    :settled(:in_doubt) => true
+  claim result
+
+  spec handling = Handling { truth: :done, loses_answer: false, loses_end: false }
+  spec var far = FarEnd {
+    left_over,
+    first_probe,
+    probes: 0,
+    due: left_over,
+    handling,
+    last_send: none,
+    more_errors: [],
   }
-}
 
-spec fn FarEnd.has_only_own_answer(self, tracker: Tracker) -> Bool {
-  (if tracker.owed_as_late() is [:answer(answer)] { @last_send == :answered(answer) })
-    and every item in @due {
-      if item is :line(:reply(:answer(answer))) { @last_send == :answered(answer) }
-    }
-}
+  spec var is_covered = true  // The run has met the conditions so far.
+  spec var is_right = true
+  for turn in turns {
+    invariant if is_covered { is_right and far.fits(box) }
 
-// An ERROR that isn't the send's own is a probe's, so the first probe's answer can't follow it.
-spec fn FarEnd.fits_evidence(self, evidence: Evidence, tracker: Tracker) -> Bool {
-  if evidence is :inconclusive { return true }
-  first = tracker.oldest_open_probe()
-  is_probing = tracker.awaited_probe() is not none
-  (if is_probing { (first -% @first_probe) < @probes })
-    and (if evidence is :one_error(code) and not @refused_with(code) {
-      is_probing and not @due.has(:line(:probe_answer(first)))
-    })
-    and every at in 0..@due.size {
-      if @due[at] is :line(:reply(:error(code))) and not @refused_with(code) {
-        is_probing and every later in at..@due.size { @due[later] != :line(:probe_answer(first)) }
+    match turn {
+      :add(message, expiry) => _ = box.add(message, expiry) catch _ { continue }
+      :submit(command, deadline, given) => {
+        _ = box.submit(command, deadline) catch _ { continue }
+        spec is_covered = is_covered and given.suits(command)
+        spec far = far.after_command(given)
       }
-    }
-}
-
-proof fn step_keeps_the_fit(
-  far: FarEnd,
-  before: Outbox,
-  after: Outbox,
-  step: outbox.Step,
-  call: Poll,
-  fate: ProbeFate,
-  given: Handling,
-) {
-  spec next = far.after_saying(call.heard())
-
-  require identical(
-    call,
-    step.as_poll(before.session, after.session, call.bytes, call.rest, call.now),
-  )
-  require if step is :event(:write(_)) {
-    not before.queue.is_empty()
-      and after.session.tracker.command_may_split() == before.queue[0].bytes.has('\r')
-  }
-
-  require step.uses_session_rightly(call)
-    and after.goes_by_what_it_heard(before, call.heard(), step)
-
-  claim if far.fits(before) and far.could_say(call.heard()) {
-    match step {
-      :event(:session(:probe(_))) => if next.has_new_number() { next.after_probe(fate).fits(after) }
-      :event(:write(_)) => if given.suits(:send(before.queue[0].bytes)) {
-        next.after_send(given).fits(after)
+      :step(bytes, now, fate, given) => {
+        spec before = box
+        var input = Input(bytes)
+        step = box.step(edit input, now)
+        spec call = step.as_poll(before.session, box.session, bytes, input.rest, now)
+        spec is_covered = is_covered and far.could_say(call.heard())
+        proof step_keeps_the_fit(far, before, box, step, call, fate, given)
+        spec far = far.after_saying(call.heard())
+        match step {
+          :event(:session(:probe(_))) => {
+            spec is_covered = is_covered and far.has_new_number()
+            spec far = far.after_probe(fate)
+          }
+          :event(:write(_)) => {
+            spec is_right = is_right and far.last_send is none | some(:refused(_))
+            spec is_covered = is_covered and given.suits(:send(before.queue[0].bytes))
+            spec far = far.after_send(given)
+          }
+          :event(:delivered(_, id)) => {
+            spec is_right = is_right and far.last_send == :answered(:sent(id))
+            spec far = far.after_report()
+          }
+          :event(:rejected(_, code, _, _)) => {
+            spec is_right = is_right and far.refused_with(code)
+            spec far = far.after_report()
+          }
+          :event(:expired(_, _)) => {
+            spec is_right = is_right and far.last_send is none | some(:refused(_))
+            spec far = far.after_report()
+          }
+          :event(:in_doubt(_, _, _)) => {
+            spec far = far.after_report()
+          }
+          :event(:session(:finished(outcome))) => {
+            spec is_right = is_right and (outcome is :unknown(_) or outcome == far.handling.truth)
+          }
+          :event(:session(_)) | :send_ended(_) | :quiet | :idle => {}
+        }
       }
-      :event(:session(_)) | :send_ended(_) | :quiet | :idle => next.fits(after)
-      :event(_) => next.after_report().fits(after)
+      :reset => box.reset()
     }
   }
 
-  claim if far.fits(before)
-      and far.could_say(call.heard())
-      and call.event is some(:finished(outcome)) {
-    outcome is :unknown(_) or outcome == far.handling.truth
-  }
+  proof_only(if is_covered { is_right })
+}
 
-  if far.fits(before) and far.could_say(call.heard()) {
-    saying_splits(far, call.heard())
-    if step is :event(:session(_)) | :send_ended(_) | :quiet | :idle {
-      poll_keeps_the_session(far, call, fate)
-      reading_keeps_the_stage(far, before, after, step, call)
-      if step is :event(:session(:probe(_))) and next.has_new_number() {
-        probe_keeps_the_stage(
-          next, after.oldest.stage, before.session.tracker, after.session.tracker, fate,
-        )
-      }
-    }
+// `Session.new` claims this.
+spec fn has_yet_to_probe(session: Session, first_probe: u32) -> Bool {
+  session.is_out_of_step()
+    and session.tracker.awaited_probe() is none
+    and session.tracker.probe_number == first_probe
+}
+
+spec fn FarEnd.could_say(self, heard: [Item]) -> Bool {
+  heard.filter(is_asked_for).is_prefix_of(@due)
+}
+
+spec fn FarEnd.refused_with(self, code: u16) -> Bool {
+  @last_send is some(:refused(first)) and (code == first or @more_errors.has(code))
+}
+
+spec fn FarEnd.after_saying(self, heard: [Item]) -> FarEnd {
+  FarEnd { ..self, due: @due[min(heard.filter(is_asked_for).size, @due.size)..] }
+}
+
+spec fn FarEnd.next_number(self) -> u32 { u32.wrap(@first_probe + @probes) }
+
+spec fn FarEnd.has_new_number(self) -> Bool {
+  @probes < 1 << 32 and not @left_over.has(:line(:probe_answer(@next_number())))
+}
+
+spec fn FarEnd.after_probe(self, fate: ProbeFate) -> FarEnd {
+  FarEnd { ..self, due: @due + fate.lines(@next_number()), probes: @probes + 1 }
+}
+
+spec fn FarEnd.after_command(self, handling: Handling) -> FarEnd {
+  FarEnd { ..self, due: @due + as_items(handling.replies()), handling }
+}
+
+spec fn FarEnd.after_send(self, handling: Handling) -> FarEnd {
+  FarEnd {
+    ..@after_command(handling),
+    last_send: handling.truth,
+    more_errors: handling.more_errors,
   }
 }
 
-proof fn saying_splits(far: FarEnd, heard: [Item]) {
-  spec rest = far.after_saying(heard).due
-
-  require far.could_say(heard)
-
-  claim far.due == heard.filter(is_asked_for) + rest
-  claim satmodem.replies_in(far.due) == satmodem.replies_in(heard) + satmodem.replies_in(rest)
-}
-
-proof fn poll_keeps_the_session(far: FarEnd, call: Poll, fate: ProbeFate) {
-  spec next = far.after_saying(call.heard())
-
-  require call.keeps_the_rules() or call.is_quiet()
-  require far.fits_session(call.before) and far.could_say(call.heard())
-
-  claim if call.event is not some(:probe(_)) {
-    next.fits_session(call.after)
-  } else if next.has_new_number() {
-    next.after_probe(fate).fits_session(call.after)
-  }
-
-  claim if call.event is some(:finished(outcome)) {
-    outcome is :unknown(_) or outcome == far.handling.truth
-  }
-
-  saying_splits(far, call.heard())
-  only_asked_for_matters(call.heard())
-  if call.event is some(:ready) { prove next.due == [] }
-  if call.event is some(:finished(outcome)) and call.after.is_ready() {
-    nothing_follows_the_end(outcome, far.handling, next.due)
-    prove next.due == []
-  }
-
-  if call.event is some(:probe(_)) and next.has_new_number() {
-    prove (next.next_number() -% far.first_probe) == far.probes
-    prove call.after.tracker.awaited_probe() == next.next_number()
-    prove not next.due.has(:line(:probe_answer(next.next_number())))
-  }
-}
-
-// If the step gives a probe, this is how things stand just before it's written.
-proof fn reading_keeps_the_stage(
-  far: FarEnd,
-  before: Outbox,
-  after: Outbox,
-  step: outbox.Step,
-  call: Poll,
-) {
-  spec next = far.after_saying(call.heard())
-  spec tracker = if step is :event(:session(:probe(_))) {
-    before.session.tracker
-  } else {
-    after.session.tracker
-  }
-
-  require step is :event(:session(_)) | :send_ended(_) | :quiet | :idle
-  require after.goes_by_what_it_heard(before, call.heard(), step)
-  require far.fits(before) and far.could_say(call.heard())
-
-  claim next.fits_stage(after.oldest.stage, tracker)
-
-  saying_splits(far, call.heard())
-  only_asked_for_matters(call.heard())
-  if after.oldest.stage is :timed_out(evidence) {
-    if before.oldest.stage is :sending {
-      prove every item in next.due {
-        item is :line(:reply(reply)) and satmodem.replies_in(next.due).has(reply)
-      }
-
-      prove next.has_only_own_answer(tracker)
-      prove next.fits_evidence(evidence, tracker)
-    } else {
-      prove next.has_only_own_answer(tracker)
-      prove next.fits_evidence(evidence, tracker)
-    }
-  }
-}
-
-proof fn probe_keeps_the_stage(
-  far: FarEnd,
-  stage: Stage,
-  before: Tracker,
-  after: Tracker,
-  fate: ProbeFate,
-) {
-  require far.fits_stage(stage, before) and far.probes >= 0 and far.has_new_number()
-  require before.probe_number == far.next_number() and after.awaited_probe() is not none
-  require if stage is :timed_out(evidence) {
-    after.owed_as_late() == []
-      and (evidence is :inconclusive or after.oldest_open_probe() == before.oldest_open_probe())
-  }
-
-  require if stage is :timed_out(_) and before.awaited_probe() is none {
-    not far.due.has(:line(:probe_answer(far.next_number())))
-  }
-
-  claim far.after_probe(fate).fits_stage(stage, after)
-}
+spec fn FarEnd.after_report(self) -> FarEnd { FarEnd { ..self, last_send: none } }

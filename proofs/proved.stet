@@ -1,13 +1,13 @@
 // Laws about whole runs of calls. This file is only here for its proofs, and can't be imported.
-part own_outcomes, outbox_laws, true_reports, proofs/true_reports
+part own_outcomes, outbox_laws, true_reports, true_reports_lemmas
 
-import ./outbox { Outbox }
-import ./satmodem { Command, Input, Poll, Request, Session }
-import ./src/commands { AnswerKind }
-import ./src/delivery { Evidence, Stage }
-import ./src/scanner { Item, Scanner }
-import ./src/shapes { Answer, Reply }
-import ./src/tracker { Cause, Outcome, Tracker }
+import ../outbox { Outbox }
+import ../satmodem { Command, Input, Poll, Request, Session }
+import ../src/commands { AnswerKind }
+import ../src/delivery { Evidence, Stage }
+import ../src/scanner { Item, Scanner }
+import ../src/shapes { Answer, Reply }
+import ../src/tracker { Cause, Outcome, Tracker }
 
 pub type Call = submit(Command, MonotonicTime) | poll([u8], MonotonicTime) | reset
 
