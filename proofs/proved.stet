@@ -1,5 +1,5 @@
 // Laws about whole runs of calls. This file is only here for its proofs, and can't be imported.
-part own_outcomes, outbox_laws, true_reports, true_reports_lemmas
+part far_end, own_outcomes, own_outcomes_lemmas, outbox_laws, true_reports, true_reports_lemmas
 
 import ../outbox { Outbox }
 import ../satmodem { Command, Input, Poll, Request, Session }

@@ -1,5 +1,5 @@
 // The law that an outbox never sends a message twice and that its reports are true, against the
-// modem of own_outcomes.stet.
+// modem of far_end.stet.
 part of proved
 
 pub type OutboxTurn =
@@ -8,17 +8,6 @@ pub type OutboxTurn =
   // These are for a probe or a send that it gives.
   | step([u8], MonotonicTime, ProbeFate, Handling)
   | reset
-
-// What's really so at the modem's end of the line.
-spec data FarEnd {
-  left_over: [Item],
-  first_probe: u32,
-  probes: Int,
-  due: [Item],          // What the modem has yet to be heard saying.
-  handling: Handling,   // What it made of the last command.
-  last_send: Outcome?,  // What it did with the oldest message's last send, if there has been one.
-  more_errors: [u16],   // Those that it gave that send after the first.
-}
 
 // `poll` only repeats `step` until it has an event or is idle, so these turns cover any calls of
 // it. On the conditions of `gives_own_outcomes`, a message that has been written is only written
@@ -35,17 +24,7 @@ pub fn sends_once_and_reports_truly(
 
   claim result
 
-  spec handling = Handling { truth: :done, loses_answer: false, loses_end: false }
-  spec var far = FarEnd {
-    left_over,
-    first_probe,
-    probes: 0,
-    due: left_over,
-    handling,
-    last_send: none,
-    more_errors: [],
-  }
-
+  spec var far = FarEnd.new(first_probe, left_over)
   spec var is_covered = true  // The run has met the conditions so far.
   spec var is_right = true
   for turn in turns {
@@ -110,39 +89,3 @@ spec fn has_yet_to_probe(session: Session, first_probe: u32) -> Bool {
     and session.tracker.awaited_probe() is none
     and session.tracker.probe_number == first_probe
 }
-
-spec fn FarEnd.could_say(self, heard: [Item]) -> Bool {
-  heard.filter(is_asked_for).is_prefix_of(@due)
-}
-
-spec fn FarEnd.refused_with(self, code: u16) -> Bool {
-  @last_send is some(:refused(first)) and (code == first or @more_errors.has(code))
-}
-
-spec fn FarEnd.after_saying(self, heard: [Item]) -> FarEnd {
-  FarEnd { ..self, due: @due[min(heard.filter(is_asked_for).size, @due.size)..] }
-}
-
-spec fn FarEnd.next_number(self) -> u32 { u32.wrap(@first_probe + @probes) }
-
-spec fn FarEnd.has_new_number(self) -> Bool {
-  @probes < 1 << 32 and not @left_over.has(:line(:probe_answer(@next_number())))
-}
-
-spec fn FarEnd.after_probe(self, fate: ProbeFate) -> FarEnd {
-  FarEnd { ..self, due: @due + fate.lines(@next_number()), probes: @probes + 1 }
-}
-
-spec fn FarEnd.after_command(self, handling: Handling) -> FarEnd {
-  FarEnd { ..self, due: @due + as_items(handling.replies()), handling }
-}
-
-spec fn FarEnd.after_send(self, handling: Handling) -> FarEnd {
-  FarEnd {
-    ..@after_command(handling),
-    last_send: handling.truth,
-    more_errors: handling.more_errors,
-  }
-}
-
-spec fn FarEnd.after_report(self) -> FarEnd { FarEnd { ..self, last_send: none } }

@@ -6,12 +6,6 @@ spec fn FarEnd.fits(self, box: Outbox) -> Bool {
   @fits_session(box.session) and @fits_stage(box.oldest.stage, box.session.tracker)
 }
 
-spec fn FarEnd.fits_session(self, session: Session) -> Bool {
-  @probes >= 0
-    and session.tracker.probe_number == @next_number()
-    and is_due(session, @due, @handling, @left_over, @first_probe, @probes)
-}
-
 spec fn FarEnd.fits_stage(self, stage: Stage, tracker: Tracker) -> Bool {
   match stage {
     :unsent | :refused(_) => @last_send is none | some(:refused(_))
@@ -97,46 +91,6 @@ proof fn step_keeps_the_fit(
         )
       }
     }
-  }
-}
-
-proof fn saying_splits(far: FarEnd, heard: [Item]) {
-  spec rest = far.after_saying(heard).due
-
-  require far.could_say(heard)
-
-  claim far.due == heard.filter(is_asked_for) + rest
-  claim satmodem.replies_in(far.due) == satmodem.replies_in(heard) + satmodem.replies_in(rest)
-}
-
-proof fn poll_keeps_the_session(far: FarEnd, call: Poll, fate: ProbeFate) {
-  spec next = far.after_saying(call.heard())
-
-  require call.keeps_the_rules() or call.is_quiet()
-  require far.fits_session(call.before) and far.could_say(call.heard())
-
-  claim if call.event is not some(:probe(_)) {
-    next.fits_session(call.after)
-  } else if next.has_new_number() {
-    next.after_probe(fate).fits_session(call.after)
-  }
-
-  claim if call.event is some(:finished(outcome)) {
-    outcome is :unknown(_) or outcome == far.handling.truth
-  }
-
-  saying_splits(far, call.heard())
-  only_asked_for_matters(call.heard())
-  if call.event is some(:ready) { prove next.due == [] }
-  if call.event is some(:finished(outcome)) and call.after.is_ready() {
-    nothing_follows_the_end(outcome, far.handling, next.due)
-    prove next.due == []
-  }
-
-  if call.event is some(:probe(_)) and next.has_new_number() {
-    prove (next.next_number() -% far.first_probe) == far.probes
-    prove call.after.tracker.awaited_probe() == next.next_number()
-    prove not next.due.has(:line(:probe_answer(next.next_number())))
   }
 }
 
