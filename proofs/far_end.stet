@@ -10,6 +10,10 @@ pub type Handling {
 
   // The codes of the ERRORs that arrive after a refusal, if noise split the command at its CRs.
   more_errors: List<u16> = [],
+
+  // An answer that breaks the protocol, and arrives in place of any right one. It's of a kind that
+  // the command didn't ask for, or it comes before a refusal.
+  wrong_answer: Answer? = none,
 }
 
 pub type ProbeFate = answered | refused(u16) | lost
@@ -75,7 +79,16 @@ spec fn FarEnd.after_send(self, handling: Handling) -> FarEnd {
 spec fn FarEnd.after_report(self) -> FarEnd { FarEnd { ..self, last_send: none } }
 
 spec fn Handling.suits(self, command: Command) -> Bool {
-  can_end(command, @truth) and @allows_errors(command is :send(payload) and payload.has('\r'))
+  can_end(command, @truth)
+    and @allows_errors(command is :send(payload) and payload.has('\r'))
+    and if @wrong_answer is some(answer) {
+      @truth is :refused(_) or not commands.fits(command, answer)
+    }
+}
+
+// An outbox believes a late +SENT, so its reports are only true of a modem that keeps the protocol.
+spec fn Handling.suits_outbox_send(self, payload: [u8]) -> Bool {
+  @suits(:send(payload)) and @wrong_answer is none
 }
 
 // The refusal that counts as the truth is the first that arrives.
@@ -93,7 +106,9 @@ spec fn can_end(command: Command, outcome: Outcome) -> Bool {
 }
 
 spec fn Handling.replies(self) -> [Reply] {
-  answer: [Reply] = if @truth is :answered(given) and not @loses_answer {
+  answer: [Reply] = if @wrong_answer is some(wrong) {
+    [:answer(wrong)]
+  } else if @truth is :answered(given) and not @loses_answer {
     [:answer(given)]
   } else {
     []
@@ -101,6 +116,13 @@ spec fn Handling.replies(self) -> [Reply] {
 
   end: Reply = if @truth is :refused(code) { :error(code) } else { :ok }
   if @loses_end { answer } else { answer + [end] + @more_errors.map(code => Reply.error(code)) }
+}
+
+// Each line that the session is holding for a command, or has just made its outcome from, is one
+// that arrived for that command.
+spec fn Handling.accounts_for(self, session: Session, event: Event?) -> Bool {
+  session.tracker.held().is_prefix_of(@replies())
+    and if event is some(:finished(outcome)) { outcome.replies().is_prefix_of(@replies()) }
 }
 
 spec fn ProbeFate.lines(self, number: u32) -> [Item] {

@@ -8,8 +8,9 @@ pub type Turn =
 
 // The bytes can be anything, split in any way and as late as you like, as long as the replies and
 // probe answers among them are the modem's, in its order. The modem may begin with all that it owed
-// an earlier run, and may refuse a send whose payload has a CR any number of times. Then each
-// command's outcome is unknown, or what the modem really did, as long as no probe's number is used
+// an earlier run, may give the wrong kind of answer, and may refuse a send whose payload has a CR
+// any number of times. Then no command is credited with a line that was another's or a probe's, and
+// each outcome is unknown, or what the modem really did, as long as no probe's number is used
 // twice.
 pub fn gives_own_outcomes(
   first_probe: u32,
@@ -46,6 +47,7 @@ pub fn gives_own_outcomes(
         }
 
         spec far = far.after_saying(call.heard())
+        spec is_right = is_right and far.handling.accounts_for(session, event)
         if event is some(:finished(outcome)) {
           spec is_right = is_right and (outcome is :unknown(_) or outcome == far.handling.truth)
         }

@@ -13,6 +13,9 @@ spec fn FarEnd.fits_session(self, session: Session) -> Bool {
     } else if session.is_waiting() {
       tracker.can_end_with(@handling.truth)
         and @handling.allows_errors(tracker.command_may_split())
+        and (if @handling.wrong_answer is some(answer) {
+          @handling.truth is :refused(_) or not tracker.wants(answer)
+        })
         and (every item in @due { item is :line(:reply(_)) })
         and tracker.held() + satmodem.replies_in(@due) == @handling.replies()
     } else {
@@ -49,6 +52,8 @@ proof fn poll_keeps_the_session(far: FarEnd, call: Poll, fate: ProbeFate) {
   claim if call.event is some(:finished(outcome)) {
     outcome is :unknown(_) or outcome == far.handling.truth
   }
+
+  claim far.handling.accounts_for(call.after, call.event)
 
   saying_splits(far, call.heard())
   only_asked_for_matters(call.heard())

@@ -2,12 +2,12 @@
 part far_end, own_outcomes, own_outcomes_lemmas, outbox_laws, true_reports, true_reports_lemmas
 
 import ../outbox { Outbox }
-import ../satmodem { Command, Input, Poll, Request, Session }
-import ../src/commands { AnswerKind }
+import ../satmodem { Command, Event, Input, Poll, Request, Session }
+import ../src/commands
 import ../src/delivery { Evidence, Stage }
 import ../src/scanner { Item, Scanner }
 import ../src/shapes { Answer, Reply }
-import ../src/tracker { Cause, Outcome, Tracker }
+import ../src/tracker { Outcome, Tracker }
 
 pub type Call = submit(Command, MonotonicTime) | poll([u8], MonotonicTime) | reset
 
@@ -343,82 +343,4 @@ spec fn has_read(session: Session, start: Scanner, stream: [u8], news: [Item]) -
   identical(session.scanner, start.after(stream))
     and news == start.items_in(stream).filter(satmodem.is_news)
     and (if session.owes_message_end() { session.message_left() > 0 })
-}
-
-// A line that the modem owes. Unlike a real one, a reply here names the step of its command.
-type Owed = reply(Int, Reply) | probe_answer(u32) | probe_refusal(u16)
-
-pub type Step =
-  // The first three are `Tracker.start`'s, and the last two are the modem's answer and error.
-  | start(AnswerKind?, MonotonicTime, Bool, Answer?, u16?)
-  | deliver_line(MonotonicTime)
-  | lose_line
-  | lose_step(Cause)
-  | check_deadline(MonotonicTime)
-  | collect_given_up
-  | collect_probe(MonotonicTime, u16?)  // With a code, the probe arrives damaged and is refused.
-
-// Plays a modem that answers in order, but may take any time over a line, lose it, or refuse any
-// probe. No command is ever credited with the reply to another command or to a probe, as long as
-// the probes' numbers don't wrap around.
-pub fn credits_wrong_command(first_probe: u32, interval: Duration, steps: [Step]) -> Bool {
-  require Int(first_probe) + steps.size <= 0xffff_ffff
-
-  claim not result
-
-  var tracker = Tracker.new(first_probe, interval), owed = List<Owed>(), current = 0
-  for at, step in steps {
-    invariant tracker.probe_number <= first_probe + at
-    invariant is_consistent(tracker, owed, current)
-
-    match step {
-      :start(wanted, deadline, may_split, answer, error) => if tracker.is_ready() {
-        tracker.start(wanted, deadline, may_split)
-        current = at
-        if answer is some(given) { owed.push(:reply(at, :answer(given))) }
-        owed.push(:reply(at, if error is some(code) { :error(code) } else { :ok }))
-      }
-      :deliver_line(now) => if not owed.is_empty() {
-        match owed.remove(0) {
-          :reply(command, reply) => {
-            is_credited = tracker.on_reply(reply) is :held | :finished(_)
-            if is_credited and command != current { return true }
-          }
-          :probe_answer(number) => _ = tracker.on_probe_answer(number, now)
-          :probe_refusal(code) => {
-            if tracker.on_reply(:error(code)) is :held | :finished(_) { return true }
-          }
-        }
-      }
-      :lose_line => if not owed.is_empty() { _ = owed.remove(0) }
-      :lose_step(cause) => tracker.lose_step(cause)
-      :check_deadline(now) => tracker.check_deadline(now)
-      :collect_given_up => _ = tracker.collect_given_up()
-      :collect_probe(now, error) => if tracker.collect_probe(now) is some(number) {
-        owed.push(if error is some(code) { :probe_refusal(code) } else { :probe_answer(number) })
-      }
-    }
-  }
-
-  false
-}
-
-// A line that would make the tracker ready is the last that's owed, so a command starts with
-// nothing ahead of it.
-spec fn is_consistent(tracker: Tracker, owed: [Owed], current: Int) -> Bool {
-  (if tracker.is_ready() { owed.is_empty() }) and every at in 0..owed.size {
-    is_last = at == owed.size - 1
-    is_waiting = tracker.command_deadline() is not none
-    match owed[at] {
-      :reply(command, reply) => {
-        if is_waiting { command == current and (reply is :answer(_) or is_last) }
-      }
-      :probe_answer(number) => {
-        not is_waiting
-          and number < tracker.probe_number
-          and (is_last or tracker.awaited_probe() != number)
-      }
-      :probe_refusal(_) => not is_waiting
-    }
-  }
 }

@@ -13,6 +13,7 @@ pub type OutboxTurn =
 // it. On the conditions of `gives_own_outcomes`, a message that has been written is only written
 // again, or expires, if the modem refused its last send, and a report only says what the modem did
 // with that send. A send that never arrives is like one that's refused, and whose ERROR is lost.
+// Unlike that law, this one needs the outbox's own sends to get no wrong answer.
 pub fn sends_once_and_reports_truly(
   edit box: Outbox,
   first_probe: u32,
@@ -52,7 +53,7 @@ pub fn sends_once_and_reports_truly(
           }
           :event(:write(_)) => {
             spec is_right = is_right and far.last_send is none | some(:refused(_))
-            spec is_covered = is_covered and given.suits(:send(before.queue[0].bytes))
+            spec is_covered = is_covered and given.suits_outbox_send(before.queue[0].bytes)
             spec far = far.after_send(given)
           }
           :event(:delivered(_, id)) => {

@@ -9,7 +9,11 @@ spec fn FarEnd.fits(self, box: Outbox) -> Bool {
 spec fn FarEnd.fits_stage(self, stage: Stage, tracker: Tracker) -> Bool {
   match stage {
     :unsent | :refused(_) => @last_send is none | some(:refused(_))
-    :sending => @last_send == @handling.truth and @more_errors == @handling.more_errors
+    :sending => {
+      @last_send == @handling.truth
+        and @more_errors == @handling.more_errors
+        and @handling.wrong_answer is none
+    }
     :timed_out(evidence) => @has_only_own_answer(tracker) and @fits_evidence(evidence, tracker)
     :settled(:delivered(id)) => @last_send == :answered(:sent(id))
     :settled(:rejected(code)) => @refused_with(code)
@@ -66,7 +70,7 @@ proof fn step_keeps_the_fit(
   claim if far.fits(before) and far.could_say(call.heard()) {
     match step {
       :event(:session(:probe(_))) => if next.has_new_number() { next.after_probe(fate).fits(after) }
-      :event(:write(_)) => if given.suits(:send(before.queue[0].bytes)) {
+      :event(:write(_)) => if given.suits_outbox_send(before.queue[0].bytes) {
         next.after_send(given).fits(after)
       }
       :event(:session(_)) | :send_ended(_) | :quiet | :idle => next.fits(after)
