@@ -161,7 +161,7 @@ pub fn Outbox.poll(edit self, edit input: Input, now: MonotonicTime) -> OutboxEv
 pub fn Outbox.next_deadline(self) -> MonotonicTime? {
   // Nothing but an incoming message that has been warned of leaves a queued one with no deadline.
   claim if result is none and not @is_empty() {
-    @session.owes_message_end() and @session.unwarned_since is none
+    @session.owes_message_end() and @session.overdue_timer_start is none
   }
 
   claim if @session.next_deadline() is some(due) { result is some(wakes_at) and wakes_at <= due }

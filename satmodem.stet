@@ -12,7 +12,7 @@ must only panic explicitly
 import ./src/commands
 import ./src/scanner { Item, Scanner, Token }
 import ./src/shapes
-import ./src/tracker { Silence, Tracker }
+import ./src/tracker { Disruption, Silence, Tracker }
 
 pub type Command = commands.Command
 pub type Request = commands.Request
@@ -68,14 +68,12 @@ pub type Session {
   internal readonly owes_damage_report: Bool = false,
   internal readonly message_limit: Duration,
 
-  // When the open message started, unless `poll` has already warned that it's overdue.
-  internal readonly unwarned_since: MonotonicTime? = none,
+  // When the open message started. It's none again once that ends or gets its `message_overdue`.
+  internal readonly overdue_timer_start: MonotonicTime? = none,
 }
   claim if @owes_damage_report { @tracker.is_disrupted() and not @scanner.is_in_message() }
   claim @tracker.waits_between_probes()
-  claim if @unwarned_since is not none { @scanner.is_in_message() }
-  claim @tracker.owes_late_answer_only_after_timeout()
-  claim not @tracker.owes_timeout()
+  claim if @overdue_timer_start is not none { @scanner.is_in_message() }
 
 // The session begins by probing. It writes a new probe at this interval until the last one is
 // answered, and waits longer if the modem turns out to be slow. Pick `first_probe` at random, so
@@ -191,10 +189,10 @@ internal fn Session.poll_token(edit self, edit input: Input, now: MonotonicTime)
 // When to call `poll` even if nothing arrives. It may be in the past. A ready session has one
 // while a message is open and hasn't been warned of.
 pub fn Session.next_deadline(self) -> MonotonicTime? {
-  claim (result is none) == (@is_ready() and @unwarned_since is none)
+  claim (result is none) == (@is_ready() and @overdue_timer_start is none)
 
   if @owes_damage_report { return MonotonicTime.distant_past() }
-  started = @unwarned_since else return @tracker.next_deadline()
+  started = @overdue_timer_start else return @tracker.next_deadline()
   overdue_at = started + @message_limit
   if @tracker.next_deadline() is some(deadline) { min(deadline, overdue_at) } else { overdue_at }
 }
@@ -215,7 +213,7 @@ pub fn Session.reset(edit self) {
 
   if @scanner.is_in_message() { @owes_damage_report = true }
   @scanner = Scanner.new()
-  @unwarned_since = none
+  @overdue_timer_start = none
   @tracker.lose_step(:reset)
 }
 
@@ -244,8 +242,8 @@ fn Session.read_token(edit self, edit input: Input, now: MonotonicTime) -> Event
   input.rest = input.rest[size..]
 
   // A payload's bytes don't start the limit again, since they may be notices that it swallowed.
-  if token is :line(:message_header(_)) { @unwarned_since = now }
-  if token is :message_end | :message_damaged { @unwarned_since = none }
+  if token is :line(:message_header(_)) { @overdue_timer_start = now }
+  if token is :message_end | :message_damaged { @overdue_timer_start = none }
 
   prove start.session.heard(start.bytes, input.rest) == token.items()
   event = @interpret(token, now)
@@ -270,10 +268,9 @@ fn Session.check_time(edit self, now: MonotonicTime) -> Event? {
 
   claim start.to(self, [], result).keeps_the_rules()
 
-  @tracker.check_deadline(now)
-  if @tracker.collect_given_up() is some(outcome) { return :finished(outcome) }
-  if @unwarned_since is some(started) and now - started >= @message_limit {
-    @unwarned_since = none
+  if @tracker.collect_timeout(now) is some(outcome) { return :finished(outcome) }
+  if @overdue_timer_start is some(started) and now - started >= @message_limit {
+    @overdue_timer_start = none
     return :message_overdue
   }
 
@@ -324,7 +321,7 @@ fn Session.interpret(edit self, token: Token, now: MonotonicTime) -> Event? {
 
 // What was unreadable may have been the command's reply, or the header of a payload that spells
 // one. And a modem that has just booted may or may not have heard the command.
-table disruption(token: Token) -> Cause? {
+table disruption(token: Token) -> Disruption? {
   :garbled or :message_damaged => :garbled
   :line(:notice(:booted))      => :modem_booted
   else                         => none

@@ -30,7 +30,7 @@ internal spec fn Poll.is_quiet(self) -> Bool {
     and @after.tracker.awaited_probe() == @before.tracker.awaited_probe()
     and @after.tracker.probe_number == @before.tracker.probe_number
     and @after.message_limit == @before.message_limit
-    and @after.unwarned_since == @before.unwarned_since
+    and @after.overdue_timer_start == @before.overdue_timer_start
     and (if @before.owes_message_end() { identical(@after.tracker, @before.tracker) })
     and @after.events_left(@rest, @now) <= @before.events_left(@bytes, @now)
     and if @before.payload_left() > 0 or @bytes.is_empty() {

@@ -94,7 +94,7 @@ pub fn warns_once_and_on_time(
   var session = Session(first_probe, interval, limit)
   var timer: MonotonicTime? = none
   for call in calls {
-    invariant session.unwarned_since == timer and session.message_limit == limit
+    invariant session.overdue_timer_start == timer and session.message_limit == limit
 
     match call {
       :submit(command, deadline) => _ = session.submit(command, deadline) catch _ { none }

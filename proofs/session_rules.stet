@@ -101,8 +101,9 @@ spec fn Poll.ends_each_message_once(self) -> Bool {
 // A message's limit runs from its start until its end or its warning. The warning comes after the
 // input, an outcome and a late answer, and before a probe. It leaves commands and probes alone.
 spec fn Poll.warns_of_overdue_message(self) -> Bool {
-  since = @after.unwarned_since
-  is_overdue = @before.unwarned_since is some(started) and @now - started >= @before.message_limit
+  since = @after.overdue_timer_start
+  is_overdue =
+    @before.overdue_timer_start is some(started) and @now - started >= @before.message_limit
   @after.message_limit == @before.message_limit and match @event {
     some(:message_start(_)) => since == @now
     some(:message_end | :message_damaged) => since is none
@@ -114,8 +115,9 @@ spec fn Poll.warns_of_overdue_message(self) -> Bool {
         and not @before.owes_event()
         and identical(@after.tracker, @before.tracker)
     }
-    none | some(:modem_silent | :probe(_)) => since == @before.unwarned_since and not is_overdue
-    else => since == @before.unwarned_since
+    none | some(:modem_silent | :probe(_)) =>
+      since == @before.overdue_timer_start and not is_overdue
+    else => since == @before.overdue_timer_start
   }
 }
 
@@ -311,7 +313,7 @@ pub spec fn Session.is_due(self, now: MonotonicTime) -> Bool {
 pub spec fn Session.events_left(self, input: [u8], now: MonotonicTime) -> Int {
   2 * input.size
     + Int(@owes_damage_report)
-    + Int(@unwarned_since is not none)
+    + Int(@overdue_timer_start is not none)
     + @tracker.events_left(now)
 }
 

@@ -12,6 +12,9 @@ import ./shapes { Answer, Reply }
 // Why a command was given up.
 pub type Cause = timed_out | garbled | unexpected_reply | modem_booted | reset
 
+// Any cause but a plain timeout.
+pub type Disruption = Cause where it is not :timed_out
+
 pub type Outcome =
   | answered(Answer)
   | done  // The command asked for nothing, and the modem carried it out.
@@ -50,6 +53,10 @@ type Pending {
 // A silence starts when a probe is written, and ends when the modem answers one or restarts.
 pub type Silence = ended | since(MonotonicTime) | warned_of
 
+// What becomes of the replies that are read while the two ends are out of step. After a disruption,
+// the scanner may be inside a payload whose header it missed, so they aren't even reported as late.
+type LateReplies = reported | dropped
+
 // The probes that have been written since the two ends fell out of step.
 type Probing {
   oldest: u32,                   // The first of them that could still be answered.
@@ -57,38 +64,30 @@ type Probing {
   patience: Duration,            // How long after that another is due.
   has_backed_off: Bool = false,  // The patience has doubled since the last one was written.
   silence: Silence,
+  late_replies: LateReplies,
 }
 
 fn Probing.is_due(self, now: MonotonicTime) -> Bool { now - @quiet_since >= @patience }
 
+// The two ends are in step in the first two of these. `collect_timeout` and `lose_step` are the
+// only ways out of step, and the last probe's answer is the only way back.
 type Phase =
   | ready
   | waiting(Pending)
-  | giving_up(Cause)  // The command's outcome is decided, and hasn't been collected.
-  | probe_due
+  | giving_up(Disruption)     // The command's outcome is decided, and hasn't been collected.
+  | late_answer_owed(Answer)  // The command timed out with this answer, and without its OK.
+  | probe_due(LateReplies)
   | probe_sent(Probing)
 
 pub type Tracker {
   phase: Phase,
   probe_interval: Duration,
   pub readonly probe_number: u32,  // The next probe's. Each has its own.
-
-  // After anything but a plain timeout, the scanner may be inside a payload whose header it missed.
-  // What looks like a reply then isn't even reported as late. Nor is one to a piece of a command.
-  trusts_late_replies: Bool,
-
-  // An answer whose OK missed the deadline, until it's collected.
-  late_answer: Answer? = none,
 }
 
 // It starts out of step, since the modem may still be answering an earlier run of the program.
 pub fn Tracker.new(first_probe: u32, probe_interval: Duration) -> Tracker {
-  Tracker {
-    phase: :probe_due,
-    probe_interval,
-    probe_number: first_probe,
-    trusts_late_replies: false,
-  }
+  Tracker { phase: :probe_due(:dropped), probe_interval, probe_number: first_probe }
 }
 
 pub fn Tracker.is_ready(self) -> Bool { @phase is :ready }
@@ -138,7 +137,7 @@ pub spec fn Tracker.held(self) -> [Reply] {
 
 // Those that a command had when it timed out, and that have yet to be reported as late.
 pub spec fn Tracker.owed_as_late(self) -> [Reply] {
-  if @late_answer is some(answer) { [:answer(answer)] } else { [] }
+  if @phase is :late_answer_owed(answer) { [:answer(answer)] } else { [] }
 }
 
 // Whether the modem can end the pending command with this outcome.
@@ -153,7 +152,9 @@ pub spec fn Tracker.can_end_with(self, outcome: Outcome) -> Bool {
 
 // Something worse than a timeout has gone wrong, and no probe has mended it yet.
 pub spec fn Tracker.is_disrupted(self) -> Bool {
-  @phase is not :ready | :waiting(_) and not @trusts_late_replies
+  @phase is :giving_up(_)
+    | :probe_due(:dropped)
+    | :probe_sent(Probing { late_replies: :dropped, .. })
 }
 
 pub spec fn Tracker.awaited_probe(self) -> u32? {
@@ -173,28 +174,13 @@ pub spec fn Tracker.waits_between_probes(self) -> Bool {
   @probe_interval > 0s and (if @phase is :probe_sent(probing) { probing.patience > 0s })
 }
 
-// Between calls of a session, that's after the command's outcome and before the first probe.
-pub spec fn Tracker.owes_late_answer_only_after_timeout(self) -> Bool {
-  if @late_answer is not none { @phase is :probe_due and @trusts_late_replies }
-}
-
-// This is never so between calls of a session, since the call that finds a timeout returns it.
-pub spec fn Tracker.owes_timeout(self) -> Bool { @phase is :giving_up(:timed_out) }
-
-// How many outcomes, late answers, warnings and probes there could be to collect at this time, if
-// nothing more arrives.
+// The most events that there could be to collect at this time, if nothing more arrives.
 pub spec fn Tracker.events_left(self, now: MonotonicTime) -> Int {
-  match @phase {
-    :ready => 0
-    :waiting(_) => 3
-    :giving_up(_) => 2
-    :probe_due => 1 + @owed_as_late().size
-    :probe_sent(probing) => if probing.is_due(now) {
-      1 + Int(probing.silence is :since(_))
-    } else {
-      0
-    }
-  }
+  outcome = @owes_outcome()
+  late_answer = @phase is :waiting(_) | :late_answer_owed(_)
+  silence_warning = @owes_another_probe(now) and @silence() is :since(_)
+  probe = @phase is not :ready | :probe_sent(_) or @owes_another_probe(now)
+  Int(outcome) + Int(late_answer) + Int(silence_warning) + Int(probe)
 }
 
 pub fn Tracker.start(edit self, wanted: AnswerKind?, deadline: MonotonicTime, may_split: Bool) {
@@ -207,23 +193,31 @@ pub fn Tracker.on_reply(edit self, reply: Reply) -> Verdict {
   verdict: Verdict = match edit @phase {
     :waiting(pending) => pending.accept(reply)
     :ready => :unexpected
-    :giving_up(_) | :probe_due | :probe_sent(_) => {
-      if @trusts_late_replies { :late } else { :untrusted }
-    }
+    :giving_up(_) => :untrusted
+    :late_answer_owed(_) => :late
+    :probe_due(late_replies) => late_replies.verdict()
+    :probe_sent(probing) => probing.late_replies.verdict()
   }
 
   match verdict {
-    // The refusal may be of just its first piece, with replies to the others still to come.
-    :finished(:refused(_)) if @phase is :waiting(pending) and pending.may_split => {
-      @phase = :probe_due
-      @trusts_late_replies = false
-    }
-    :finished(_) => @phase = :ready
+    :finished(outcome) => @finish(outcome)
     :unexpected => @lose_step(:unexpected_reply)
     :held | :late | :untrusted => {}
   }
 
   verdict
+}
+
+fn LateReplies.verdict(self) -> Verdict {
+  if self is :reported { :late } else { :untrusted }
+}
+
+fn Tracker.finish(edit self, outcome: Outcome) {
+  may_have_split = outcome is :refused(_) and @phase is :waiting(pending) and pending.may_split
+  @phase = :ready
+
+  // If noise garbled the send, this refusal was of its first piece, and more replies are to come.
+  if may_have_split { @lose_step(:garbled) }
 }
 
 fn Pending.accept(edit self, reply: Reply) -> Verdict {
@@ -260,7 +254,7 @@ pub fn Tracker.on_probe_answer(edit self, number: u32, now: MonotonicTime) -> Pr
 
       :still_out_of_step
     }
-    :giving_up(_) | :probe_due => :still_out_of_step
+    :giving_up(_) | :late_answer_owed(_) | :probe_due(_) => :still_out_of_step
   }
 }
 
@@ -274,40 +268,49 @@ fn Probing.back_off(edit self, answered: u32, now: MonotonicTime) {
 }
 
 // Gives up the pending command, if there is one, and takes no other until a probe is answered.
-pub fn Tracker.lose_step(edit self, cause: Cause) {
-  @trusts_late_replies = cause is :timed_out
-  @late_answer = if cause is :timed_out and @phase is :waiting(pending) {
-    pending.answer
-  } else {
-    none
-  }
-
+pub fn Tracker.lose_step(edit self, cause: Disruption) {
   match edit @phase {
-    :ready => @phase = :probe_due
+    :ready | :late_answer_owed(_) | :probe_due(_) => @phase = :probe_due(:dropped)
     :waiting(_) => @phase = :giving_up(cause)
+    :giving_up(_) => {}
+    :probe_sent(probing) => {
+      probing.late_replies = :dropped
 
-    // A modem that has restarted has no backlog to wait for.
-    :probe_sent(probing) if cause is :modem_booted | :reset => {
-      probing.patience = @probe_interval
-      probing.silence = :ended
+      // A modem that has restarted has no backlog to wait for.
+      if cause is :modem_booted | :reset {
+        probing.patience = @probe_interval
+        probing.silence = :ended
+      }
     }
-    :giving_up(_) | :probe_due | :probe_sent(_) => {}
   }
 }
 
-pub fn Tracker.check_deadline(edit self, now: MonotonicTime) {
-  if @phase is :waiting(pending) and now >= pending.deadline { @lose_step(:timed_out) }
+// Gives up the pending command if its deadline has come, and returns its outcome.
+pub fn Tracker.collect_timeout(edit self, now: MonotonicTime) -> Outcome? {
+  :waiting(pending) = @phase else return none
+  if now < pending.deadline { return none }
+  @phase = if pending.answer is some(answer) {
+    :late_answer_owed(answer)
+  } else {
+    :probe_due(:reported)
+  }
+
+  :unknown(:timed_out)
 }
 
-// Returns the outcome of a command that has been given up, just once.
+// Returns the outcome of a command that `lose_step` gave up, just once.
 pub fn Tracker.collect_given_up(edit self) -> Outcome? {
   :giving_up(cause) = @phase else return none
-  @phase = :probe_due
+  @phase = :probe_due(:dropped)
   :unknown(cause)
 }
 
 // Returns the answer that a command had when it timed out, just once.
-pub fn Tracker.collect_late_answer(edit self) -> Answer? { @late_answer.take() }
+pub fn Tracker.collect_late_answer(edit self) -> Answer? {
+  :late_answer_owed(answer) = @phase else return none
+  @phase = :probe_due(:reported)
+  answer
+}
 
 // Returns true just once for each silence, if it has lasted for the limit and a probe is due.
 pub fn Tracker.collect_silence(edit self, limit: Duration, now: MonotonicTime) -> Bool {
@@ -325,17 +328,18 @@ pub fn Tracker.collect_silence(edit self, limit: Duration, now: MonotonicTime) -
 // Returns the number of a probe to write now.
 pub fn Tracker.collect_probe(edit self, now: MonotonicTime) -> u32? {
   probing = match @phase {
-    :probe_due => Probing {
+    :probe_due(late_replies) => Probing {
       oldest: @probe_number,
       quiet_since: now,
       patience: @probe_interval,
       silence: :since(now),
+      late_replies,
     }
     :probe_sent(last) if last.is_due(now) => {
       silence: Silence = if last.silence is :ended { :since(now) } else { last.silence }
       Probing { ..last, quiet_since: now, has_backed_off: false, silence }
     }
-    :probe_sent(_) | :ready | :waiting(_) | :giving_up(_) => return none
+    :probe_sent(_) | :ready | :waiting(_) | :giving_up(_) | :late_answer_owed(_) => return none
   }
 
   @phase = :probe_sent(probing)
@@ -347,7 +351,7 @@ pub fn Tracker.next_deadline(self) -> MonotonicTime? {
   match @phase {
     :ready => none
     :waiting(pending) => pending.deadline
-    :giving_up(_) | :probe_due => MonotonicTime.distant_past()
+    :giving_up(_) | :late_answer_owed(_) | :probe_due(_) => MonotonicTime.distant_past()
     :probe_sent(probing) => probing.quiet_since + probing.patience
   }
 }

@@ -10,8 +10,7 @@ fn waiting_for(wanted: AnswerKind?) -> Tracker {
 
 fn timed_out() -> Tracker {
   var tracker = waiting_for(none)
-  tracker.check_deadline(at(10s))
-  expect tracker.collect_given_up() == :unknown(:timed_out)
+  expect tracker.collect_timeout(at(10s)) == :unknown(:timed_out)
   tracker
 }
 
@@ -40,17 +39,23 @@ test "only an OK may follow an answer" {
 
 test "a command isn't given up before its deadline" {
   var tracker = waiting_for(none)
-  tracker.check_deadline(at(10s - 1us))
+  expect tracker.collect_timeout(at(10s - 1us)) is none
   expect tracker.collect_given_up() is none and tracker.next_deadline() == at(10s)
   expect tracker.on_reply(:ok) == :finished(:done)
 }
 
 test "a command is given up once, for the first cause" (first: Cause, second: Cause) {
-  var tracker = waiting_for(none)
-  tracker.lose_step(first)
-  tracker.lose_step(second)
-  expect tracker.collect_given_up() == :unknown(first)
-  expect tracker.collect_given_up() is none
+  var tracker = waiting_for(none), outcomes = List<Outcome>()
+  for cause in [first, second] {
+    if cause is not :timed_out {
+      tracker.lose_step(cause)
+    } else if tracker.collect_timeout(at(10s)) is some(outcome) {
+      outcomes.push(outcome)
+    }
+  }
+
+  if tracker.collect_given_up() is some(outcome) { outcomes.push(outcome) }
+  expect outcomes == [:unknown(first)] and tracker.collect_given_up() is none
 }
 
 test "only the new probe's number counts, and only once it has been sent" {
