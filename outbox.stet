@@ -183,7 +183,7 @@ pub fn Outbox.reset(edit self) {
   @session.reset()
 
   // If that cut a message short, the `message_damaged` comes first, and has the same effect.
-  if not @session.owes_damage_report { @oldest.on_late_replies_over() }
+  if not @session.is_receiving() { @oldest.on_late_replies_over() }
 }
 
 // What one step of polling came to.
@@ -220,25 +220,27 @@ internal fn Outbox.step(edit self, edit input: Input, now: MonotonicTime) -> Ste
   if @collect_report(now) is some(report) { return :event(report) }
 
   had_input = input.rest.size > 0
-  oldest_probe = @session.tracker.oldest_open_probe()
-  event = @session.poll_token(edit input, now)
-  probes_closed = @session.tracker.oldest_open_probe() -% oldest_probe
-  if probes_closed > 0 {
-    @oldest.on_probe_answer(skipped_probes: probes_closed - 1, now)
+  if @poll_session(edit input, now) is some(step) { return step }
+  if had_input { return :quiet }
+  if @start_send(now) is some(request) { :event(:write(request)) } else { :idle }
+}
+
+// Tells the oldest message what the session makes of one token. Returns none if there's no event.
+fn Outbox.poll_session(edit self, edit input: Input, now: MonotonicTime) -> Step? {
+  progress = @session.poll_token(edit input, now)
+
+  // This goes before the `ready` that may come with it, since it can show that a late ERROR was the
+  // send's refusal, and `ready` would put the message in doubt.
+  if progress.answered_probe is some(probe) { @oldest.on_probe_answer(probe, now) }
+
+  event = try progress.event
+  if event is :finished(outcome) and @oldest.stage is :sending {
+    @oldest.on_outcome(outcome, now)
+    return :send_ended(outcome)
   }
 
-  match event {
-    some(:finished(outcome)) if @oldest.stage is :sending => {
-      @oldest.on_outcome(outcome, now)
-      :send_ended(outcome)
-    }
-    some(other) => {
-      observe(edit @oldest, other)
-      :event(:session(other))
-    }
-    none if had_input => :quiet
-    none => if @start_send(now) is some(request) { :event(:write(request)) } else { :idle }
-  }
+  observe(edit @oldest, event)
+  :event(:session(event))
 }
 
 fn observe(edit oldest: Delivery, event: Event) {
@@ -287,9 +289,7 @@ fn Outbox.next_expiry(self) -> MonotonicTime? {
 
 // When the oldest message is due to be written, unless something other than time holds it up.
 fn Outbox.next_send(self) -> MonotonicTime? {
-  if @queue.is_empty() or not @session.is_ready() or @session.scanner.is_in_message() {
-    return none
-  }
+  if @queue.is_empty() or not @session.is_ready() or @session.is_receiving() { return none }
 
   match @oldest.stage {
     :unsent => @paused_until

@@ -12,7 +12,7 @@ must only panic explicitly
 import ./src/commands
 import ./src/scanner { Item, Scanner, Token }
 import ./src/shapes
-import ./src/tracker { Disruption, Silence, Tracker }
+import ./src/tracker { Disruption, OpenProbe, Silence, Tracker }
 
 pub type Command = commands.Command
 pub type Request = commands.Request
@@ -105,6 +105,13 @@ pub fn Session.is_ready(self) -> Bool { @tracker.is_ready() }
 // Whether a command has been accepted, and `poll` has yet to return its outcome.
 pub fn Session.is_busy(self) -> Bool { @tracker.owes_outcome() }
 
+// Whether `poll` has returned a `message_start`, and has yet to return that message's end.
+internal fn Session.is_receiving(self) -> Bool {
+  claim result == @owes_message_end()
+
+  @owes_damage_report or @scanner.is_in_message()
+}
+
 // Starts a command, and returns the bytes to write for it.
 pub fn Session.submit(edit self, command: Command, deadline: MonotonicTime) -> Request
     fails NotAccepted {
@@ -158,7 +165,7 @@ pub fn Session.poll(edit self, edit input: Input, now: MonotonicTime) -> Event? 
     invariant start.to(self, input.rest, none).is_quiet()
 
     spec so_far = start.to(self, input.rest, none)
-    event = @read_token(edit input, now)
+    event = @read_token(edit input, now).event
     proof parts_join(so_far, self, input.rest, event)
     if event is not none { return event }
   }
@@ -169,21 +176,29 @@ pub fn Session.poll(edit self, edit input: Input, now: MonotonicTime) -> Event? 
   event
 }
 
-// Like `poll`, but it reads one token at most, and returns none if that's worth no event. So a
-// caller can act on an earlier probe's answer, which gives none, before what follows it is read.
-internal fn Session.poll_token(edit self, edit input: Input, now: MonotonicTime) -> Event? {
+// What `poll_token` came to. A probe's answer only gives an event if it's the last probe's.
+internal data Progress { event: Event?, answered_probe: OpenProbe? = none }
+
+// Like `poll`, but it reads one token at most, even if that's worth no event. So a caller can act
+// on an earlier probe's answer before what follows it is read.
+internal fn Session.poll_token(edit self, edit input: Input, now: MonotonicTime) -> Progress {
   spec start = Start { session: old self, bytes: old input.rest, now }
 
-  claim if result is none and start.bytes.size > 0 {
+  claim if result.event is none and start.bytes.size > 0 {
     start.to(self, input.rest, none).is_quiet() and input.rest.size < start.bytes.size
   } else {
-    start.to(self, input.rest, result).keeps_the_rules()
+    start.to(self, input.rest, result.event).keeps_the_rules()
   }
 
-  claim start.to(self, input.rest, result).closes_probes_by_their_answers()
+  claim start.to(self, input.rest, result.event)
+    .closes_probes_by_their_answers(result.answered_probe)
 
-  if @collect_owed() is some(event) { return event }
-  if input.rest.size > 0 { @read_token(edit input, now) } else { @check_time(now) }
+  if @collect_owed() is some(event) { return Progress { event } }
+  if input.rest.size > 0 {
+    @read_token(edit input, now)
+  } else {
+    Progress { event: @check_time(now) }
+  }
 }
 
 // When to call `poll` even if nothing arrives. It may be in the past. A ready session has one
@@ -228,15 +243,16 @@ fn Session.collect_owed(edit self) -> Event? {
   :late(:answer(try @tracker.collect_late_answer()))
 }
 
-fn Session.read_token(edit self, edit input: Input, now: MonotonicTime) -> Event? {
+fn Session.read_token(edit self, edit input: Input, now: MonotonicTime) -> Progress {
   spec start = Start { session: old self, bytes: old input.rest, now }
 
   proved require input.rest.size > 0 and not @owes_event()
 
   claim input.rest.size < start.bytes.size
-  claim if result is none { start.to(self, input.rest, none).is_quiet() }
-  claim if result is not none { start.to(self, input.rest, result).keeps_the_rules() }
-  claim start.to(self, input.rest, result).closes_probes_by_their_answers()
+  claim if result.event is none { start.to(self, input.rest, none).is_quiet() }
+  claim if result.event is not none { start.to(self, input.rest, result.event).keeps_the_rules() }
+  claim start.to(self, input.rest, result.event)
+    .closes_probes_by_their_answers(result.answered_probe)
 
   (size, token) = @scanner.scan(input.rest)
   input.rest = input.rest[size..]
@@ -246,6 +262,12 @@ fn Session.read_token(edit self, edit input: Input, now: MonotonicTime) -> Event
   if token is :message_end | :message_damaged { @overdue_timer_start = none }
 
   prove start.session.heard(start.bytes, input.rest) == token.items()
+  answered_probe = if token is :line(:probe_answer(number)) {
+    @tracker.open_probe(number)
+  } else {
+    none
+  }
+
   event = @interpret(token, now)
 
   // Taking the rules one at a time shows which of them a later change has broken.
@@ -258,7 +280,7 @@ fn Session.read_token(edit self, edit input: Input, now: MonotonicTime) -> Event
   prove call.reports_late_replies()
   prove call.is_ready_only_after_probe()
   prove call.loses_step_for_a_reason()
-  event
+  Progress { event, answered_probe }
 }
 
 fn Session.check_time(edit self, now: MonotonicTime) -> Event? {

@@ -254,14 +254,15 @@ spec fn Poll.numbers_each_probe(self) -> Bool {
 }
 
 // This is for a call that reads one token at most. Only reading a probe's answer closes it, along
-// with any before it.
-spec fn Poll.closes_probes_by_their_answers(self) -> Bool {
+// with any before it, and the call says whether there were any.
+spec fn Poll.closes_probes_by_their_answers(self, answered: OpenProbe?) -> Bool {
+  was_oldest = @before.tracker.oldest_open_probe()
   oldest = @after.tracker.oldest_open_probe()
-  if oldest != @before.tracker.oldest_open_probe() {
-    @before.tracker.awaited_probe() is not none
-      and @heard() == [:line(:probe_answer(oldest -% 1))]
-      and @event is none | some(:ready)
-  }
+  if answered is none { return oldest == was_oldest }
+  @before.tracker.awaited_probe() is not none
+    and @heard() == [:line(:probe_answer(oldest -% 1))]
+    and @event is none | some(:ready)
+    and (answered is some(:oldest)) == (oldest -% 1 == was_oldest)
 }
 
 // After a boot or anything unreadable, no reply is even reported until a probe is answered.

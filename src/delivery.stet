@@ -1,6 +1,6 @@
 // Decides what has become of an outbox's oldest message. It knows nothing of bytes or of the queue.
 import ./shapes { Reply }
-import ./tracker { Outcome }
+import ./tracker { OpenProbe, Outcome }
 
 const no_link: u16 = 2
 const max_retries = 2  // So the third refusal rejects a message.
@@ -52,9 +52,9 @@ pub fn Delivery.on_late_reply(edit self, reply: Reply) {
 
 // The modem answers in order, so all that it says before the first probe's answer is about the
 // send. If that answer was skipped, an ERROR may have come in its place.
-pub fn Delivery.on_probe_answer(edit self, skipped_probes: u32, now: MonotonicTime) {
+pub fn Delivery.on_probe_answer(edit self, probe: OpenProbe, now: MonotonicTime) {
   match @stage {
-    :timed_out(:one_error(code)) if skipped_probes == 0 => @refuse(code, now)
+    :timed_out(:one_error(code)) if probe is :oldest => @refuse(code, now)
     :timed_out(_) => @stage = :timed_out(:inconclusive)
     else => {}
   }

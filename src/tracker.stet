@@ -42,6 +42,9 @@ pub type Verdict =
 // What a probe's answer turned out to be.
 pub type ProbeVerdict = back_in_step | still_out_of_step | stray
 
+// Of the probes that could still be answered, the one that was written first, or any other.
+pub type OpenProbe = oldest | later
+
 type Pending {
   wanted: AnswerKind?,
   deadline: MonotonicTime,
@@ -94,9 +97,17 @@ pub fn Tracker.is_ready(self) -> Bool { @phase is :ready }
 
 pub fn Tracker.owes_outcome(self) -> Bool { @phase is :waiting(_) | :giving_up(_) }
 
+// Returns none unless the probe with this number has been written, and could still be answered.
+pub fn Tracker.open_probe(self, number: u32) -> OpenProbe? {
+  :probe_sent(probing) = @phase else return none
+  is_last = number == @probe_number -% 1
+  if not is_last and number -% probing.oldest >= @probe_number -% probing.oldest { return none }
+  if number == probing.oldest { :oldest } else { :later }
+}
+
 // The first probe that could still be answered, whether or not it has been written. When one is
 // answered, this moves just past it, and nothing else changes it.
-pub fn Tracker.oldest_open_probe(self) -> u32 {
+pub spec fn Tracker.oldest_open_probe(self) -> u32 {
   if @phase is :probe_sent(probing) { probing.oldest } else { @probe_number }
 }
 
@@ -234,6 +245,7 @@ fn Pending.accept(edit self, reply: Reply) -> Verdict {
 }
 
 pub fn Tracker.on_probe_answer(edit self, number: u32, now: MonotonicTime) -> ProbeVerdict {
+  is_open = @open_probe(number) is not none
   match edit @phase {
     // No probe is owed an answer, so the one that put the two ends in step may have been an earlier
     // run's, with more of that run's replies behind it.
@@ -246,8 +258,7 @@ pub fn Tracker.on_probe_answer(edit self, number: u32, now: MonotonicTime) -> Pr
       :back_in_step
     }
     :probe_sent(probing) => {
-      is_outstanding = number -% probing.oldest < @probe_number -% probing.oldest
-      if is_outstanding {
+      if is_open {
         probing.silence = :ended
         probing.back_off(number, now)
       }
