@@ -61,7 +61,7 @@ pub type Outbox {
   claim @queued_bytes == @queue.items().sum(message => message.bytes.size)
   claim @queue.size <= @max_messages and 0 <= @queued_bytes <= @max_bytes
   claim @queue.size <= @added
-  claim if @queue.is_empty() { @oldest.stage is :unsent }
+  claim if @queue.is_empty() { @oldest.stage is :sendable }
   claim @stage_fits_session()
 
 // The session may be in any state. From now on, call the outbox's methods in place of its own.
@@ -282,7 +282,7 @@ fn Outbox.remove_oldest(edit self) -> (Int, Message) {
 // taken it to the shore, since the report would be false.
 fn Outbox.next_expiry(self) -> MonotonicTime? {
   match @oldest.stage {
-    :unsent | :refused(_) => @queue.first()?.expiry
+    :sendable | :refused(_) => @queue.first()?.expiry
     :sending | :timed_out(_) | :settled(_) => none
   }
 }
@@ -292,7 +292,7 @@ fn Outbox.next_send(self) -> MonotonicTime? {
   if @queue.is_empty() or not @session.is_ready() or @session.is_receiving() { return none }
 
   match @oldest.stage {
-    :unsent => @paused_until
+    :sendable => @paused_until
     :refused(since) => max(since + @retry_wait, @paused_until)
     :sending | :timed_out(_) | :settled(_) => none
   }

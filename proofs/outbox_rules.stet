@@ -23,7 +23,7 @@ spec fn Outbox.stage_fits_session(self) -> Bool {
       @session.is_busy() and if @session.is_waiting() { @session.tracker.wanted() == :sent }
     }
     :timed_out(_) => @session.is_out_of_step()
-    :unsent | :refused(_) | :settled(_) => true
+    :sendable | :refused(_) | :settled(_) => true
   }
 }
 
@@ -72,7 +72,7 @@ spec fn Outbox.expiry_allows(self, event: OutboxEvent?, now: MonotonicTime) -> B
 // Nothing holds up the oldest message's expiry but a send of its own, or the report that one led
 // to.
 spec fn Outbox.owes_expiry(self, now: MonotonicTime) -> Bool {
-  @oldest_is_stale(now) and @oldest.stage is :unsent | :refused(_)
+  @oldest_is_stale(now) and @oldest.stage is :sendable | :refused(_)
 }
 
 // Only `in_doubt` moves the end of the pause, and nothing is written before that.
@@ -119,7 +119,7 @@ spec fn Outbox.is_due(self, now: MonotonicTime) -> Bool {
 internal spec fn Outbox.steps_left(self, input: [u8], now: MonotonicTime) -> Int {
   @session.events_left(input, now)
     + 5 * (input.size + @queue.size)
-    + 4 * Int(@oldest.stage is :unsent | :refused(_))
+    + 4 * Int(@oldest.stage is :sendable | :refused(_))
 }
 
 internal spec fn Step.as_poll(
@@ -171,18 +171,18 @@ internal spec fn Outbox.goes_by_what_it_heard(
     earlier.awaited_probe() is not none and heard == [:line(:probe_answer(first_probe))]
   is_write = step is :event(:write(_))
   if step is :event(:expired(_, _)) {
-    return before.oldest.stage is :unsent | :refused(_) and @oldest.stage is :unsent
+    return before.oldest.stage is :sendable | :refused(_) and @oldest.stage is :sendable
   }
 
   is_report = step is :event(:delivered(_, _) | :rejected(_, _, _, _) | :in_doubt(_, _, _))
   is_report == (before.oldest.stage is :settled(_)) and match (before.oldest.stage, @oldest.stage) {
-    (:settled(:delivered(id)), :unsent) => step is :event(:delivered(_, given)) and given == id
-    (:settled(:rejected(code)), :unsent) =>
+    (:settled(:delivered(id)), :sendable) => step is :event(:delivered(_, given)) and given == id
+    (:settled(:rejected(code)), :sendable) =>
       step is :event(:rejected(_, given, _, _)) and given == code
-    (:settled(:in_doubt), :unsent) => step is :event(:in_doubt(_, _, _))
-    (:unsent | :refused(_), :sending) => is_write
+    (:settled(:in_doubt), :sendable) => step is :event(:in_doubt(_, _, _))
+    (:sendable | :refused(_), :sending) => is_write
     _ if is_write => false
-    (:unsent | :refused(_), :unsent | :refused(_)) => true
+    (:sendable | :refused(_), :sendable | :refused(_)) => true
     (:sending, :sending) | (:sending | :timed_out(_), :settled(:in_doubt)) => true
     (:sending, :settled(:delivered(id))) =>
       before.session.is_waiting() and replies == [:answer(:sent(id)), :ok]

@@ -8,7 +8,7 @@ spec fn FarEnd.fits(self, box: Outbox) -> Bool {
 
 spec fn FarEnd.fits_stage(self, stage: Stage, tracker: Tracker) -> Bool {
   match stage {
-    :unsent | :refused(_) => @last_send is none | some(:refused(_))
+    :sendable | :refused(_) => @last_send is none | some(:refused(_))
     :sending => {
       @last_send == @handling.truth
         and @more_errors == @handling.more_errors

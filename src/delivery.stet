@@ -3,7 +3,7 @@ import ./shapes { Reply }
 import ./tracker { OpenProbe, Outcome }
 
 const no_link: u16 = 2
-const max_retries = 2  // So the third refusal rejects a message.
+const max_refusals = 3  // The last of these rejects a message.
 
 pub type Fate = delivered(u32) | rejected(u16) | in_doubt
 
@@ -14,15 +14,17 @@ pub type Evidence =
   | inconclusive    // No ERROR can count any more, though a +SENT would.
 
 pub type Stage =
-  | unsent                  // It goes as soon as a send can start.
+  | sendable                // It's new, or the link has come up since its last refusal.
   | sending                 // The session's pending command is its send.
   | refused(MonotonicTime)  // The retry wait began at this time.
   | timed_out(Evidence)
   | settled(Fate)
 
+type Refusals = Int where 0 <= it < max_refusals
+
 pub type Delivery {
-  pub readonly stage: Stage = :unsent,
-  retries: Int = 0,  // Those for having no link aren't counted.
+  pub readonly stage: Stage = :sendable,
+  refusals: Refusals = 0,  // Those for having no link aren't counted.
 }
 
 pub fn Delivery.new() -> Delivery { Delivery {} }
@@ -66,14 +68,13 @@ pub fn Delivery.on_late_replies_over(edit self) {
 }
 
 pub fn Delivery.on_link_up(edit self) {
-  if @stage is :refused(_) { @stage = :unsent }
+  if @stage is :refused(_) { @stage = :sendable }
 }
 
 fn Delivery.refuse(edit self, code: u16, now: MonotonicTime) {
-  if code == no_link {
-    @stage = :refused(now)
-  } else if @retries < max_retries {
-    @retries += 1
+  refusals = if code == no_link { @refusals } else { @refusals + 1 }
+  if refusals < max_refusals {
+    @refusals = refusals
     @stage = :refused(now)
   } else {
     @stage = :settled(:rejected(code))
