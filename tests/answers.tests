@@ -40,5 +40,5 @@ test "a fetch delivers the waiting message, and then says how many are left" {
   var session = busy_session(:fetch_mail)
   expect events(edit session, "!MSG: 4,2:hi\r\n+MAIL: 1\r\nOK\r\n")
       is [:message_start(_), :message_bytes(piece), :message_end, :finished(:answered(:mail(1)))]
-    and piece == "hi".bytes
+    and piece == "hi"
 }

@@ -1,6 +1,6 @@
 // Everything that puts the two ends out of step, in every state that a session can be in.
-import satmodem { Cause, Event, Session }
-import ./helpers { at, busy_session, events, is_probe, ready_session }
+import satmodem { Cause, Session }
+import ./helpers { Seen, at, busy_session, events, probe, ready_session }
 
 type Disruption = boot | garbled_line | damaged_message | reset
 
@@ -13,7 +13,7 @@ fn Disruption.cause(self) -> Cause {
 }
 
 // Returns the events that follow the report of the disruption itself.
-fn disrupt(edit session: Session, disruption: Disruption, elapsed: Duration = 0s) -> List<Event> {
+fn disrupt(edit session: Session, disruption: Disruption, elapsed: Duration = 0s) -> List<Seen> {
   if disruption is :reset { session.reset() }
   (bytes, reports) = match disruption {
     :boot => ("!BOOT\r\n", 1)
@@ -42,7 +42,7 @@ fn expect_recovery(edit session: Session, elapsed: Duration = 0s) {
 
 test "a disruption makes a ready session probe" {
   var session = ready_session()
-  expect disrupt(edit session, each(Disruption.all)) is [probe] and is_probe(probe, 2)
+  expect disrupt(edit session, each(Disruption.all)) == [probe(2)]
   expect_recovery(edit session)
 }
 
@@ -50,9 +50,7 @@ test "a disruption ends the pending command, even if its answer has come" {
   disruption = each(Disruption.all)
   var session = busy_session(:check_signal)
   expect events(edit session, each("", "+SIG: 1\r\n")) is []
-  expect disrupt(edit session, disruption) is [:finished(:unknown(cause)), probe]
-    and cause == disruption.cause()
-    and is_probe(probe, 2)
+  expect disrupt(edit session, disruption) == [:finished(:unknown(disruption.cause())), probe(2)]
   expect_recovery(edit session)
 }
 

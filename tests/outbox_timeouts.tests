@@ -1,13 +1,13 @@
 // What becomes of a message whose send times out.
 import satmodem { MessageHeader }
 import satmodem/outbox { Outbox }
-import ./helpers { Seen, at, ready_session }
-import ./outbox_helpers { Line, Told, each_sending_a, poll_all, poll_one, probe, write }
+import ./helpers {
+  Conversation, Seen, at, each_conversation, each_sending_a, probe, ready_session, write,
+}
 
-const late_sent: Told = :session(:late(:answer(:sent(7))))
-const ready: Told = :session(:ready)
+const late_sent: Seen = :late(:answer(:sent(7)))
 
-fn each_timed_out() -> Line {
+fn each_timed_out() -> Conversation<Outbox> {
   var line = each_sending_a()
   expect line.hear("", 30s) == [probe(6)]
   line
@@ -16,7 +16,7 @@ fn each_timed_out() -> Line {
 test "a late +SENT delivers a message, even without its OK" {
   var line = each_timed_out()
   expect line.hear("+SENT: 7\r\n", 31s) == [late_sent, :delivered(1, 7)]
-  expect line.hear("OK\r\n+SYNC: 6\r\n", 31s) == [:session(:late(:ok)), ready, write("B")]
+  expect line.hear("OK\r\n+SYNC: 6\r\n", 31s) == [:late(:ok), :ready, write("B")]
 }
 
 test "so does one whose OK misses the deadline" {
@@ -27,24 +27,24 @@ test "so does one whose OK misses the deadline" {
 
 test "a reset in response to the late +SENT doesn't undo it" {
   var line = each_timed_out()
-  expect poll_one(edit line.box, "+SENT: 7\r\n", 31s) == late_sent
-  line.box.reset()
+  expect line.poll_once("+SENT: 7\r\n", 31s) == late_sent
+  line.host.reset()
   expect line.hear("", 31s) == [:delivered(1, 7)]
 }
 
 test "its room isn't free until the report has been polled" {
-  var box = Outbox(ready_session(first_probe: 5), max_messages: 1)
-  _ = box.add("A")
-  expect poll_all(edit box, "", 0s) == [write("A")] and poll_all(edit box, "", 30s) == [probe(6)]
-  expect poll_one(edit box, "+SENT: 7\r\n", 31s) == late_sent
-  expect box.add("B") fails :full
-  expect poll_one(edit box, "", 31s) == :delivered(1, 7) and box.add("B") == 2
+  var line = each_conversation(Outbox(ready_session(first_probe: 5), max_messages: 1))
+  _ = line.host.add("A")
+  expect line.hear("", 0s) == [write("A")] and line.hear("", 30s) == [probe(6)]
+  expect line.poll_once("+SENT: 7\r\n", 31s) == late_sent
+  expect line.host.add("B") fails :full
+  expect line.poll_once("", 31s) == :delivered(1, 7) and line.host.add("B") == 2
 }
 
 test "a message with no late reply is in doubt once the session is ready" {
   var line = each_timed_out()
   expect line.hear("", 32s) == [probe(7)]
-  expect line.hear("+SYNC: 6\r\n+SYNC: 7\r\n", 33s) == [ready, :in_doubt(1, "A", none)]
+  expect line.hear("+SYNC: 6\r\n+SYNC: 7\r\n", 33s) == [:ready, :in_doubt(1, "A", none)]
   expect line.hear("", 43s) == [write("B")]
 }
 
@@ -52,49 +52,46 @@ test "it's in doubt at once after a boot or a garbled line" {
   var line = each_timed_out()
   (bytes, event) = each(("?\r\n", Seen.garbled), ("!BOOT\r\n", Seen.notice(:booted)))
   expect line.hear("{bytes}+SENT: 7\r\nOK\r\n+SYNC: 6\r\n", 31s)
-    == [:session(event), :in_doubt(1, "A", none), ready]
+    == [event, :in_doubt(1, "A", none), :ready]
   expect line.hear("", 41s) == [write("B")]
 }
 
 test "it's in doubt at once after a reset" {
   var line = each_timed_out()
-  line.box.reset()
-  expect line.box.next_deadline() == MonotonicTime.distant_past()
+  line.host.reset()
+  expect line.host.next_deadline() == MonotonicTime.distant_past()
   expect line.hear("", 31s) == [:in_doubt(1, "A", none)]
-  expect line.box.next_deadline() == at(32s)
+  expect line.host.next_deadline() == at(32s)
 }
 
 test "it's in doubt straight after a message that's damaged, or that a reset cuts short" {
   var line = each_timed_out()
-  expect line.hear("!MSG: 1,0:", 31s)
-    == [:session(:message_start(MessageHeader { id: 1, size: 0 }))]
+  expect line.hear("!MSG: 1,0:", 31s) == [:message_start(MessageHeader { id: 1, size: 0 })]
   resets = each(0..3)
-  for _ in 0..resets { line.box.reset() }
+  for _ in 0..resets { line.host.reset() }
   expect line.hear(if resets == 0 { "?\n" } else { "" }, 31s)
-    == [:session(:message_damaged), :in_doubt(1, "A", none)]
+    == [:message_damaged, :in_doubt(1, "A", none)]
 }
 
 test "a payload that spells a +SENT delivers nothing" {
   var line = each_timed_out()
-  line.read_size = 100
-  expect line.hear("!MSG: 1,10:+SENT: 9\r\n\r\n", 31s).last() == Told.session(:message_end)
+  expect line.hear("!MSG: 1,10:+SENT: 9\r\n\r\n", 31s).last() == Seen.message_end
   expect line.hear("+SENT: 7\r\n", 31s) == [late_sent, :delivered(1, 7)]
 }
 
 test "a command that's submitted in response to `ready` goes before the next send" {
   var line = each_timed_out()
-  expect poll_one(edit line.box, "+SYNC: 6\r\n", 31s) == ready
-  _ = line.box.submit(:send("own"), at(40s))
+  expect line.poll_once("+SYNC: 6\r\n", 31s) == :ready
+  _ = line.host.submit(:send("own"), at(40s))
   expect line.hear("+SENT: 7\r\nOK\r\n", 32s)
-    == [:in_doubt(1, "A", none), :session(:finished(:answered(:sent(7))))]
+    == [:in_doubt(1, "A", none), :finished(:answered(:sent(7)))]
   expect line.hear("", 42s) == [write("B")]
 }
 
 test "it does so when that send is already due" {
   var line = each_timed_out()
   expect line.hear("+SENT: 7\r\n", 31s) == [late_sent, :delivered(1, 7)]
-  expect poll_one(edit line.box, "+SYNC: 6\r\n", 31s) == ready
-  _ = line.box.submit(:send("own"), at(40s))
-  expect line.hear("+SENT: 8\r\nOK\r\n", 32s)
-    == [:session(:finished(:answered(:sent(8)))), write("B")]
+  expect line.poll_once("+SYNC: 6\r\n", 31s) == :ready
+  _ = line.host.submit(:send("own"), at(40s))
+  expect line.hear("+SENT: 8\r\nOK\r\n", 32s) == [:finished(:answered(:sent(8))), write("B")]
 }

@@ -1,28 +1,28 @@
 // A message that stays open to its limit.
 import satmodem { Input, MessageHeader, Session }
-import ./helpers { Conversation, Seen, at, each_conversation }
+import ./helpers { Conversation, Seen, at, each_ready_session, probe, send }
 
-fn each_with_limit(message_limit: Duration) -> Conversation {
-  each_conversation(Session(first_probe: 5, message_limit: message_limit))
+fn each_with_limit(message_limit: Duration) -> Conversation<Session> {
+  each_ready_session(Session(first_probe: 5, message_limit: message_limit))
 }
 
 fn start(id: u32, size: u16) -> Seen { :message_start(MessageHeader { id, size }) }
 
 test "an idle session warns once after 2 minutes, whatever the payload swallows meanwhile" {
-  var line = each_conversation()
+  var line = each_ready_session()
   expect line.hear("!MSG: 1,1000:abc", 1s) == [start(1, 1000), :message_bytes("abc")]
-  expect line.session.is_ready() and line.session.next_deadline() == at(121s)
+  expect line.host.is_ready() and line.host.next_deadline() == at(121s)
   for (notice, elapsed) in [("!BOOT\r\n", 10s), ("!SIG: 3\r\n", 100s)] {
     expect line.hear(notice, elapsed) == [:message_bytes(notice)]
-    expect line.session.is_ready() and line.session.next_deadline() == at(121s)
+    expect line.host.is_ready() and line.host.next_deadline() == at(121s)
   }
 
   expect line.hear("", 120_999ms) == []
   expect line.hear("", 121s) == [:message_overdue]
-  expect line.session.is_ready() and line.session.next_deadline() is none
+  expect line.host.is_ready() and line.host.next_deadline() is none
   expect line.hear("", 121s + 1h) == []
-  line.session.reset()
-  expect line.hear("", 121s + 1h) == [:message_damaged, :probe("AT+SYNC=6\r")]
+  line.host.reset()
+  expect line.hear("", 121s + 1h) == [:message_damaged, probe(6)]
 }
 
 test "an overdue message can still end, and one that ends in a late poll's input gets no warning" {
@@ -31,63 +31,59 @@ test "an overdue message can still end, and one that ends in a late poll's input
   expect line.hear("", 11s) == [:message_overdue]
   expect line.hear("OK\r\n\r\n!MSG: 2,1:x\r", 12s)
     == [:message_bytes("OK\r\n"), :message_end, start(2, 1), :message_bytes("x")]
-  expect line.session.next_deadline() == at(22s)
+  expect line.host.next_deadline() == at(22s)
   expect line.hear("\n", 30s) == [:message_end]
-  expect line.session.next_deadline() is none
+  expect line.host.next_deadline() is none
 }
 
 test "the warning comes after an outcome and its late answer, and before the probe" {
   var line = each_with_limit(5s)
-  line.send("A", due: 6s)
+  send(edit line.host, "A", due: 6s)
   expect line.hear("+SENT: 7\r\n!MSG: 1,9:ab", 1s) == [start(1, 9), :message_bytes("ab")]
-  expect line.hear("", 6s) == [
-    :finished(:unknown(:timed_out)),
-    :late(:answer(:sent(7))),
-    :message_overdue,
-    :probe("AT+SYNC=6\r"),
-  ]
-  expect line.session.next_deadline() == at(8s)
+  expect line.hear("", 6s)
+    == [:finished(:unknown(:timed_out)), :late(:answer(:sent(7))), :message_overdue, probe(6)]
+  expect line.host.next_deadline() == at(8s)
 }
 
 test "a command goes on through a warning" {
   var line = each_with_limit(5s)
-  line.send("A", due: 10s)
+  send(edit line.host, "A", due: 10s)
   expect line.hear("+SENT: 7\r\n!MSG: 1,0:", 1s) == [start(1, 0)]
-  expect line.session.next_deadline() == at(6s)
+  expect line.host.next_deadline() == at(6s)
   expect line.hear("\r", 6s) == [:message_overdue]
-  expect line.session.next_deadline() == at(10s)
+  expect line.host.next_deadline() == at(10s)
   expect line.hear("\nOK\r\n", 7s) == [:message_end, :finished(:answered(:sent(7)))]
 }
 
 test "probes and late replies go on through a warning" {
   var line = each_with_limit(1s)
-  line.send("A")
-  expect line.hear("", 5s) == [:finished(:unknown(:timed_out)), :probe("AT+SYNC=6\r")]
+  send(edit line.host, "A")
+  expect line.hear("", 5s) == [:finished(:unknown(:timed_out)), probe(6)]
   expect line.hear("!MSG: 1,1:", 5s) == [start(1, 1)]
-  expect line.session.next_deadline() == at(6s)
+  expect line.host.next_deadline() == at(6s)
   expect line.hear("x", 6s) == [:message_bytes("x"), :message_overdue]
-  expect line.session.next_deadline() == at(7s)
-  expect line.hear("", 7s) == [:probe("AT+SYNC=7\r")]
+  expect line.host.next_deadline() == at(7s)
+  expect line.hear("", 7s) == [probe(7)]
   expect line.hear("\r\nERROR: 2\r\n+SYNC: 7\r\n", 8s) == [:message_end, :late(:error(2)), :ready]
 }
 
 test "the limit runs from the end of the header" {
-  var line = each_conversation()
-  expect line.hear("!MSG: 1,1", 1s) == [] and line.session.next_deadline() is none
-  expect line.hear(":", 1h) == [start(1, 1)] and line.session.next_deadline() == at(1h + 2m)
+  var line = each_ready_session()
+  expect line.hear("!MSG: 1,1", 1s) == [] and line.host.next_deadline() is none
+  expect line.hear(":", 1h) == [start(1, 1)] and line.host.next_deadline() == at(1h + 2m)
 }
 
 test "a message that's damaged or cut short by a reset gets no warning" {
-  var line = each_conversation()
+  var line = each_ready_session()
   expect line.hear("!MSG: 1,0:", 1s) == [start(1, 0)]
   bytes = each("?", "")
-  if bytes.is_empty() { line.session.reset() }
-  expect line.hear(bytes, 1h) == [:message_damaged, :probe("AT+SYNC=6\r")]
-  expect line.session.next_deadline() == at(1h + 2s)
+  if bytes.is_empty() { line.host.reset() }
+  expect line.hear(bytes, 1h) == [:message_damaged, probe(6)]
+  expect line.host.next_deadline() == at(1h + 2s)
 }
 
 test "the largest payload is unchanged by a warning in the middle of it" {
-  var line = each_conversation()
+  var line = each_ready_session()
   payload = "\nOK\r\n".repeat(13_107)
   (first, rest) = (payload[..30_000], payload[30_000..])
   expect line.hear("!MSG: 1,65535:{first}") == [start(1, 65_535), :message_bytes(first)]

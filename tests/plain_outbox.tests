@@ -3,8 +3,7 @@
 import random { Rng }
 import satmodem { Event, Input, Reply, Session }
 import satmodem/outbox { Outbox }
-import ./helpers { at, seen }
-import ./outbox_helpers { Told, poll_all, write }
+import ./helpers { Seen, at, events, seen, write }
 
 const max_messages = 3
 const max_bytes = 6
@@ -33,10 +32,10 @@ type Model {
   is_receiving: Bool = false,
   last_probe: u32 = 0,
   late_refusals: Int = 0,
-  told: List<Told> = [],
+  told: List<Seen> = [],
 }
 
-fn Model.report(edit self, report: fn(Message) -> Told) {
+fn Model.report(edit self, report: fn(Message) -> Seen) {
   @told.push(report(@messages.remove(0)))
   @timeout = none
 }
@@ -85,7 +84,7 @@ fn Model.hear_event(edit self, event: Event) {
     return
   }
 
-  @told.push(:session(seen(event)))
+  @told.push(seen(event))
   if event is :ready { @hear_probe_answer(@last_probe) }
   if event is :probe(request) {
     @last_probe = number_in(request.bytes().utf8_lossy(), "AT+SYNC=")
@@ -224,7 +223,7 @@ fn expect_agreement(seed: u32, first_probe: u32, gives_expiries: Bool = false) -
     known = model.told.size
     bytes = act(edit box, edit model, edit rng)
     model.read(bytes)
-    expect poll_all(edit box, bytes, model.elapsed) == model.told[known..]
+    expect events(edit box, bytes, model.elapsed) == model.told[known..]
     expect box.next_deadline() == model.next_deadline()
     expect box.is_empty() == model.messages.is_empty()
   }

@@ -2,7 +2,7 @@
 // keeps a list of its probes. They have to agree on every event, and on when to wake up next.
 import random
 import satmodem { Answer, Cause, Command, Input, MessageHeader, Outcome, Reply, Session }
-import ./helpers { Seen, at, seen }
+import ./helpers { Seen, at, events, probe }
 
 type Asked = check_signal | set_radio | send | send_with_cr
 
@@ -125,7 +125,7 @@ fn Model.look_at_clock(edit self) {
     @silence = Silence { warn_from: @now + @message_limit }
   }
 
-  @seen.push(:probe("AT+SYNC={@next_number}\r"))
+  @seen.push(probe(@next_number))
   @outstanding.push(@next_number)
   @next_number = @next_number +% 1
   @waiting_since = @now
@@ -249,8 +249,7 @@ fn expect_agreement(seed: u32, first_probe: u32, interval: Duration) -> List<See
   var model = Model { interval, message_limit, next_number: first_probe }
   for _ in 0..1000 {
     model.look_at_clock()
-    var input = Input(bytes), found = List<Seen>()
-    while session.poll(edit input, model.now) is some(event) { found.push(seen(event)) }
+    found = events(edit session, bytes, model.now - at(0s))
     expect found == replace(edit model.seen, [])
     expect session.next_deadline() == model.next_deadline()
     all.append(found)

@@ -1,6 +1,6 @@
 // The bytes that a session gives a program to write.
 import satmodem { Command, NotAccepted, Session }
-import ./helpers { at, events, is_probe, ready_session }
+import ./helpers { at, events, probe, ready_session }
 
 fn written(command: Command) -> List<u8> {
   var session = ready_session()
@@ -26,7 +26,7 @@ test "a send is written whole, up to the largest size" {
 
 test "the first probe has the number that the program chose" (number: u32) {
   var session = Session(first_probe: number)
-  expect events(edit session, "") is [probe] and is_probe(probe, number)
+  expect events(edit session, "") == [probe(number)]
 }
 
 type PortClosed {}

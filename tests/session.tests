@@ -2,7 +2,7 @@
 import satmodem { Input, MessageHeader, Session }
 import sim
 import tasks
-import ./helpers { at, busy_session, events, is_probe, ready_session }
+import ./helpers { at, busy_session, events, probe, ready_session }
 
 test "a command is written, and answered with a typed result" {
   var session = ready_session()
@@ -18,7 +18,7 @@ test "notices and messages can come between an answer and its OK" {
     edit session,
     "+SIG: 4\r\n!SIG: 1\r\n!MSG: 8,6:\r\nOK\r\n\r\n",
   ) else panic("wrong events")
-  expect header == MessageHeader { id: 8, size: 6 } and payload == "\r\nOK\r\n".bytes
+  expect header == MessageHeader { id: 8, size: 6 } and payload == "\r\nOK\r\n"
   expect events(edit session, "OK\r\n") is [:finished(:answered(:signal(4)))]
 }
 
@@ -32,8 +32,7 @@ test "a command that isn't accepted gets no outcome" {
 
 test "a late reply isn't credited to the next command" {
   var session = busy_session(:send("first"))
-  expect events(edit session, "", 10s) is [:finished(:unknown(:timed_out)), probe]
-    and is_probe(probe, 2)
+  expect events(edit session, "", 10s) == [:finished(:unknown(:timed_out)), probe(2)]
   expect events(edit session, "+SENT: 1\r\nOK\r\n", 11s) is [:late(:answer(:sent(1))), :late(:ok)]
   expect session.submit(:send("second"), at(20s)) fails :out_of_step
 
@@ -92,12 +91,12 @@ test "a boot ends the pending command" {
 
 test "a reply that nobody asked for calls for a probe" {
   var session = ready_session()
-  expect events(edit session, "OK\r\n") is [:unexpected_reply, probe] and is_probe(probe, 2)
+  expect events(edit session, "OK\r\n") == [:unexpected_reply, probe(2)]
 }
 
 test "replies to an earlier run of the program are dropped" {
   var session = Session(first_probe: 500)
-  expect events(edit session, "OK\r\n+SYNC: 77\r\n") is [probe] and is_probe(probe, 500)
+  expect events(edit session, "OK\r\n+SYNC: 77\r\n") == [probe(500)]
   expect session.submit(:locate, at(10s)) fails :out_of_step
 }
 

@@ -3,58 +3,56 @@ import satmodem { Input, MessageHeader, Session }
 import satmodem/outbox { Outbox }
 import satmodem/simulator { Modem }
 import /demo/watchdog { Watchdog }
-import ./helpers { Conversation, Seen, at, each_conversation, events, ready_session }
-import ./outbox_helpers { Line, Told, each_ready_line, poll_one, probe, told, write }
-
-const silent: Told = :session(:modem_silent)
+import ./helpers {
+  Conversation, Seen, at, each_ready_outbox, each_ready_session, probe, ready_session,
+  seen_from_outbox, write,
+}
 
 // Wakes at each deadline, and expects just a probe there. Probe 6 is due at 30s.
-fn Line.expect_only_probes(edit self, first: u32, last: u32) {
+fn expect_only_probes(edit line: Conversation<Outbox>, first: Int, last: Int) {
   for number in first..=last {
-    due = 30s + 2s * (Int(number) - 6)
-    expect @box.next_deadline() == at(due) and @hear("", due) == [probe(number)]
+    due = 30s + 2s * (number - 6)
+    expect line.host.next_deadline() == at(due) and line.hear("", due) == [probe(number)]
   }
 }
 
 // A was written at time 0, and nothing has arrived. The time is 148s.
-fn each_unanswered() -> Line {
-  var line = each_ready_line()
-  expect line.box.add("A") == 1 and line.hear("", 0s) == [write("A")]
-  line.expect_only_probes(6, 65)
+fn each_unanswered() -> Conversation<Outbox> {
+  var line = each_ready_outbox()
+  expect line.host.add("A") == 1 and line.hear("", 0s) == [write("A")]
+  expect_only_probes(edit line, 6, 65)
   line
 }
 
 test "a silence is warned of once, just before a probe" {
   var line = each_unanswered()
-  expect line.hear("", 150s) == [silent, probe(66)]
-  line.expect_only_probes(67, 66 + 1800)
+  expect line.hear("", 150s) == [:modem_silent, probe(66)]
+  expect_only_probes(edit line, 67, 66 + 1800)
 }
 
 test "a reset ends a silence, and the next probe starts another" {
   var line = each_unanswered()
-  expect line.hear("", 150s) == [silent, probe(66)]
-  line.box.reset()
+  expect line.hear("", 150s) == [:modem_silent, probe(66)]
+  line.host.reset()
   expect line.hear("", 150s) == [:in_doubt(1, "A", none)]
-  line.expect_only_probes(67, 126)
-  expect line.hear("", 272s) == [silent, probe(127)]
+  expect_only_probes(edit line, 67, 126)
+  expect line.hear("", 272s) == [:modem_silent, probe(127)]
 }
 
 test "the warning changes nothing, so a late reply still delivers the message" {
   var line = each_unanswered()
-  expect poll_one(edit line.box, "", 150s) == silent and line.box.next_deadline() == at(150s)
+  expect line.poll_once("", 150s) == :modem_silent and line.host.next_deadline() == at(150s)
 
-  line.read_size = 100
-  expect line.hear("+SENT: 7\r\n", 150s)
-    == [:session(:late(:answer(:sent(7)))), :delivered(1, 7), probe(66)]
+  // The probe is due, so it would come after the first of several reads.
+  expect line.hear_in_one_read("+SENT: 7\r\n", 150s)
+    == [:late(:answer(:sent(7))), :delivered(1, 7), probe(66)]
 }
 
-fn sync(number: Int) -> Seen { :probe("AT+SYNC={number}\r") }
-
 // The limit is 10s, and probes 6 to 10 have gone unanswered since a boot at time 0.
-fn each_near_limit() -> Conversation {
-  var line = each_conversation(Session(first_probe: 5, message_limit: 10s))
-  expect line.hear("!BOOT\r\n", 0s) == [:notice(:booted), sync(6)]
-  for n in 1..=4 { expect line.hear("", 2s * n) == [sync(6 + n)] }
+fn each_near_limit() -> Conversation<Session> {
+  var line = each_ready_session(Session(first_probe: 5, message_limit: 10s))
+  expect line.hear("!BOOT\r\n", 0s) == [:notice(:booted), probe(6)]
+  for n in 1..=4 { expect line.hear("", 2s * n) == [probe(6 + n)] }
   line
 }
 
@@ -62,22 +60,22 @@ test "the warning waits for a probe that's due while no message is open" {
   var line = each_near_limit()
   expect line.hear("!MSG: 1,2:h", 9s)
     == [:message_start(MessageHeader { id: 1, size: 2 }), :message_bytes("h")]
-  expect line.hear("", 10s) == [sync(11)]
+  expect line.hear("", 10s) == [probe(11)]
   expect line.hear("i\r\n", 11s) == [:message_bytes("i"), :message_end]
-  expect line.session.next_deadline() == at(12s)
-  expect line.hear("", 12s) == [:modem_silent, sync(12)]
+  expect line.host.next_deadline() == at(12s)
+  expect line.hear("", 12s) == [:modem_silent, probe(12)]
 }
 
 test "an earlier probe's answer ends a silence" {
   var line = each_near_limit()
   expect line.hear("+SYNC: 6\r\n", 9s) == []
   for n in 0..3 {
-    expect line.session.next_deadline() == at(13s + 4s * n)
-    expect line.hear("", 13s + 4s * n) == [sync(11 + n)]
+    expect line.host.next_deadline() == at(13s + 4s * n)
+    expect line.hear("", 13s + 4s * n) == [probe(11 + n)]
   }
 
-  expect line.session.next_deadline() == at(25s)
-  expect line.hear("", 25s) == [:modem_silent, sync(14)]
+  expect line.host.next_deadline() == at(25s)
+  expect line.hear("", 25s) == [:modem_silent, probe(14)]
 }
 
 test "so does a boot, but nothing else that the modem says" {
@@ -85,43 +83,43 @@ test "so does a boot, but nothing else that the modem says" {
   bytes = each("!BOOT\r\n", "!SIG: 3\r\n", "?\r\n", "ERROR: 1\r\n", "+SYNC: 5\r\n", "+SYNC: 11\r\n")
   _ = line.hear(bytes, 9s)
   expect line.hear("", 10s)
-    == if bytes == "!BOOT\r\n" { [sync(11)] } else { [:modem_silent, sync(11)] }
+    == if bytes == "!BOOT\r\n" { [probe(11)] } else { [:modem_silent, probe(11)] }
 }
 
 // The program has polled just once at 10s, so probe 11 hasn't been written.
-fn each_just_warned() -> Conversation {
-  var line = each_near_limit(), input = Input("")
-  expect line.session.poll(edit input, at(10s)) is :modem_silent
+fn each_just_warned() -> Conversation<Session> {
+  var line = each_near_limit()
+  expect line.poll_once("", 10s) == :modem_silent
   line
 }
 
 test "an answer that's read straight after `modem_silent` gives `ready`, and saves the probe" {
   var line = each_just_warned()
-  expect events(edit line.session, "+SYNC: 10\r\n", 10s) is [:ready]
-  expect line.hear("!BOOT\r\n", 11s) == [:notice(:booted), sync(11)]
+  expect line.hear_in_one_read("+SYNC: 10\r\n", 10s) is [:ready]
+  expect line.hear("!BOOT\r\n", 11s) == [:notice(:booted), probe(11)]
 }
 
 test "a modem that stays silent after a reset is warned of again" {
   var line = each_just_warned()
-  line.session.reset()
-  for n in 0..5 { expect line.hear("", 10s + 2s * n) == [sync(11 + n)] }
-  expect line.hear("", 20s) == [:modem_silent, sync(16)]
+  line.host.reset()
+  for n in 0..5 { expect line.hear("", 10s + 2s * n) == [probe(11 + n)] }
+  expect line.hear("", 20s) == [:modem_silent, probe(16)]
 }
 
 test "`modem_silent` waits for an overdue message to end" {
-  var line = each_conversation(Session(first_probe: 5, message_limit: 10s))
-  expect line.hear("!BOOT\r\n", 0s) == [:notice(:booted), sync(6)]
+  var line = each_ready_session(Session(first_probe: 5, message_limit: 10s))
+  expect line.hear("!BOOT\r\n", 0s) == [:notice(:booted), probe(6)]
   expect line.hear("!MSG: 1,2:h", 1s)
     == [:message_start(MessageHeader { id: 1, size: 2 }), :message_bytes("h")]
-  for n in 1..=5 { expect line.hear("", 2s * n) == [sync(6 + n)] }
-  expect line.hear("", 11s) == [:message_overdue] and line.hear("", 12s) == [sync(12)]
+  for n in 1..=5 { expect line.hear("", 2s * n) == [probe(6 + n)] }
+  expect line.hear("", 11s) == [:message_overdue] and line.hear("", 12s) == [probe(12)]
   expect line.hear("i?\n", 13s) == [:message_bytes("i"), :message_damaged]
-  expect line.hear("", 14s) == [:modem_silent, sync(13)]
+  expect line.hear("", 14s) == [:modem_silent, probe(13)]
 }
 
 // Acts on warnings. Returns the outbox's reports in its first 3 minutes.
-fn reports_of(take box: Outbox, edit modem: Modem, lost_from_first: Size) -> List<Told> {
-  var reports = List<Told>(), lost = lost_from_first, watchdog = Watchdog.new()
+fn reports_of(take box: Outbox, edit modem: Modem, lost_from_first: Size) -> List<Seen> {
+  var reports = List<Seen>(), lost = lost_from_first, watchdog = Watchdog.new()
   for second in 0..180 {
     now = at(1s * second)
     remedy = watchdog.next_remedy()
@@ -137,7 +135,7 @@ fn reports_of(take box: Outbox, edit modem: Modem, lost_from_first: Size) -> Lis
         :write(request) => modem.write(request[..request.size - replace(edit lost, 0)], now)
         :session(:probe(request)) => modem.write(request.bytes(), now)
         :session(_) => {}
-        else => reports.push(told(event))
+        else => reports.push(seen_from_outbox(event))
       }
 
       if event is :session(inner) and watchdog.observe(inner) is :stop_polling { break }

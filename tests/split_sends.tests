@@ -3,42 +3,44 @@
 import satmodem { Input }
 import satmodem/outbox { Outbox }
 import satmodem/simulator { Modem }
-import ./helpers { at, each_conversation, ready_session }
-import ./outbox_helpers { Told, each_ready_line, poll_all, probe, told, write }
+import ./helpers {
+  Seen, at, each_ready_outbox, each_ready_session, probe, ready_session, seen_from_outbox, send,
+  write,
+}
 
 test "after such a send is refused, replies are dropped until a probe is answered" {
-  var line = each_conversation()
-  line.send("4.2 C\r\n")
+  var line = each_ready_session()
+  send(edit line.host, "4.2 C\r\n")
   code: u16 = each(1, 2)
-  expect line.hear("ERROR: {code}\r\n", 1s) == [:finished(:refused(code)), :probe("AT+SYNC=6\r")]
-  expect line.send("B") fails :out_of_step
+  expect line.hear("ERROR: {code}\r\n", 1s) == [:finished(:refused(code)), probe(6)]
+  expect send(edit line.host, "B") fails :out_of_step
   expect line.hear("ERROR: 1\r\n+SYNC: 6\r\n", 1100ms) == [:ready]
 }
 
 test "a refusal costs no probe if the payload has no CR" {
-  var line = each_conversation()
-  line.send("4.2 C\n")
-  expect line.hear("ERROR: 1\r\n", 1s) == [:finished(:refused(1))] and line.session.is_ready()
+  var line = each_ready_session()
+  send(edit line.host, "4.2 C\n")
+  expect line.hear("ERROR: 1\r\n", 1s) == [:finished(:refused(1))] and line.host.is_ready()
 }
 
 test "nor does a send that's carried out" {
-  var line = each_conversation()
-  line.send("4.2 C\r\n")
+  var line = each_ready_session()
+  send(edit line.host, "4.2 C\r\n")
   expect line.hear("+SENT: 7\r\nOK\r\n", 1s) == [:finished(:answered(:sent(7)))]
-  expect line.session.is_ready()
+  expect line.host.is_ready()
 }
 
 test "an outbox's next message waits for that probe" {
-  var line = each_ready_line()
-  expect line.box.add("4.2 C\r\n", expiry: at(500ms)) == 1 and line.box.add("B") == 2
+  var line = each_ready_outbox()
+  expect line.host.add("4.2 C\r\n", expiry: at(500ms)) == 1 and line.host.add("B") == 2
   expect line.hear("", 0s) == [write("4.2 C\r\n")]
   expect line.hear("ERROR: 1\r\n", 1s) == [:expired(1, "4.2 C\r\n"), probe(6)]
-  expect line.hear("ERROR: 1\r\n+SYNC: 6\r\n", 1100ms) == [:session(:ready), write("B")]
+  expect line.hear("ERROR: 1\r\n+SYNC: 6\r\n", 1100ms) == [:ready, write("B")]
   expect line.hear("+SENT: 0\r\nOK\r\n", 2s) == [:delivered(2, 0)]
 }
 
 test "the message after a damaged one reaches the shore once, and is reported as delivered" {
-  var box = Outbox(ready_session()), modem = Modem.new(), reports = List<Told>()
+  var box = Outbox(ready_session()), modem = Modem.new(), reports = List<Seen>()
   _ = box.add("4.2 C\r\n", expiry: at(50ms))
   _ = box.add("B", expiry: at(each(5s, 1h)))
   for tick in 0..3000 {
@@ -51,7 +53,7 @@ test "the message after a damaged one reaches the shore once, and is reported as
         :write(request) => modem.write(request, now)
         :session(:probe(request)) => modem.write(request.bytes(), now)
         :session(_) => {}
-        else => reports.push(told(event))
+        else => reports.push(seen_from_outbox(event))
       }
     }
   }
@@ -61,32 +63,31 @@ test "the message after a damaged one reaches the shore once, and is reported as
 }
 
 test "a send with a CR that times out is in doubt after two late ERRORs, and is retried after one" {
-  var line = each_ready_line()
-  expect line.box.add("a\rb") == 1 and line.hear("", 0s) == [write("a\rb")]
+  var line = each_ready_outbox()
+  expect line.host.add("a\rb") == 1 and line.hear("", 0s) == [write("a\rb")]
   expect line.hear("", 30s) == [probe(6)]
-  late = Told.session(:late(:error(1)))
+  late = Seen.late(:error(1))
   if each(true, false) {
     expect line.hear("ERROR: 1\r\nERROR: 1\r\n+SYNC: 6\r\n", 31s)
-      == [late, late, :session(:ready), :in_doubt(1, "a\rb", none)]
+      == [late, late, :ready, :in_doubt(1, "a\rb", none)]
   } else {
-    expect line.hear("ERROR: 1\r\n+SYNC: 6\r\n", 31s) == [late, :session(:ready)]
+    expect line.hear("ERROR: 1\r\n+SYNC: 6\r\n", 31s) == [late, :ready]
     expect line.hear("", 40_999ms) == [] and line.hear("", 41s) == [write("a\rb")]
   }
 }
 
 test "a send that draws two ERRORs counts as one refusal, and the third such send is the last" {
-  var line = each_ready_line()
+  var line = each_ready_outbox()
   refusal = "ERROR: 1\r\nERROR: 1\r\n"
-  expect line.box.add("a\rb") == 1 and line.box.add("B") == 2
+  expect line.host.add("a\rb") == 1 and line.host.add("B") == 2
   expect line.hear("", 0s) == [write("a\rb")]
-  expect poll_all(edit line.box, refusal, 1s) == [probe(6)]
-  expect line.hear("!LINK: UP\r\n+SYNC: 6\r\n", 2s)
-    == [:session(:notice(:link_up)), :session(:ready), write("a\rb")]
+  expect line.hear_in_one_read(refusal, 1s) == [probe(6)]
+  expect line.hear("!LINK: UP\r\n+SYNC: 6\r\n", 2s) == [:notice(:link_up), :ready, write("a\rb")]
 
-  expect poll_all(edit line.box, refusal, 3s) == [probe(7)]
-  expect line.hear("+SYNC: 7\r\n", 4s) == [:session(:ready)]
+  expect line.hear_in_one_read(refusal, 3s) == [probe(7)]
+  expect line.hear("+SYNC: 7\r\n", 4s) == [:ready]
   expect line.hear("", 12_999ms) == [] and line.hear("", 13s) == [write("a\rb")]
 
-  expect poll_all(edit line.box, refusal, 14s) == [:rejected(1, 1, "a\rb", none), probe(8)]
-  expect line.hear("+SYNC: 8\r\n", 15s) == [:session(:ready), write("B")]
+  expect line.hear_in_one_read(refusal, 14s) == [:rejected(1, 1, "a\rb", none), probe(8)]
+  expect line.hear("+SYNC: 8\r\n", 15s) == [:ready, write("B")]
 }
