@@ -1,10 +1,10 @@
 // What an outbox does after a message is in doubt.
-import satmodem { Input, Position }
+import satmodem { Position }
 import satmodem/outbox { Outbox }
-import satmodem/simulator { Modem }
 import ./helpers {
   Conversation, Seen, at, each_ready_outbox, each_sending_a, probe, ready_session, write,
 }
+import ./simulator_helpers { OutboxLink, SendFate }
 
 const booted: Seen = :notice(:booted)
 
@@ -77,28 +77,18 @@ test "an unknown outcome of the program's own send starts no retry wait" {
 
 test "a modem that reboots at each send costs one message, or one copy, for each retry wait" {
   reboots_first = each(true, false)
-  var box = Outbox(ready_session()), modem = Modem.new(), doubts = 0
-  for _ in 0..if reboots_first { 1000 } else { 1 } { _ = box.add("4.2 C") }
-  for tick in 0..36_000 {
-    now = at(100ms * tick)
-    bytes = modem.read(now, max_bytes: 256)
-    var input = Input(bytes)
-    while box.poll(edit input, now) is some(event) {
-      match event {
-        :write(request) => {
-          if not reboots_first { modem.write(request, now) }
-          modem.power_cycle()
-        }
-        :in_doubt(_, message, _) => {
-          doubts += 1
-          if not reboots_first { _ = box.add(message) }
-        }
-        :session(:probe(request)) => modem.write(request.bytes(), now)
-        else => {}
-      }
-    }
+  fate: SendFate = if reboots_first { :reboots_before } else { :reboots_after }
+  var link = OutboxLink {
+    box: Outbox(ready_session()),
+    read_interval: 100ms,
+    fates: List.filled(1000, fate),
+    adds_again: not reboots_first,
   }
 
-  // Each try takes a retry wait, and a tick to hear of the boot.
-  expect doubts == 357 and modem.sent.size == if reboots_first { 0 } else { 357 }
+  for _ in 0..if reboots_first { 1000 } else { 1 } { _ = link.box.add("4.2 C") }
+  link.run(1h)
+
+  // Each try takes a retry wait, and one read to hear of the boot.
+  expect link.reports.size == 357 and link.reports.all(report => report is :in_doubt(_, _, _))
+  expect link.modem.sent.size == if reboots_first { 0 } else { 357 }
 }

@@ -1,65 +1,13 @@
-// Probes that are lost, damaged or slow on their way through the simulated modem, and sends that
-// are damaged.
-import satmodem { Input, Outcome, Session }
-import satmodem/simulator { Modem }
-import ./helpers { at }
-
-// What the line does to a probe. Damage turns the byte at that index into 0xff.
-type Fate = intact | lost | damaged(u8)
-
-type Link {
-  read_size: Size,
-  read_interval: Duration = 1ms,
-  session: Session = Session(first_probe: 0),
-  modem: Modem = Modem.new(),
-  now: MonotonicTime = at(0s),
-  fates: List<Fate> = [],  // Those of the next probes. Any after them are intact.
-  clean_from: MonotonicTime = MonotonicTime.distant_future(),
-  probes_written: Int = 0,
-  outcome: Outcome? = none,
-}
-
-fn Link.listen(edit self) {
-  @now += @read_interval
-  bytes = @modem.read(@now, @read_size)
-  var input = Input(bytes)
-  while @session.poll(edit input, @now) is some(event) {
-    if event is :probe(request) { @write_probe(request.bytes()) }
-    if event is :finished(outcome) { @outcome = outcome }
-  }
-}
-
-fn Link.write_probe(edit self, take bytes: List<u8>) {
-  @probes_written += 1
-  fate: Fate = if @fates.is_empty() or @now >= @clean_from { :intact } else { @fates.remove(0) }
-  if fate is :damaged(index) { bytes[Int(index) % bytes.size] = 0xff }
-  if fate is not :lost { @modem.write(bytes, @now) }
-}
-
-fn Link.await_ready(edit self, limit: Duration = 2m) {
-  end = @now + limit
-  while not @session.is_ready() and @now < end { @listen() }
-  expect @session.is_ready()
-}
-
-// Submits as soon as the session is ready. The latency is this command's alone.
-fn Link.send(edit self, text: Str, latency: Duration = 100ms, timeout: Duration = 5s) -> Outcome {
-  @await_ready()
-  usual = replace(edit @modem.latency, latency)
-  @modem.write(@session.submit(:send(text), @now + timeout).bytes(), @now)
-  @modem.latency = usual
-  loop {
-    @listen()
-    if @outcome.take() is some(outcome) { return outcome }
-  }
-}
-
-fn Link.shore(self) -> List<Text> { @modem.sent.map(message => message.utf8_lossy()) }
+// Probes that are lost, damaged or slow on their way through the simulated modem.
+import satmodem { Outcome, Session }
+import satmodem/simulator
+import ./helpers { at, events }
+import ./simulator_helpers { Link, ProbeFate, ReadSize, ashore }
 
 fn each_link() -> Link { Link { read_size: each(1, 16, 4096) } }
 
 // A has just timed out. Only probes that are written before its reply is due meet these fates.
-fn after_timeout(latency: Duration, take fates: List<Fate>) -> Link {
+fn after_timeout(latency: Duration, take fates: List<ProbeFate>) -> Link {
   var link = each_link()
   link.await_ready()
   link.fates = fates
@@ -68,26 +16,26 @@ fn after_timeout(latency: Duration, take fates: List<Fate>) -> Link {
   link
 }
 
-fn Link.expect_own_ids(edit self) {
-  expect @send("B") == :answered(:sent(1))
-  expect @send("C") == :answered(:sent(2))
-  expect @shore() == ["A", "B", "C"]
+fn expect_own_ids(edit link: Link) {
+  expect link.send("B") == :answered(:sent(1))
+  expect link.send("C") == :answered(:sent(2))
+  expect ashore(link.modem) == ["A", "B", "C"]
 }
 
 test "commands get their own answers after the second probe is damaged" {
   var link = after_timeout(8s, [:intact, :damaged(0)])
-  link.expect_own_ids()
+  expect_own_ids(edit link)
 }
 
 test "commands get their own answers after the first probe is damaged" {
   var link = after_timeout(8s, [:damaged(0), :intact])
-  link.expect_own_ids()
+  expect_own_ids(edit link)
 }
 
 test "commands get their own answers after every probe but the first is damaged" {
   var link =
-    after_timeout(60s, List.filled_by(60, i => if i == 0 { Fate.intact } else { :damaged(0) }))
-  link.expect_own_ids()
+    after_timeout(60s, List.filled_by(60, i => if i == 0 { ProbeFate.intact } else { :damaged(0) }))
+  expect_own_ids(edit link)
 }
 
 test "a command that the modem really refuses gets its own code after a damaged probe" {
@@ -96,7 +44,7 @@ test "a command that the modem really refuses gets its own code after a damaged 
   link.modem.change_signal(0)
   expect link.send("B") == :refused(2)
   expect link.send("C") == :refused(2)
-  expect link.shore() == ["A"]
+  expect ashore(link.modem) == ["A"]
 }
 
 test "a modem that takes 30 seconds over everything can be used within 2 minutes" {
@@ -108,7 +56,7 @@ test "a modem that takes 30 seconds over everything can be used within 2 minutes
 
 test "a session is ready within 10 seconds of an hour in which all that it wrote was lost" {
   var link = each_link()
-  link.fates = List.filled(3600, Fate.lost)
+  link.fates = List.filled(3600, ProbeFate.lost)
   link.clean_from = at(1h)
 
   // The modem has heard nothing, so there's nothing to read between the session's deadlines.
@@ -142,9 +90,8 @@ table Pace | latency: Duration {
 
 // One send, and what happens to any probes before it.
 type Leg { probe_pace: Pace, fates: Fates, pace: Pace, has_signal: Bool }
-type Fates = List<Fate> where it.size <= 8
+type Fates = List<ProbeFate> where it.size <= 8
 type Legs = List<Leg> where it.size <= 6
-type ReadSize = Int where 1 <= it <= 64
 
 test "whatever becomes of the probes, each send gets its own outcome" (
   legs: Legs,
@@ -164,47 +111,6 @@ test "whatever becomes of the probes, each send gets its own outcome" (
 
     expect link.send("{id}", leg.pace.latency) == truth
   }
-}
-
-table Piece | text: Str {
-  reading   | "4.2 C"
-  cr        | "\r"
-  cr_lf     | "\r\n"
-  command   | "AT+RADIO=1\r"
-  send      | "AT+SEND=1:x\r"
-}
-
-type Pieces = List<Piece> where it.size <= 12
-
-test "however many replies a damaged send draws, each later command gets its own outcome" (
-  pieces: Pieces,
-  damaged: u8,
-  read_size: ReadSize,
-) {
-  var link = Link { read_size, read_interval: 20ms }
-  link.await_ready()
-  payload = pieces.map(piece => piece.text).join("")
-  var request = link.session.submit(:send(payload), link.now + 5s).bytes()
-  request[Int(damaged) % "AT+SEND={payload.size}:".size] = 0xff
-  link.modem.write(request, link.now)
-  while link.outcome is none { link.listen() }
-  expect link.outcome.take() == :refused(simulator.unknown_command)
-
-  for text in ["B", "C"] {
-    id = u32(link.modem.sent.size)
-    expect link.send(text) == :answered(:sent(id))
-  }
-}
-
-test "that's so for the largest send, when every byte of it draws an ERROR" {
-  var link = Link { read_size: 4096, read_interval: 20ms }
-  link.await_ready()
-  var request = link.session.submit(:send("\r".repeat(65_535)), link.now + 5s).bytes()
-  request[0] = 0xff
-  link.modem.write(request, link.now)
-  link.await_ready(10s)
-  expect link.outcome.take() == :refused(simulator.unknown_command)
-  expect link.send("B") == :answered(:sent(0))
 }
 
 type Seconds = Int where 0 <= it <= 120
@@ -231,11 +137,11 @@ test "a modem that spends 30 seconds on each probe in turn still catches up" {
 test "a long stall doesn't slow the recovery from a lost last probe" {
   var link = Link { read_size: 4096, read_interval: 100ms }
   link.await_ready()
-  link.fates = List.filled_by(600, i => if i < 200 { Fate.intact } else { :lost })
+  link.fates = List.filled_by(600, i => if i < 200 { ProbeFate.intact } else { :lost })
   link.clean_from = link.now + 10m
   expect link.send("A", latency: 10m) == :unknown(:timed_out)
   link.await_ready(10m)
-  link.expect_own_ids()
+  expect_own_ids(edit link)
 }
 
 // Probes and their answers count as payload until the count runs out, at a dozen bytes each.
@@ -246,7 +152,7 @@ test "a session recovers by itself when the largest payload goes missing, in eit
   if each(true, false) {
     link.modem.write(request[.."AT+SEND=65535:".size], link.now)
   } else {
-    expect helpers.events(edit link.session, "!MSG: 1,65535:", 1s) is [:message_start(_)]
+    expect events(edit link.session, "!MSG: 1,65535:", 1s) is [:message_start(_)]
   }
 
   link.await_ready(3h)
@@ -259,7 +165,7 @@ test "a session recovers by itself when any line is cut short" {
   line = each("+SYNC: 1\r\n", "+POS: -1,2\r\n", "!MSG: 1,20:", "!MSG: 1,1:x\r\n", "OK\r\n")
   var link = Link { read_size: 16, read_interval: 100ms, session: Session(first_probe: 7) }
   link.listen()
-  _ = helpers.events(edit link.session, line.bytes[..each(0..=line.size)], 100ms)
+  _ = events(edit link.session, line.bytes[..each(0..=line.size)], 100ms)
   link.await_ready(10s)
   expect link.send("A") == :answered(:sent(0))
 }

@@ -1,12 +1,10 @@
 // A modem that answers no probe for as long as the limit.
-import satmodem { Input, MessageHeader, Session }
+import satmodem { MessageHeader, Session }
 import satmodem/outbox { Outbox }
-import satmodem/simulator { Modem }
-import /demo/watchdog { Watchdog }
 import ./helpers {
-  Conversation, Seen, at, each_ready_outbox, each_ready_session, probe, ready_session,
-  seen_from_outbox, write,
+  Conversation, at, each_ready_outbox, each_ready_session, probe, ready_session, write,
 }
+import ./simulator_helpers { OutboxLink }
 
 // Wakes at each deadline, and expects just a probe there. Probe 6 is due at 30s.
 fn expect_only_probes(edit line: Conversation<Outbox>, first: Int, last: Int) {
@@ -117,45 +115,23 @@ test "`modem_silent` waits for an overdue message to end" {
   expect line.hear("", 14s) == [:modem_silent, probe(13)]
 }
 
-// Acts on warnings. Returns the outbox's reports in its first 3 minutes.
-fn reports_of(take box: Outbox, edit modem: Modem, lost_from_first: Size) -> List<Seen> {
-  var reports = List<Seen>(), lost = lost_from_first, watchdog = Watchdog.new()
-  for second in 0..180 {
-    now = at(1s * second)
-    remedy = watchdog.next_remedy()
-    if remedy is some(:power_cycle) {
-      modem.power_cycle()
-      box.reset()
-    }
-
-    bytes = modem.read(now, if remedy is some(:read_all_waiting) { Size.largest() } else { 256 })
-    var input = Input(bytes)
-    while box.poll(edit input, now) is some(event) {
-      match event {
-        :write(request) => modem.write(request[..request.size - replace(edit lost, 0)], now)
-        :session(:probe(request)) => modem.write(request.bytes(), now)
-        :session(_) => {}
-        else => reports.push(seen_from_outbox(event))
-      }
-
-      if event is :session(inner) and watchdog.observe(inner) is :stop_polling { break }
-    }
+test "a program recovers within 3 minutes when the largest send loses 60,000 bytes" {
+  var link = OutboxLink {
+    box: Outbox(ready_session()),
+    read_interval: 1s,
+    fates: [:loses_end(60_000)],
   }
 
-  reports
-}
-
-test "a program recovers within 3 minutes when the largest send loses 60,000 bytes" {
-  var box = Outbox(ready_session()), modem = Modem.new()
   largest = "x".repeat(65_535)
-  expect box.add(largest) == 1 and box.add("B") == 2
-  expect reports_of(box, edit modem, lost_from_first: 60_000)
-    == [:in_doubt(1, largest, none), :delivered(2, 0)]
+  expect link.box.add(largest) == 1 and link.box.add("B") == 2
+  link.run(3m)
+  expect link.reports == [:in_doubt(1, largest, none), :delivered(2, 0)]
 }
 
 test "it does after a restart with 4,096 bytes of that send written" {
-  var box = Outbox(Session(first_probe: 5)), modem = Modem.new()
-  modem.write("AT+SEND=65535:{"x".repeat(65_535)}\r"[..4096], at(0s))
-  expect box.add("B") == 1
-  expect reports_of(box, edit modem, lost_from_first: 0) == [:delivered(1, 0)]
+  var link = OutboxLink { box: Outbox(Session(first_probe: 5)), read_interval: 1s }
+  link.modem.write("AT+SEND=65535:{"x".repeat(65_535)}\r"[..4096], at(0s))
+  expect link.box.add("B") == 1
+  link.run(3m)
+  expect link.reports == [:delivered(1, 0)]
 }

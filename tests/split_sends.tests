@@ -1,12 +1,11 @@
 // A send whose payload holds a CR. If noise spoils its start, the modem takes it for several
 // commands, and replies to each.
-import satmodem { Input }
 import satmodem/outbox { Outbox }
-import satmodem/simulator { Modem }
+import satmodem/simulator
 import ./helpers {
-  Seen, at, each_ready_outbox, each_ready_session, probe, ready_session, seen_from_outbox, send,
-  write,
+  Seen, at, each_ready_outbox, each_ready_session, probe, ready_session, send, write,
 }
+import ./simulator_helpers { Link, OutboxLink, ReadSize, ashore }
 
 test "after such a send is refused, replies are dropped until a probe is answered" {
   var line = each_ready_session()
@@ -40,26 +39,18 @@ test "an outbox's next message waits for that probe" {
 }
 
 test "the message after a damaged one reaches the shore once, and is reported as delivered" {
-  var box = Outbox(ready_session()), modem = Modem.new(), reports = List<Seen>()
-  _ = box.add("4.2 C\r\n", expiry: at(50ms))
-  _ = box.add("B", expiry: at(each(5s, 1h)))
-  for tick in 0..3000 {
-    now = at(10ms * tick)
-    bytes = modem.read(now, max_bytes: 1)
-    var input = Input(bytes)
-    while box.poll(edit input, now) is some(event) {
-      match event {
-        :write(request) if tick == 0 => modem.write(concat([[u8(0xff)], request[1..]]), now)
-        :write(request) => modem.write(request, now)
-        :session(:probe(request)) => modem.write(request.bytes(), now)
-        :session(_) => {}
-        else => reports.push(seen_from_outbox(event))
-      }
-    }
+  var link = OutboxLink {
+    box: Outbox(ready_session()),
+    read_size: 1,
+    read_interval: 10ms,
+    fates: [:damaged],
   }
 
-  expect modem.sent.map(message => message.utf8_lossy()) == ["B"]
-  expect reports == [:expired(1, "4.2 C\r\n"), :delivered(2, 0)]
+  _ = link.box.add("4.2 C\r\n", expiry: at(50ms))
+  _ = link.box.add("B", expiry: at(each(5s, 1h)))
+  link.run(30s)
+  expect ashore(link.modem) == ["B"]
+  expect link.reports == [:expired(1, "4.2 C\r\n"), :delivered(2, 0)]
 }
 
 test "a send with a CR that times out is in doubt after two late ERRORs, and is retried after one" {
@@ -90,4 +81,45 @@ test "a send that draws two ERRORs counts as one refusal, and the third such sen
 
   expect line.hear_in_one_read(refusal, 14s) == [:rejected(1, 1, "a\rb", none), probe(8)]
   expect line.hear("+SYNC: 8\r\n", 15s) == [:ready, write("B")]
+}
+
+table Piece | text: Str {
+  reading   | "4.2 C"
+  cr        | "\r"
+  cr_lf     | "\r\n"
+  command   | "AT+RADIO=1\r"
+  send      | "AT+SEND=1:x\r"
+}
+
+type Pieces = List<Piece> where it.size <= 12
+
+test "however many replies a damaged send draws, each later command gets its own outcome" (
+  pieces: Pieces,
+  damaged: u8,
+  read_size: ReadSize,
+) {
+  var link = Link { read_size, read_interval: 20ms }
+  link.await_ready()
+  payload = pieces.map(piece => piece.text).join("")
+  var request = link.session.submit(:send(payload), link.now + 5s).bytes()
+  request[Int(damaged) % "AT+SEND={payload.size}:".size] = 0xff
+  link.modem.write(request, link.now)
+  while link.outcome is none { link.listen() }
+  expect link.outcome.take() == :refused(simulator.unknown_command)
+
+  for text in ["B", "C"] {
+    id = u32(link.modem.sent.size)
+    expect link.send(text) == :answered(:sent(id))
+  }
+}
+
+test "that's so for the largest send, when every byte of it draws an ERROR" {
+  var link = Link { read_size: 4096, read_interval: 20ms }
+  link.await_ready()
+  var request = link.session.submit(:send("\r".repeat(65_535)), link.now + 5s).bytes()
+  request[0] = 0xff
+  link.modem.write(request, link.now)
+  link.await_ready(10s)
+  expect link.outcome.take() == :refused(simulator.unknown_command)
+  expect link.send("B") == :answered(:sent(0))
 }
