@@ -74,7 +74,7 @@ test "a message that's all waiting after a pause arrives whole" {
   expect log.contains("message: {message}\n") and not log.contains("restarted")
 }
 
-test "one that a reboot cut short still gets the modem restarted after the pause" {
+test "a message that a reboot cut short gets the modem restarted after a pause" {
   var vessel = receiving("0123456789".repeat(100))
   vessel.modem.power_cycle()
   vessel.now += 121s

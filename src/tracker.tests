@@ -93,7 +93,7 @@ test "an earlier probe's answer puts the next probe off, and only the last one's
   expect tracker.on_probe_answer(first +% 2, at(10s)) == :back_in_step
 }
 
-test "the wait doubles again only if another probe is written too soon" {
+test "the wait between probes doubles again only if another is written too soon" {
   var tracker = probing_from(7)
   _ = tracker.on_probe_answer(7, at(5s))
   expect tracker.collect_probe(at(9s)) == 10 and tracker.next_deadline() == at(13s)
@@ -108,7 +108,7 @@ test "an answer to no outstanding probe doesn't put the next one off" {
     and tracker.next_deadline() == at(9s)
 }
 
-test "the wait is the interval again once the two ends are in step" {
+test "the wait between probes is the interval again once the two ends are in step" {
   var tracker = probing_from(7)
   _ = tracker.on_probe_answer(7, at(5s))
   expect tracker.on_probe_answer(9, at(5s)) == :back_in_step
@@ -116,7 +116,7 @@ test "the wait is the interval again once the two ends are in step" {
   expect tracker.collect_probe(at(6s)) == 10 and tracker.next_deadline() == at(8s)
 }
 
-test "the wait is the interval again after a restart, but not after noise" {
+test "the wait between probes is the interval again after a restart, but not after noise" {
   (cause, due) = each((Cause.reset, 7s), (Cause.modem_booted, 7s), (Cause.garbled, 9s))
   var tracker = probing_from(7)
   _ = tracker.on_probe_answer(7, at(5s))

@@ -72,7 +72,7 @@ fn expect_obeyed_or_refused(damaged: [u8]) {
 
 type Payload = List<u8> where it.size <= 24
 
-test "the modem carries out just what the bytes spell, or refuses them" (
+test "the simulator carries out just what a damaged request spells, or refuses it" (
   payload: Payload,
   probe: u32,
   noise: u8,
@@ -80,7 +80,7 @@ test "the modem carries out just what the bytes spell, or refuses them" (
   for damaged in damaged_requests(payload, probe, noise) { expect_obeyed_or_refused(damaged) }
 }
 
-test "it does so when the noise and the payload look like the protocol" {
+test "the simulator isn't misled by noise and payloads that look like the protocol" {
   payload = each("", "cast 1: 4.2 C", "\rAT+MAIL\r")
   for noise in "019:=-+ \r\n".bytes {
     for damaged in damaged_requests(payload, 4_000_000_000, noise) {

@@ -25,20 +25,20 @@ test "an answer whose OK misses the deadline is reported as late" {
   expect line.hear("", 10s) == [:finished(:unknown(:timed_out)), probe(7)]
 }
 
-test "a reset straight after the outcome drops the answer" {
+test "a reset straight after a timeout's outcome drops the late answer" {
   var line = each_with_only_outcome_polled()
   line.host.reset()
   expect line.hear("", 5s) == [probe(6)]
 }
 
-test "the answer is the very next event, even if more has arrived" {
+test "a late answer is the very next event after its timeout, even if more has arrived" {
   var line = each_with_only_outcome_polled()
   expect line.host.next_deadline() == MonotonicTime.distant_past()
   (bytes, next) = each(("OK\r\n", Seen.late(:ok)), ("!BOOT\r\n", Seen.notice(:booted)))
   expect line.hear_in_one_read(bytes, 5s) == [:late(:answer(:sent(7))), next, probe(6)]
 }
 
-test "a command that's given up for another cause drops its answer" {
+test "a command that's given up for any cause but a timeout drops its answer" {
   (bytes, report, cause) = each(
     ("!BOOT\r\n", Seen.notice(:booted), Cause.modem_booted),
     ("?\r\n", Seen.garbled, Cause.garbled),

@@ -155,14 +155,14 @@ test "no reading reaches the shore twice, each report is true, and the outbox em
   cruise.sail(readings: 100)
 }
 
-test "that holds for 10,000 readings, which get every kind of report but `expired`" {
+test "10,000 readings on a rough cruise get true reports, of every kind but `expired`" {
   var cruise = Cruise { rng: random.new(1) }
   cruise.sail(readings: 10_000)
   expect cruise.reports.count(report => report is :delivered(_)) >= 7000
   expect cruise.reports.has(:rejected) and cruise.reports.has(:in_doubt)
 }
 
-test "it holds when readings expire too, and none expires early or is sent too late" (seed: u32) {
+test "reports stay true when readings expire, and none expires early or is sent late" (seed: u32) {
   var cruise = Cruise { rng: random.new(seed), lifetimes: [none, 0s, 1s, 3s, 10s, 30s, 2m] }
   cruise.sail(readings: 100)
   expect cruise.reports.has(:expired)

@@ -17,7 +17,7 @@ fn each_after_doubt() -> Conversation<Outbox> {
   line
 }
 
-test "the next send waits for one retry wait, and the program's own command doesn't" {
+test "after `in_doubt`, a send waits one retry wait, and the program's own command doesn't" {
   var line = each_after_doubt()
   _ = line.host.submit(:locate, at(8s))
   expect line.hear("", 3s) == []
@@ -27,7 +27,7 @@ test "the next send waits for one retry wait, and the program's own command does
   expect line.hear("", 11s) == [write("B")]
 }
 
-test "a boot or a reset neither shortens that wait nor starts it again" {
+test "a boot or a reset neither shortens the wait after `in_doubt` nor starts it again" {
   var line = each_after_doubt()
   if each(true, false) {
     expect line.hear("!BOOT\r\n", 3s) == [booted, probe(7)]
@@ -40,7 +40,7 @@ test "a boot or a reset neither shortens that wait nor starts it again" {
   expect line.hear("", 11s) == [write("B")]
 }
 
-test "the wait covers messages that are added later, and outlasts an expiry" {
+test "the wait after `in_doubt` covers messages that are added later, and outlasts an expiry" {
   var line = each_ready_outbox()
   expect line.host.add("A", expiry: at(1h)) == 1 and line.hear("", 0s) == [write("A")]
   expect line.hear("!BOOT\r\n", 1s) == [booted, :in_doubt(1, "A", at(1h)), probe(6)]
@@ -51,14 +51,14 @@ test "the wait covers messages that are added later, and outlasts an expiry" {
   expect line.hear("", 11s) == [write("A")]
 }
 
-test "the wait runs from the poll that returns the report" {
+test "the wait after `in_doubt` runs from the poll that returns the report" {
   var line = each_sending_a()
   line.host.reset()
   expect line.hear("", 1m) == [:in_doubt(1, "A", none), probe(6)]
   expect line.hear("+SYNC: 6\r\n", 1m) == [:ready] and line.host.next_deadline() == at(70s)
 }
 
-test "an expiry that falls at the end of the wait comes before the next send" {
+test "an expiry at the end of the wait after `in_doubt` comes before the next send" {
   var line = each_ready_outbox()
   expect line.host.add("A") == 1 and line.host.add("B", expiry: at(11s)) == 2
   expect line.host.add("C") == 3 and line.hear("", 0s) == [write("A")]

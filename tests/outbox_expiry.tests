@@ -74,7 +74,7 @@ test "a message expires while an incoming one is open, even if that's overdue" {
   expect line.hear("", 1h) == [:expired(2, "B")]
 }
 
-test "the report frees the message's room, and leaves the program's own command alone" {
+test "`expired` frees the message's room, and leaves the program's own command alone" {
   var line =
     each_conversation(Outbox(ready_session(first_probe: 5), max_messages: 1, max_bytes: each(1, 9)))
   _ = line.host.submit(:locate, at(5s))
@@ -129,7 +129,7 @@ test "a send that's pending at the expiry decides the report" {
   }
 }
 
-test "so does a send that has timed out" {
+test "a send that has timed out decides the report, whenever the expiry falls" {
   expiry = each(5s, 30s, 31s)
   var line = each_sending_a_until(expiry)
   expect line.hear("", 30s) == [probe(6)] and line.host.next_deadline() == at(32s)
@@ -172,7 +172,7 @@ test "a message that expires behind an older one keeps its room and its turn, an
     == [:delivered(1, 7), :expired(2, "B"), link_up]
 }
 
-test "the report comes before an event that the session owes, which isn't lost" {
+test "`expired` comes before an event that the session owes, which isn't lost" {
   var line = each_ready_outbox()
   _ = line.host.submit(:send("own"), at(5s))
   expect line.poll_once("+SENT: 7\r\n", 5s) == :finished(:unknown(:timed_out))

@@ -19,14 +19,14 @@ test "one late ERROR before the first probe's answer is the send's refusal" {
   expect line.hear("", 43s) == [write("A")]
 }
 
-test "without that answer, it may be a damaged probe's" {
+test "a late ERROR is no refusal if the first probe's answer never comes" {
   var line = each_with_two_probes()
   expect line.hear("ERROR: 1\r\n+SYNC: 7\r\n", 33s)
     == [late_error(1), :ready, :in_doubt(1, "A", none)]
   expect line.hear("", 43s) == [write("B")]
 }
 
-test "no other late ERROR counts" {
+test "a late ERROR is no refusal unless it's the only reply before the first probe's answer" {
   var line = each_with_two_probes()
   expect line.hear("", 34s) == [probe(8)]
   bytes = each(
@@ -50,7 +50,7 @@ test "a late +SENT still delivers a message after an ERROR" {
     == [late_error(1), :late(:answer(:sent(7))), :delivered(1, 7)]
 }
 
-test "the wait begins with the first probe's answer, and nothing after it undoes the refusal" {
+test "a late refusal's wait begins with the first probe's answer, and nothing later undoes it" {
   var line = each_with_two_probes()
   expect line.hear("ERROR: 2\r\n!LINK: UP\r\n", 32s) == [late_error(2), :notice(:link_up)]
   trouble = each("", "ERROR: 1\r\n", "?\r\n", "!BOOT\r\n")
@@ -60,7 +60,7 @@ test "the wait begins with the first probe's answer, and nothing after it undoes
   expect line.host.next_deadline() == at(43s)
 }
 
-test "a link that comes up after that answer ends the wait, even before the session is ready" {
+test "a link that comes up ends a late refusal's wait, even before the session is ready" {
   var line = each_with_two_probes()
   expect line.hear("ERROR: 2\r\n+SYNC: 6\r\n!LINK: UP\r\n+SYNC: 7\r\n", 33s)
     == [late_error(2), :notice(:link_up), :ready, write("A")]
@@ -83,14 +83,14 @@ test "a late third refusal is reported straight after `ready`" {
     == [late_error(9), :ready, :rejected(1, 9, "A", none), write("B")]
 }
 
-test "if the answer gives no event, it's reported before whatever follows" {
+test "a late third refusal is reported at the first probe's answer, even if that gives no event" {
   var line = each_on_last_try()
   expect line.hear("", 52s) == [probe(7)]
   expect line.hear("ERROR: 9\r\n+SYNC: 6\r\n!SIG: 3\r\n+SYNC: 7\r\n", 53s)
     == [late_error(9), :rejected(1, 9, "A", none), :notice(:signal(3)), :ready, write("B")]
 }
 
-test "the first probe may be the last before the numbers wrap" {
+test "a late refusal counts even if the probes' numbers wrap after the first" {
   var line = each_conversation(Outbox(ready_session(first_probe: 0xffff_fffe)))
   _ = line.host.add("A")
   expect line.hear("", 0s) == [write("A")]

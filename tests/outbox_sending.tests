@@ -63,7 +63,7 @@ test "by default there's room for 1 MiB, and a message may have 65,535 bytes" {
   expect box.add("x".repeat(65_536)) fails :too_long
 }
 
-test "each setting has to be positive" {
+test "each of an outbox's settings has to be positive" {
   settings = each((0, 1, 1us, 1us), (1, 0, 1us, 1us), (1, 1, 0s, 1us), (1, 1, 1us, 0s))
   sim.allow_panics(1)
   expect tasks.isolated(() => {

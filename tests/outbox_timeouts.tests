@@ -19,20 +19,20 @@ test "a late +SENT delivers a message, even without its OK" {
   expect line.hear("OK\r\n+SYNC: 6\r\n", 31s) == [:late(:ok), :ready, write("B")]
 }
 
-test "so does one whose OK misses the deadline" {
+test "a +SENT whose OK misses the deadline delivers a message" {
   var line = each_sending_a()
   expect line.hear("+SENT: 7\r\n", 29s) == []
   expect line.hear("", 30s) == [late_sent, :delivered(1, 7), probe(6)]
 }
 
-test "a reset in response to the late +SENT doesn't undo it" {
+test "a reset in response to a late +SENT doesn't undo the delivery" {
   var line = each_timed_out()
   expect line.poll_once("+SENT: 7\r\n", 31s) == late_sent
   line.host.reset()
   expect line.hear("", 31s) == [:delivered(1, 7)]
 }
 
-test "its room isn't free until the report has been polled" {
+test "a message that's delivered late keeps its room until the report has been polled" {
   var line = each_conversation(Outbox(ready_session(first_probe: 5), max_messages: 1))
   _ = line.host.add("A")
   expect line.hear("", 0s) == [write("A")] and line.hear("", 30s) == [probe(6)]
@@ -48,7 +48,7 @@ test "a message with no late reply is in doubt once the session is ready" {
   expect line.hear("", 43s) == [write("B")]
 }
 
-test "it's in doubt at once after a boot or a garbled line" {
+test "a timed-out send is in doubt at once after a boot or a garbled line" {
   var line = each_timed_out()
   (bytes, event) = each(("?\r\n", Seen.garbled), ("!BOOT\r\n", Seen.notice(:booted)))
   expect line.hear("{bytes}+SENT: 7\r\nOK\r\n+SYNC: 6\r\n", 31s)
@@ -56,7 +56,7 @@ test "it's in doubt at once after a boot or a garbled line" {
   expect line.hear("", 41s) == [write("B")]
 }
 
-test "it's in doubt at once after a reset" {
+test "a timed-out send is in doubt at once after a reset" {
   var line = each_timed_out()
   line.host.reset()
   expect line.host.next_deadline() == MonotonicTime.distant_past()
@@ -64,7 +64,7 @@ test "it's in doubt at once after a reset" {
   expect line.host.next_deadline() == at(32s)
 }
 
-test "it's in doubt straight after a message that's damaged, or that a reset cuts short" {
+test "a timed-out send is in doubt straight after mail that's damaged, or that a reset cuts short" {
   var line = each_timed_out()
   expect line.hear("!MSG: 1,0:", 31s) == [:message_start(MessageHeader { id: 1, size: 0 })]
   resets = each(0..3)
@@ -79,7 +79,7 @@ test "a payload that spells a +SENT delivers nothing" {
   expect line.hear("+SENT: 7\r\n", 31s) == [late_sent, :delivered(1, 7)]
 }
 
-test "a command that's submitted in response to `ready` goes before the next send" {
+test "a command that's submitted in response to `ready` gets its outcome after an `in_doubt`" {
   var line = each_timed_out()
   expect line.poll_once("+SYNC: 6\r\n", 31s) == :ready
   _ = line.host.submit(:send("own"), at(40s))
@@ -88,7 +88,7 @@ test "a command that's submitted in response to `ready` goes before the next sen
   expect line.hear("", 42s) == [write("B")]
 }
 
-test "it does so when that send is already due" {
+test "a command that's submitted in response to `ready` goes before a send that's already due" {
   var line = each_timed_out()
   expect line.hear("+SENT: 7\r\n", 31s) == [late_sent, :delivered(1, 7)]
   expect line.poll_once("+SYNC: 6\r\n", 31s) == :ready

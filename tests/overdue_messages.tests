@@ -36,7 +36,7 @@ test "an overdue message can still end, and one that ends in a late poll's input
   expect line.host.next_deadline() is none
 }
 
-test "the warning comes after an outcome and its late answer, and before the probe" {
+test "`message_overdue` comes after an outcome and its late answer, and before the probe" {
   var line = each_with_limit(5s)
   send(edit line.host, "A", due: 6s)
   expect line.hear("+SENT: 7\r\n!MSG: 1,9:ab", 1s) == [start(1, 9), :message_bytes("ab")]
@@ -45,7 +45,7 @@ test "the warning comes after an outcome and its late answer, and before the pro
   expect line.host.next_deadline() == at(8s)
 }
 
-test "a command goes on through a warning" {
+test "a command goes on through `message_overdue`" {
   var line = each_with_limit(5s)
   send(edit line.host, "A", due: 10s)
   expect line.hear("+SENT: 7\r\n!MSG: 1,0:", 1s) == [start(1, 0)]
@@ -55,7 +55,7 @@ test "a command goes on through a warning" {
   expect line.hear("\nOK\r\n", 7s) == [:message_end, :finished(:answered(:sent(7)))]
 }
 
-test "probes and late replies go on through a warning" {
+test "probes and late replies go on through `message_overdue`" {
   var line = each_with_limit(1s)
   send(edit line.host, "A")
   expect line.hear("", 5s) == [:finished(:unknown(:timed_out)), probe(6)]
@@ -67,7 +67,7 @@ test "probes and late replies go on through a warning" {
   expect line.hear("\r\nERROR: 2\r\n+SYNC: 7\r\n", 8s) == [:message_end, :late(:error(2)), :ready]
 }
 
-test "the limit runs from the end of the header" {
+test "a message's limit runs from the end of its header" {
   var line = each_ready_session()
   expect line.hear("!MSG: 1,1", 1s) == [] and line.host.next_deadline() is none
   expect line.hear(":", 1h) == [start(1, 1)] and line.host.next_deadline() == at(1h + 2m)

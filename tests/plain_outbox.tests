@@ -235,7 +235,7 @@ test "an outbox agrees with the plain rules, whatever the modem says and when" (
   _ = expect_agreement(seed, first_probe: each(7, 0xffff_fff0))
 }
 
-test "those runs meet every kind of report but `expired`, and late refusals" {
+test "runs against the plain outbox meet late refusals, and every report but `expired`" {
   model = expect_agreement(each(1, 2, 3), first_probe: 0)
   expect model.told.any(event => event is :delivered(_, _))
   expect model.told.any(event => event is :rejected(_, _, _, _))
@@ -243,7 +243,7 @@ test "those runs meet every kind of report but `expired`, and late refusals" {
   expect model.late_refusals >= 5
 }
 
-test "it agrees with them when messages have expiries too" (seed: u32) {
+test "an outbox agrees with the plain rules when messages have expiries" (seed: u32) {
   model = expect_agreement(seed, first_probe: 7, gives_expiries: true)
   expect model.told.any(event => event is :expired(_, _))
 }

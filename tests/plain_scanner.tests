@@ -136,11 +136,14 @@ fn Piece.bytes(self) -> List<u8> {
   }
 }
 
-test "they agree on any traffic, however it's split" (pieces: List<Piece>, read_size: u8) {
+test "the scanner and the plain parser agree on any traffic, however it's split" (
+  pieces: List<Piece>,
+  read_size: u8,
+) {
   expect_agreement(pieces.flat_map(piece => piece.bytes()), Int(read_size) + 1)
 }
 
-test "they agree when any byte of any shape is lost, changed or added" {
+test "the scanner and the plain parser agree when any byte of any shape is lost, changed or added" {
   for text in samples {
     line = concat([text, "OK\r\n"])
     for at in 0..text.size {
@@ -153,11 +156,11 @@ test "they agree when any byte of any shape is lost, changed or added" {
   }
 }
 
-test "they agree on the largest message" {
+test "the scanner and the plain parser agree on the largest message" {
   expect_agreement(concat([framed(List.filled_by(65_535, i => u8.wrap(i))), "OK\r\n"]), 4096)
 }
 
-test "they agree on each number at and around every limit" {
+test "the scanner and the plain parser agree on each number at and around every limit" {
   (before, after) = each(
     ("ERROR: ", "\r\n"),
     ("+SIG: ", "\r\n"),

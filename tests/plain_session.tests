@@ -1,5 +1,5 @@
-// Compares a Session with a plain version of the rules in NOTES.md, which takes whole lines and
-// keeps a list of its probes. They have to agree on every event, and on when to wake up next.
+// Compares a Session with a plain version of its rules, which takes whole lines and keeps a list of
+// its probes. They have to agree on every event, and on when to wake up next.
 import random
 import satmodem { Answer, Cause, Command, Input, MessageHeader, Outcome, Reply, Session }
 import ./helpers { Seen, at, events, probe }
@@ -263,7 +263,7 @@ test "a session agrees with the plain rules, whatever the modem says and when" (
   _ = expect_agreement(seed, first_probe: each(7, 0xffff_fff0), interval: each(1us, 2s, 7s))
 }
 
-test "those runs meet every kind of outcome" {
+test "runs against the plain session meet every kind of outcome" {
   var all = List<Seen>()
   for seed in 0..40 {
     all.append(expect_agreement(u32(seed), first_probe: 0, interval: 2s))

@@ -43,9 +43,9 @@ test "a write stops at the first piece that can't be written" {
   expect tries == last
 }
 
-fn message(reason: NotAccepted) -> Text { "{reason}" }
+fn why_not_accepted(reason: NotAccepted) -> Text { "{reason}" }
 
-test message {
+test why_not_accepted {
   :busy        => "the last command has no outcome yet"
   :out_of_step => "the modem hasn't answered a probe yet"
   :too_long    => "a message can't have more than 65,535 bytes"

@@ -37,7 +37,7 @@ test "a reset ends a silence, and the next probe starts another" {
   expect line.hear("", 272s) == [:modem_silent, probe(127)]
 }
 
-test "the warning changes nothing, so a late reply still delivers the message" {
+test "`modem_silent` changes nothing, so a late reply still delivers the message" {
   var line = each_unanswered()
   expect line.poll_once("", 150s) == :modem_silent and line.host.next_deadline() == at(150s)
 
@@ -54,7 +54,7 @@ fn each_near_limit() -> Conversation<Session> {
   line
 }
 
-test "the warning waits for a probe that's due while no message is open" {
+test "`modem_silent` waits for a probe that's due while no message is open" {
   var line = each_near_limit()
   expect line.hear("!MSG: 1,2:h", 9s)
     == [:message_start(MessageHeader { id: 1, size: 2 }), :message_bytes("h")]
@@ -76,7 +76,7 @@ test "an earlier probe's answer ends a silence" {
   expect line.hear("", 25s) == [:modem_silent, probe(14)]
 }
 
-test "so does a boot, but nothing else that the modem says" {
+test "a boot ends a silence, and other notices, noise, replies and stray answers don't" {
   var line = each_near_limit()
   bytes = each("!BOOT\r\n", "!SIG: 3\r\n", "?\r\n", "ERROR: 1\r\n", "+SYNC: 5\r\n", "+SYNC: 11\r\n")
   _ = line.hear(bytes, 9s)
@@ -128,7 +128,7 @@ test "a program recovers within 3 minutes when the largest send loses 60,000 byt
   expect link.reports == [:in_doubt(1, largest, none), :delivered(2, 0)]
 }
 
-test "it does after a restart with 4,096 bytes of that send written" {
+test "a program recovers within 3 minutes of restarting partway through the largest send" {
   var link = OutboxLink { box: Outbox(Session(first_probe: 5)), read_interval: 1s }
   link.modem.write("AT+SEND=65535:{"x".repeat(65_535)}\r"[..4096], at(0s))
   expect link.box.add("B") == 1

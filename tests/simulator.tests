@@ -44,7 +44,7 @@ test "the mailbox holds 65,535 messages, and posting another panics" {
   expect tasks.isolated(() => with_mail(65_536).signal) fails tasks.StopReport { .. }
 }
 
-test "it refuses what it doesn't know, and sends nothing without a link" {
+test "the simulator refuses what it doesn't know, and sends nothing without a link" {
   var modem = Modem.new()
   modem.write("AT+WHAT\rAT+RADIO=0\rAT+SEND=1:x\r", at(0s))
   expect said(edit modem, 1s) == "!LINK: DOWN\r\nERROR: 1\r\nOK\r\nERROR: 2\r\n"
@@ -103,7 +103,7 @@ test "4 MB of messages can be read 16 bytes at a time" {
   expect heard == expected and said(edit modem, 0s) == ""
 }
 
-// So does this, if any part of the modem takes time that grows faster than the traffic.
+// This runs out of time if any part of the modem takes time that grows faster than the traffic.
 test "megabytes of any kind of command get the same replies, in pieces of any size" {
   (command, reply, times): (Text, Str, Int) = each(
     ("AT+SYNC=4294967295\r", "+SYNC: 4294967295\r\n", 400_000),

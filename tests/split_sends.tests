@@ -7,7 +7,7 @@ import ./helpers {
 }
 import ./simulator_helpers { Link, OutboxLink, ReadSize, ashore }
 
-test "after such a send is refused, replies are dropped until a probe is answered" {
+test "after a send with a CR is refused, replies are dropped until a probe is answered" {
   var line = each_ready_session()
   send(edit line.host, "4.2 C\r\n")
   code: u16 = each(1, 2)
@@ -22,14 +22,14 @@ test "a refusal costs no probe if the payload has no CR" {
   expect line.hear("ERROR: 1\r\n", 1s) == [:finished(:refused(1))] and line.host.is_ready()
 }
 
-test "nor does a send that's carried out" {
+test "a send with a CR costs no probe if it's carried out" {
   var line = each_ready_session()
   send(edit line.host, "4.2 C\r\n")
   expect line.hear("+SENT: 7\r\nOK\r\n", 1s) == [:finished(:answered(:sent(7)))]
   expect line.host.is_ready()
 }
 
-test "an outbox's next message waits for that probe" {
+test "an outbox's next message waits for the probe that follows a refused send with a CR" {
   var line = each_ready_outbox()
   expect line.host.add("4.2 C\r\n", expiry: at(500ms)) == 1 and line.host.add("B") == 2
   expect line.hear("", 0s) == [write("4.2 C\r\n")]
@@ -113,7 +113,7 @@ test "however many replies a damaged send draws, each later command gets its own
   }
 }
 
-test "that's so for the largest send, when every byte of it draws an ERROR" {
+test "a command gets its own outcome after every byte of the largest send draws an ERROR" {
   var link = Link { read_size: 4096, read_interval: 20ms }
   link.await_ready()
   var request = link.session.submit(:send("\r".repeat(65_535)), link.now + 5s).bytes()

@@ -36,7 +36,7 @@ test "a stray answer of any number ends a command that has half of its reply" {
   expect send(edit line.host, "B") fails :out_of_step
 }
 
-test "the new probe can't be answered before it's written" {
+test "the probe that a stray answer calls for can't be answered before it's written" {
   var session = ready_session()
   expect events(edit session, "+SYNC: 1\r\n+SYNC: 1\r\n+SYNC: 2\r\n")
     == [:unexpected_reply, probe(2)]
