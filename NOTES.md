@@ -39,8 +39,9 @@ These are the ones that neither SPEC.md nor README.md gives.
 **Replies**
 - A probe's answer is stray if the session is ready or waiting for a command's reply. Whatever its
   number, it counts as a reply that fits no command.
-- If a command has its answer but no `OK`, and is given up for any cause but a timeout, that answer is
-  dropped.
+- If an answer's `OK` misses the deadline, the command ends as `unknown(timed_out)`, and the very next
+  event is that answer, as `late`. A reset between the two drops it. So does giving the command up for
+  any other cause.
 - A reply that's in the input given to `poll` is in time, even if the deadline has passed.
 - A garbled line is reported once, and skipped through its LF. A bare LF, an unknown notice and a
   number out of range all count as garbled. Blank lines, leading zeros and `-0` are allowed.
@@ -56,15 +57,16 @@ These are the ones that neither SPEC.md nor README.md gives.
 - `message_limit` runs from the time given to the poll that returns `message_start` until the CR LF
   after the payload. A message that ends in the input given to `poll`, or that a reset has cut short,
   gets no warning.
-- When several things fall due together, the order is the outcome, its late answer, `message_overdue`
-  or `modem_silent`, and then the probe.
+- When several things fall due together, the order is the input, the outcome, its late answer,
+  `message_overdue` or `modem_silent`, and then the probe.
 - Input that's given to the poll after `modem_silent` is read before the probe. If it makes the session
   ready, that probe isn't written.
 
 **The outbox**
 - A report comes before any other event. The exception is a reset that cuts an incoming message short,
   where `message_damaged` comes before the `in_doubt` that the reset causes.
-- `expired` comes first even if that puts it between a command's timeout and its late answer.
+- `expired` comes before the poll reads its input, even if the session isn't ready, an incoming message
+  is open, or that puts it between a command's timeout and its late answer.
 - The next deadline only counts the oldest message's expiry, and not while its send is pending or has
   timed out, since there would be nothing to report.
 - While a report is waiting to be polled, as after a reset, the next deadline is in the past.
