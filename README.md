@@ -206,11 +206,12 @@ true, and that nothing is sent twice, rests on two assumptions:
   [Noise](#noise) can break that.
 - No probe's number is used twice, counting any that an earlier run was still owed an answer to.
 
-**A session** ([its rules](proofs/session_rules.stet), and [laws about whole runs](proofs/proved.stet))
+**A session** ([its rules](proofs/session_rules.stet), and [laws about whole runs](proofs/session_laws.stet))
 - Each accepted command gets exactly one outcome, at the latest when you poll until none at or after
   its deadline. It takes its own kind of answer, and no other.
-- That outcome is unknown, or just what the modem did with that command. Replies may be late, lost, of
-  the wrong kind or left over from an earlier run, and probes may be lost or refused.
+- That outcome is unknown, or [just what the modem did](proofs/own_outcomes.stet) with that command.
+  Replies may be late, lost, of the wrong kind or left over from an earlier run, and probes may be lost
+  or refused.
 - A session only falls out of step for a timeout, a reset, a boot, a garbled line, damaged mail, an
   answer that nobody was owed, or the refusal of a send whose payload holds a CR. It then accepts and
   credits no command until the last probe's answer is read, which always makes it ready.

@@ -1,13 +1,5 @@
-// Laws about whole runs of calls. This file is only here for its proofs, and can't be imported.
-part far_end, own_outcomes, own_outcomes_lemmas, outbox_laws, true_reports, true_reports_lemmas
-
-import ../outbox { Outbox }
-import ../satmodem { Command, Event, Input, Poll, Request, Session }
-import ../src/commands
-import ../src/delivery { Evidence, Stage }
-import ../src/scanner { Item, Scanner }
-import ../src/shapes { Answer, Reply }
-import ../src/tracker { Outcome, Tracker }
+// Laws about whole runs of calls on a real Session.
+part of proved
 
 pub type Call = submit(Command, MonotonicTime) | poll([u8], MonotonicTime) | reset
 
