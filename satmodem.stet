@@ -296,6 +296,9 @@ fn Session.check_time(edit self, now: MonotonicTime) -> Event? {
     return :message_overdue
   }
 
+  // All that's left comes with a probe. Most reads end here, so this is only asked once for them.
+  if not @tracker.is_probe_due(now) { return none }
+
   // A probe's answer may be waiting behind an open message, which has a warning of its own.
   if not @scanner.is_in_message() and @tracker.collect_silence(@message_limit, now) {
     return :modem_silent

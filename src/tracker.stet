@@ -323,6 +323,10 @@ pub fn Tracker.collect_late_answer(edit self) -> Answer? {
   answer
 }
 
+pub fn Tracker.is_probe_due(self, now: MonotonicTime) -> Bool {
+  @phase is :probe_due(_) or (@phase is :probe_sent(probing) and probing.is_due(now))
+}
+
 // Returns true just once for each silence, if it has lasted for the limit and a probe is due.
 pub fn Tracker.collect_silence(edit self, limit: Duration, now: MonotonicTime) -> Bool {
   if edit @phase is :probe_sent(probing)
